@@ -1,0 +1,101 @@
+// Exact plane geometry. Everything is in whole millimetres, so no test here has a rounding error.
+
+// 1,000 km. Within this range, the square of any distance fits in an Int.
+pub const max_length = 1_000_000_000
+
+pub type Coordinate = Int where -max_length <= it <= max_length
+pub type Length = Int where 1 <= it <= max_length
+
+// x runs east and y runs north.
+pub data Point { x: Coordinate, y: Coordinate }
+
+// The corners in order. The last one is joined to the first.
+pub type Polygon = List<Point> where it.size >= 3
+
+pub data Bounds { low: Point, high: Point } where low.x <= high.x and low.y <= high.y
+
+pub fn Bounds.around(polygon: Polygon) -> Bounds {
+  var low = polygon[0], high = polygon[0]
+  for corner in polygon {
+    low = Point { x: min(low.x, corner.x), y: min(low.y, corner.y) }
+    high = Point { x: max(high.x, corner.x), y: max(high.y, corner.y) }
+  }
+
+  Bounds { low, high }
+}
+
+pub fn Bounds.width(self) -> Int { @high.x - @low.x }
+pub fn Bounds.height(self) -> Int { @high.y - @low.y }
+
+pub spec fn square(n: Int) -> Int { n * n }
+
+pub spec fn are_apart(a: Point, b: Point, distance: Int) -> Bool {
+  square(a.x - b.x) + square(a.y - b.y) >= square(distance)
+}
+
+pub fn is_closer(a: Point, b: Point, distance: Length) -> Bool {
+  claim result == not are_apart(a, b, distance)
+
+  dx = a.x - b.x
+  dy = a.y - b.y
+  dx * dx + dy * dy < distance * distance
+}
+
+// Twice the area of the triangle, which is positive if `point` is to the left of the line.
+fn side(point: Point, from: Point, to: Point) -> Int {
+  (to.x - from.x) * (point.y - from.y) - (to.y - from.y) * (point.x - from.x)
+}
+
+// Whether some part of the segment is less than `distance` from `point`.
+pub fn is_near_segment(point: Point, from: Point, to: Point, distance: Length) -> Bool {
+  // Most segments are far away, and these tests are much cheaper than the exact one.
+  if point.y <= min(from.y, to.y) - distance or point.y >= max(from.y, to.y) + distance {
+    return false
+  }
+
+  if point.x <= min(from.x, to.x) - distance or point.x >= max(from.x, to.x) + distance {
+    return false
+  }
+
+  dx = to.x - from.x
+  dy = to.y - from.y
+  along = dx * (point.x - from.x) + dy * (point.y - from.y)
+  length_squared = dx * dx + dy * dy
+  if along <= 0 { return is_closer(point, from, distance) }
+  if along >= length_squared { return is_closer(point, to, distance) }
+
+  across = i128(side(point, from, to))
+  across * across < i128(distance * distance) * i128(length_squared)
+}
+
+// Whether the line through `points`, which isn't closed, comes within `distance` of `point`.
+pub fn is_near_line(point: Point, points: [Point], distance: Length) -> Bool {
+  for i in 1..points.size {
+    if is_near_segment(point, points[i - 1], points[i], distance) { return true }
+  }
+
+  false
+}
+
+pub fn is_near_border(point: Point, polygon: Polygon, distance: Length) -> Bool {
+  is_near_line(point, polygon, distance)
+    or is_near_segment(point, polygon[polygon.size - 1], polygon[0], distance)
+}
+
+// Whether a ray going east from `point` crosses the edge. An edge includes only its southern end,
+// so a ray that passes through a corner is counted correctly.
+fn ray_crosses(point: Point, from: Point, to: Point) -> Bool {
+  if from.y <= point.y < to.y { return side(point, from, to) > 0 }
+  if to.y <= point.y < from.y { return side(point, from, to) < 0 }
+  false
+}
+
+// Uses the even-odd rule. A point that's exactly on the border may get either answer.
+pub fn is_inside(point: Point, polygon: Polygon) -> Bool {
+  var is_odd = ray_crosses(point, polygon[polygon.size - 1], polygon[0])
+  for i in 1..polygon.size {
+    if ray_crosses(point, polygon[i - 1], polygon[i]) { is_odd = not is_odd }
+  }
+
+  is_odd
+}
