@@ -4,7 +4,7 @@
 pub const max_length = 1_000_000_000
 
 pub type Coordinate = Int where -max_length <= it <= max_length
-pub type Length = Int where 1 <= it <= max_length
+pub type Length = Int where 1 <= it <= 2 * max_length
 
 // x runs east and y runs north.
 pub data Point { x: Coordinate, y: Coordinate }

@@ -1,0 +1,42 @@
+// The ground that may be planted.
+import ./geometry { Length, Point, Polygon }
+
+pub type Route = List<Point> where it.size >= 2
+
+pub type Shape =
+  | polygon(Polygon)
+  | circle(centre: Point, radius: Length)
+  | path(route: Route, half_width: Length)
+
+pub type Kind = pond | path | building | other
+
+// `kind` only chooses how the area is drawn.
+pub data Exclusion { kind: Kind, shape: Shape }
+
+// Points are measured from `origin`, which is in the user's own coordinates, in millimetres.
+pub data Site { origin: (Int, Int) = (0, 0), outline: Polygon, exclusions: List<Exclusion> = [] }
+
+// Reading a point rounds it by up to 0.71 mm. Staying this far from every border keeps a trunk on
+// the right side of the border that the user gave, and not just of the rounded one.
+const margin = 1
+
+// Includes the margin.
+pub fn Shape.covers(self, point: Point) -> Bool {
+  match self {
+    :polygon(polygon) =>
+      geometry.is_inside(point, polygon) or geometry.is_near_border(point, polygon, margin)
+    :circle(centre, radius) => geometry.is_closer(point, centre, radius + margin)
+    :path(route, half_width) => geometry.is_near_line(point, route, half_width + margin)
+  }
+}
+
+pub fn Site.allows(self, point: Point) -> Bool {
+  claim if result { geometry.is_inside(point, @outline) }
+  claim if result {
+    every exclusion in @exclusions { not exclusion.shape.covers(point) }
+  }
+
+  geometry.is_inside(point, @outline)
+    and not geometry.is_near_border(point, @outline, margin)
+    and not @exclusions.any(exclusion => exclusion.shape.covers(point))
+}
