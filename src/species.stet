@@ -1,0 +1,61 @@
+// The species table, which is read from CSV. README.md describes the columns.
+import colors { Color }
+import csv
+import unicode
+import ./geometry { Length }
+import ./metres { Metres }
+
+// Trunks per hectare.
+pub type Density = F64 where 0.001 <= it <= 1.0e8, "must be 0.001 to 100000000"
+
+// `crown` is a diameter.
+pub data Species { name: Text, spacing: Length, density: Density, crown: Length, color: Color }
+
+pub type SpeciesTable = List<Species> where it.size >= 1
+
+pub data Invalid { message: Text }
+
+type Name = Text where not unicode.trim(it).is_empty(), "can't be blank"
+data Row { name: Name, spacing: Metres, density: Density, crown: Metres?, color: Color? }
+Row is csv.Csv
+
+// Foliage colors, in an order that keeps the first few far apart.
+const palette = [
+  colors.rgb(0x5b, 0x8f, 0x3e),
+  colors.rgb(0xc9, 0xcf, 0x62),
+  colors.rgb(0x2f, 0x66, 0x5c),
+  colors.rgb(0xd0, 0x86, 0x3c),
+  colors.rgb(0x94, 0xbd, 0xa3),
+  colors.rgb(0x8e, 0x4a, 0x4f),
+  colors.rgb(0xe8, 0xbf, 0x4a),
+  colors.rgb(0x5f, 0x8c, 0xa6),
+  colors.rgb(0xdc, 0xa5, 0xae),
+  colors.rgb(0x74, 0x6a, 0x35),
+]
+
+// Beyond the palette, each hue is a golden angle on from the last, so that none repeats.
+fn default_color(index: Size) -> Color {
+  if index < palette.size { return palette[index] }
+  hue = F64(index) * 2.39996
+  colors.oklab(0.55 + 0.1 * F64(index % 3), 0.09 * hue.cos(), 0.09 * hue.sin())
+}
+
+pub fn parse(text: Str) -> SpeciesTable {
+  options = csv.RecordOptions { allow_missing: ["crown", "color"], trim_cells: true }
+  rows = csv.decode<Row>(text, ',', options) catch e { fail Invalid { message: "{e}" } }
+  var all = List<Species>(), names = Set<Text>()
+  for index, row in rows {
+    name = unicode.trim(row.name)
+    if not names.add(unicode.name_key(name)) { fail Invalid { message: "{name} is listed twice" } }
+    all.push(Species {
+      name,
+      spacing: metres.to_length(row.spacing),
+      density: row.density,
+      crown: metres.to_length(row.crown else row.spacing),
+      color: row.color else default_color(index),
+    })
+  }
+
+  if all.is_empty() { fail Invalid { message: "there are no species" } }
+  all
+}
