@@ -33,6 +33,11 @@ pub spec fn are_apart(a: Point, b: Point, distance: Int) -> Bool {
   square(a.x - b.x) + square(a.y - b.y) >= square(distance)
 }
 
+pub proof fn close_on_each_axis(a: Point, b: Point, distance: Length) {
+  require not are_apart(a, b, distance)
+  claim (a.x - b.x).abs() < distance and (a.y - b.y).abs() < distance
+}
+
 pub fn is_closer(a: Point, b: Point, distance: Length) -> Bool {
   claim result == not are_apart(a, b, distance)
 

@@ -1,0 +1,40 @@
+type Near = Int where -30 <= it <= 30
+type Small = Int where 1 <= it <= 25
+data Candidate { x: Near, y: Near, spacing: Small, gap: Small }
+
+fn trunk_at(x: Near, y: Near, spacing: Small, gap: Small) -> Trunk {
+  Trunk { position: Point { x, y }, species: 0, spacing, gap: max(gap, spacing) }
+}
+
+// Some candidates fall outside this grid.
+fn empty_stand(cell_size: Small) -> Stand {
+  bounds = geometry.Bounds { low: Point { x: -20, y: -20 }, high: Point { x: 20, y: 25 } }
+  Stand(Grid(bounds, cell_size))
+}
+
+test "the grid gives the same answer as looking at every trunk" (
+  cell_size: Small,
+  candidates: List<Candidate>,
+) {
+  var stand = empty_stand(cell_size)
+  for each_one in candidates {
+    trunk = trunk_at(each_one.x, each_one.y, each_one.spacing, each_one.gap)
+    has_room = stand.has_room_for(trunk)
+    expect has_room == not stand.trunks.any(other => trunk.crowds(other))
+    if has_room { stand.add(trunk) }
+  }
+}
+
+test "the larger spacing counts, whichever trunk came first" {
+  (first, second) = each((20, 2), (2, 20))
+  var stand = empty_stand(2)
+  stand.add(trunk_at(0, 0, first, first))
+  expect not stand.has_room_for(trunk_at(12, 15, second, second))
+  expect stand.has_room_for(trunk_at(12, 16, second, second))
+}
+
+test "the smaller gap counts" {
+  var stand = empty_stand(2)
+  stand.add(trunk_at(0, 0, 1, 20))
+  expect not stand.has_room_for(trunk_at(4, 0, 1, 5)) and stand.has_room_for(trunk_at(5, 0, 1, 5))
+}
