@@ -1,0 +1,89 @@
+// Divides the site into irregular patches, and assigns a species to each.
+import random
+import extra/perlin
+import ./geometry { Bounds, Length, Point }
+import ./site { Site }
+
+// The cells of cellular noise have straight sides. Displacing each position by smooth noise first
+// makes them wander.
+type Layout { cells: perlin.CellularNoise, warp_x: perlin.Noise, warp_y: perlin.Noise, warp: F64 }
+
+fn Layout.new(patch_size: Length, edit rng: random.Rng) -> Layout {
+  size = F64(patch_size)
+  Layout {
+    cells: perlin.CellularNoise { grid_spacing: size, seed: rng.next() },
+    warp_x: perlin.Noise { grid_spacing: 1.2 * size, seed: rng.next(), octaves: 3 },
+    warp_y: perlin.Noise { grid_spacing: 1.2 * size, seed: rng.next(), octaves: 3 },
+    warp: 0.3 * size,
+  }
+}
+
+fn Layout.patch_at(self, position: Point) -> u64 {
+  (x, y) = (F64(position.x), F64(position.y))
+  @cells.sample(x + @warp * @warp_x.sample(x, y), y + @warp * @warp_y.sample(x, y)).id
+}
+
+// The site is surveyed at this many steps along each side.
+const survey_steps = 200
+
+// Counts the survey's points that may be planted, for each patch that has any.
+fn Layout.survey(self, site: Site) -> Map<u64, Int> {
+  bounds = Bounds.around(site.outline)
+  var areas = Map<u64, Int>()
+  for row in 0..survey_steps {
+    for column in 0..survey_steps {
+      point = Point {
+        x: bounds.low.x + bounds.width() * (2 * column + 1) / (2 * survey_steps),
+        y: bounds.low.y + bounds.height() * (2 * row + 1) / (2 * survey_steps),
+      }
+
+      if site.allows(point) { areas.increment(@patch_at(point)) }
+    }
+  }
+
+  areas
+}
+
+pub type SpeciesCount = Size where it >= 1
+
+// Gives each patch, largest first, to the species that has the least ground so far. Choosing at
+// random would often leave a species off a small site.
+fn deal(areas: Map<u64, Int>, species_count: SpeciesCount) -> Map<u64, Size> {
+  var ground = List.filled(species_count, 0), dealt = Map<u64, Size>()
+
+  // Ids are random, so breaking ties by them keeps the survey's rows from showing as stripes.
+  for patch in areas.entry_list().sorted_by(patch => (-patch.value, patch.key)) {
+    species = ground.find_min_by(area => area) else panic("there's at least one species")
+    ground[species] += patch.value
+    dealt[patch.key] = species
+  }
+
+  dealt
+}
+
+pub type Patches { layout: Layout, species_count: SpeciesCount, dealt: Map<u64, Size> }
+
+pub fn Patches.new(
+  site: Site,
+  species_count: SpeciesCount,
+  patch_size: Length,
+  edit rng: random.Rng,
+) -> Patches {
+  layout = Layout(patch_size, edit rng)
+  Patches { layout, species_count, dealt: deal(layout.survey(site), species_count) }
+}
+
+// The id of the patch that contains the position.
+pub fn Patches.patch_at(self, position: Point) -> u64 { @layout.patch_at(position) }
+
+// The patch's row in the species table. One that the survey missed gets a row by its random id.
+pub fn Patches.species_of(self, patch: u64) -> Size {
+  @dealt.get(patch) else Size(patch % u64(@species_count))
+}
+
+// Gives a small site a few patches of each species. A large one gets more patches, not huge ones.
+pub fn default_size(site: Site, species_count: SpeciesCount) -> Length {
+  bounds = Bounds.around(site.outline)
+  fitted = F64(max(bounds.width(), bounds.height())) / (2.5 * F64(species_count).sqrt())
+  fitted.to_int_clamped(1, 100_000)
+}
