@@ -1,0 +1,41 @@
+// How densely to plant at each position, and the gap between trees that gives that density.
+import math { pi }
+import extra/perlin
+import ./geometry { Length, Point }
+import ./species { Species }
+
+pub type Clumping = F64 where 0.0 <= it <= 1.0, "must be 0 to 1"
+
+// Even full clumping leaves a glade some trees, since a density of 0 would need an endless gap.
+const max_swing = 0.95
+
+pub type Clumps { noise: perlin.Noise, swing: F64 }
+
+pub fn Clumps.new(clumping: Clumping, clump_size: Length, seed: u64) -> Clumps {
+  Clumps {
+    noise: perlin.Noise { grid_spacing: F64(clump_size), seed, octaves: 2, gain: 0.4 },
+    swing: max_swing * clumping,
+  }
+}
+
+// What to multiply the preferred density by. It averages 1 over a large area.
+pub fn Clumps.factor_at(self, position: Point) -> F64 {
+  // The noise stays mostly near 0, so the sine spreads it out, to make real thickets and glades.
+  1.0 + @swing * (@noise.sample(F64(position.x), F64(position.y)) * pi / 2.0).sin()
+}
+
+// The planter fits this many trunks in a square whose side is their gap. This was measured, and a
+// test of the planter checks it.
+const packing = 0.62
+
+const square_millimetres_per_hectare = 1.0e10
+
+// The gap that gives `factor` times the species' preferred density, if its spacing allows that.
+pub fn gap(species: Species, factor: F64) -> Length {
+  claim result >= species.spacing
+
+  area_per_trunk = square_millimetres_per_hectare / (species.density * factor)
+  preferred = (packing * area_per_trunk).sqrt().round().to_int(0, geometry.max_length)
+    else panic("a Density and max_swing keep a gap under 12 km")
+  max(preferred, species.spacing)
+}
