@@ -11,12 +11,13 @@ pub spec fn are_spaced(a: Trunk, b: Trunk) -> Bool {
     and geometry.are_apart(a.position, b.position, b.spacing)
 }
 
-// Taking the smaller gap stops a thin patch from clearing a moat in the dense one beside it.
+// Two trunks keep the mean of their gaps. Where those differ a lot, that's limited, so that a thin
+// patch doesn't clear a moat in the dense one beside it.
 fn Trunk.crowds(self, other: Trunk) -> Bool {
   claim if not result { are_spaced(self, other) }
 
-  least = max(max(@spacing, other.spacing), min(@gap, other.gap))
-  geometry.is_closer(@position, other.position, least)
+  gap = min((@gap + other.gap) / 2, 2 * min(@gap, other.gap))
+  geometry.is_closer(@position, other.position, max(gap, max(@spacing, other.spacing)))
 }
 
 // A trunk is listed in every cell that its gap reaches. Two trunks that crowd each other then

@@ -33,8 +33,10 @@ test "the larger spacing counts, whichever trunk came first" {
   expect stand.has_room_for(trunk_at(12, 16, second, second))
 }
 
-test "the smaller gap counts" {
+test "trunks keep the mean of their gaps, up to twice the smaller one" {
+  (gap, least) = each((10, 15), (4, 8))
   var stand = empty_stand(2)
   stand.add(trunk_at(0, 0, 1, 20))
-  expect not stand.has_room_for(trunk_at(4, 0, 1, 5)) and stand.has_room_for(trunk_at(5, 0, 1, 5))
+  expect not stand.has_room_for(trunk_at(least - 1, 0, 1, gap))
+  expect stand.has_room_for(trunk_at(least, 0, 1, gap))
 }

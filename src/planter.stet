@@ -1,0 +1,128 @@
+// Scatters trunks by Poisson disk sampling. It's Bridson's method, with a radius that varies: each
+// new trunk tries some places in a ring around itself, and those that have room get a trunk too.
+import math { tau }
+import random
+import ./density { Clumping, Clumps }
+import ./geometry { Bounds, Coordinate, Length, Point }
+import ./grid { Grid }
+import ./patches { Patches }
+import ./site { Site }
+import ./species { SpeciesTable }
+import ./stand { Stand, Trunk }
+
+const tries_per_trunk = 20
+
+// Growth can't cross a wide path or reach an island, so it also starts from random places.
+const starts_per_cell = 3
+const least_starts = 20_000
+
+// A size that's none is fitted to the site.
+pub data Style { seed: Int, clumping: Clumping, patch_size: Length?, clump_size: Length? }
+
+// All that decides what may grow where.
+pub data Design { site: Site, species: SpeciesTable, patches: Patches, clumps: Clumps, seed: u64 }
+
+pub fn Design.new(take site: Site, take species: SpeciesTable, style: Style) -> Design {
+  claim result.site == old site and identical(result.species, old species)
+
+  var rng = random.new(style.seed)
+  fitted_size = patches.default_size(site, species.size)
+  layout = Patches(site, species.size, style.patch_size else fitted_size, edit rng)
+  clumps = Clumps(style.clumping, style.clump_size else fitted_size, rng.next())
+  Design { site, species, patches: layout, clumps, seed: rng.next() }
+}
+
+spec fn Design.belongs(self, trunk: Trunk) -> Bool {
+  trunk.species < @species.size
+    and trunk.spacing == @species[trunk.species].spacing
+    and trunk.species == @patches.species_of(@patches.patch_at(trunk.position))
+    and @site.allows(trunk.position)
+}
+
+pub fn Design.plant(self) -> List<Trunk> {
+  claim every trunk in result { trunk.species < @species.size }
+
+  // Rule 1.
+  claim every i, a in result {
+    every j, b in result {
+      if i != j {
+        geometry.are_apart(
+          a.position,
+          b.position,
+          max(@species[a.species].spacing, @species[b.species].spacing),
+        )
+      }
+    }
+  }
+
+  // Rule 2.
+  claim every trunk in result { geometry.is_inside(trunk.position, @site.outline) }
+  claim every trunk in result {
+    every exclusion in @site.exclusions { not exclusion.shape.covers(trunk.position) }
+  }
+
+  // Rule 3.
+  claim every trunk in result {
+    trunk.species == @patches.species_of(@patches.patch_at(trunk.position))
+  }
+
+  bounds = Bounds.around(@site.outline)
+  cells = Grid(bounds, @smallest_usual_gap())
+  var stand = Stand(cells), rng = random.new(@seed), grown = 0
+  for _ in 0..max(starts_per_cell * cells.cell_count(), least_starts) {
+    invariant every trunk in stand.trunks { @belongs(trunk) }
+
+    @try_planting(edit stand, random_point(bounds, edit rng))
+    while grown < stand.trunks.size {
+      invariant every trunk in stand.trunks { @belongs(trunk) }
+
+      @grow_around(edit stand, stand.trunks[grown], edit rng)
+      grown += 1
+    }
+  }
+
+  stand.trunks
+}
+
+fn Design.smallest_usual_gap(self) -> Length {
+  @species.map(row => density.gap(row, 1.0)).min() else panic("there's at least one species")
+}
+
+fn Design.grow_around(self, edit stand: Stand, parent: Trunk, edit rng: random.Rng) {
+  proved require every trunk in stand.trunks { @belongs(trunk) }
+  claim every trunk in stand.trunks { @belongs(trunk) }
+
+  for _ in 0..tries_per_trunk {
+    if point_in_ring(parent, edit rng) is some(position) { @try_planting(edit stand, position) }
+  }
+}
+
+fn Design.try_planting(self, edit stand: Stand, position: Point) {
+  proved require every trunk in stand.trunks { @belongs(trunk) }
+  claim every trunk in stand.trunks { @belongs(trunk) }
+
+  row = @patches.species_of(@patches.patch_at(position))
+  gap = density.gap(@species[row], @clumps.factor_at(position))
+  candidate = Trunk { position, species: row, spacing: @species[row].spacing, gap }
+
+  // The site comes last, since testing it visits every edge.
+  if stand.has_room_for(candidate) and @site.allows(position) { stand.add(candidate) }
+}
+
+fn random_point(bounds: Bounds, edit rng: random.Rng) -> Point {
+  Point { x: rng.between(bounds.low.x, bounds.high.x), y: rng.between(bounds.low.y, bounds.high.y) }
+}
+
+// A point from one to two gaps away, or none if that's beyond any site.
+fn point_in_ring(parent: Trunk, edit rng: random.Rng) -> Point? {
+  distance = F64(parent.gap) * (1.0 + rng.float())
+  angle = tau * rng.float()
+  Point {
+    x: try step(parent.position.x, distance * angle.cos()),
+    y: try step(parent.position.y, distance * angle.sin()),
+  }
+}
+
+fn step(from: Coordinate, by_length: F64) -> Coordinate? {
+  Coordinate.of(from + (by_length.round().to_int() else panic("a gap is finite")))
+}

@@ -1,0 +1,111 @@
+import colors
+import ./site { Exclusion, Shape }
+import ./species { Species }
+
+fn at(x: Int, y: Int) -> Point { Point { x: x * 1000, y: y * 1000 } }
+
+fn rectangle(width: Int, height: Int) -> geometry.Polygon {
+  [at(0, 0), at(width, 0), at(width, height), at(0, height)]
+}
+
+fn tree(spacing: Length, density: species.Density) -> Species {
+  Species { name: "Tree", spacing, density, crown: spacing, color: colors.rgb(0, 0, 0) }
+}
+
+fn style(seed: Int, clumping: Clumping) -> Style {
+  Style { seed, clumping, patch_size: none, clump_size: 25_000 }
+}
+
+fn excluding(take shape: Shape) -> Exclusion { Exclusion { kind: :other, shape } }
+
+fn distance(a: Point, b: Point) -> F64 { F64(a.x - b.x).hypot(F64(a.y - b.y)) }
+
+// An L with a pond, a shed and a road. Each is simple enough to test here without geometry.stet.
+fn yard() -> Site {
+  Site {
+    outline: [at(0, 0), at(60, 0), at(60, 30), at(30, 30), at(30, 60), at(0, 60)],
+    exclusions: [
+      excluding(:circle(at(15, 45), 8000)),
+      excluding(:polygon(rectangle(12, 9))),
+      excluding(:path([at(20, -20), at(80, 40)], 2000)),
+    ],
+  }
+}
+
+fn is_open_ground_in_yard(point: Point) -> Bool {
+  (x, y) = (F64(point.x) / 1000.0, F64(point.y) / 1000.0)
+  0.0 < x < 60.0
+    and 0.0 < y < 60.0
+    and (x < 30.0 or y < 30.0)
+    and distance(point, at(15, 45)) > 8000.0
+    and (x > 12.0 or y > 9.0)
+    and (x - y - 40.0).abs() / 2.0.sqrt() > 2.0
+}
+
+test "a mixed planting keeps the rules" {
+  table_of_species: SpeciesTable = [tree(9000, 500.0), tree(700, 4000.0), tree(2500, 300.0)]
+  design = Design(yard(), table_of_species, style(each(0..4), each(0.0, 1.0)))
+  trunks = design.plant()
+  expect trunks.size > 100
+  for i, a in trunks {
+    expect is_open_ground_in_yard(a.position)
+    expect a.species == design.patches.species_of(design.patches.patch_at(a.position))
+    for b in trunks[..i] {
+      least = max(table_of_species[a.species].spacing, table_of_species[b.species].spacing)
+      expect distance(a.position, b.position) >= F64(least)
+    }
+  }
+}
+
+test "the number of trunks follows the preferred density" {
+  wanted = each(150.0, 600.0)
+  design = Design(
+    Site { outline: rectangle(300, 300) },
+    [tree(1000, wanted)],
+    style(1, each(0.0, 0.7, 1.0)),
+  )
+  achieved = F64(design.plant().size) / 9.0
+  expect 0.95 < achieved / wanted < 1.05
+}
+
+test "thickets have several times as many trunks as glades" {
+  design = Design(Site { outline: rectangle(200, 200) }, [tree(1000, 600.0)], style(1, 0.8))
+  factors = design.plant().map(trunk => design.clumps.factor_at(trunk.position))
+  expect factors.count(factor => factor > 1.4) > 3 * factors.count(factor => factor < 0.6)
+}
+
+test "ground that's cut off by a wide road is planted too, with no bare places" {
+  road = excluding(:path([at(50, -10), at(50, 50)], 30_000))
+  site = Site { outline: rectangle(100, 40), exclusions: [road] }
+  trunks = Design(site, [tree(2000, 1.0e6)], style(1, 0.0)).plant()
+  for x in 1..100 {
+    if 20 <= x <= 80 { continue }
+    for y in 1..40 {
+      expect trunks.any(trunk => distance(trunk.position, at(x, y)) < 3000.0)
+    }
+  }
+}
+
+test "a site that's smaller than the spacing gets one trunk" {
+  expect Design(Site { outline: rectangle(1, 1) }, [tree(9000, 10.0)], style(1, 0.5)).plant().size
+    == 1
+}
+
+test "a site with no open ground gets no trunks" {
+  flooded = Site { outline: rectangle(9, 9), exclusions: [excluding(:circle(at(4, 4), 20_000))] }
+  flat = Site { outline: [at(0, 0), at(5, 5), at(9, 9)] }
+  dot = Site { outline: [at(0, 0), at(0, 0), at(0, 0)] }
+  expect Design(each(flooded, flat, dot), [tree(1000, 500.0)], style(1, 0.5)).plant().is_empty()
+}
+
+test "the largest site and spacing don't overflow" {
+  far = 1_000_000
+  site = Site { outline: [at(-far, -far), at(far, -far), at(far, far), at(-far, far)] }
+  trunks = Design(site, [tree(geometry.max_length, 0.001)], style(1, 1.0)).plant()
+  expect 2 <= trunks.size <= 9
+}
+
+test "a seed always gives the same plan, and another seed doesn't" {
+  plans = [1, 1, 2].map(seed => Design(yard(), [tree(2000, 400.0)], style(seed, 0.5)).plant())
+  expect plans[0] == plans[1] and plans[0] != plans[2]
+}
