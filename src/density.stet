@@ -39,3 +39,8 @@ pub fn gap(species: Species, factor: F64) -> Length {
     else panic("a Density and max_swing keep a gap under 12 km")
   max(preferred, species.spacing)
 }
+
+// About how many trunks fit on a hectare when only the spacing keeps them apart.
+pub fn most_that_fit(species: Species) -> F64 {
+  packing * square_millimetres_per_hectare / F64(species.spacing * species.spacing)
+}

@@ -1,0 +1,33 @@
+import colors
+import ./geometry { Coordinate, Point }
+
+fn named(name: Str) -> Species {
+  Species { name, spacing: 1, density: 1.0, crown: 1, color: colors.rgb(0, 0, 0) }
+}
+
+fn trunk_at(x: Coordinate, y: Coordinate, row: Size) -> Trunk {
+  Trunk { position: Point { x, y }, species: row, spacing: 1, gap: 1 }
+}
+
+test "the CSV has exact positions in the user's coordinates, and safe names" {
+  corner = Point { x: 0, y: 0 }
+  site = Site { origin: (-1000, 5_000_000_000), outline: [corner, corner, corner] }
+  trunks = [trunk_at(950, 1, 0), trunk_at(3500, -20, 1)]
+  expect csv.rows(trunk_csv(site, [named("Oak, red"), named("=1+1")], trunks), ',') == [
+    ["x", "y", "species"],
+    ["-0.050", "5000000.001", "Oak, red"],
+    ["2.500", "4999999.980", "'=1+1"],
+  ]
+}
+
+test "every species is counted, even one with no trunks" {
+  trunks = [trunk_at(0, 0, 2), trunk_at(5, 0, 0), trunk_at(9, 0, 2)]
+  expect count_table([named("Oak"), named("Yew"), named("Silver birch")], trunks) == """
+    Species       Trunks
+    Oak                1
+    Yew                0
+    Silver birch       2
+    Total              3
+
+    """
+}
