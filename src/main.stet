@@ -4,6 +4,7 @@
 import cli
 import io
 import ./density { Clumping }
+import ./drawing
 import ./metres { Metres }
 import ./planter { Design, Style }
 import ./schedule
@@ -14,6 +15,7 @@ import ./species { Species }
 data Options {
   site: cli.File,            // a JSON file with the outline and the exclusion areas
   species: cli.File,         // a CSV file with the columns name, spacing and density
+  svg: cli.File,             // where to save the drawing
   csv: cli.File,             // where to save the list of trunks
   seed: Int = 1,             // each seed gives a different plan
   clumping: Clumping = 0.7,  // from 0 for even planting to 1 for thickets and glades
@@ -56,7 +58,6 @@ fn read_design(site_path: Path, species_path: Path, style: Style) -> Design {
   Design(site, all, style)
 }
 
-// Rule 7.
 fn refuse_to_overwrite(output: Path, input: Path) {
   is_same = io.is_same_file(output, input) catch e { fail Failure.write_failed(e.unquoted()) }
   if is_same {
@@ -80,13 +81,22 @@ fn warn_if_too_dense(row: Species) {
 fn run(options: Options) {
   site_path = options.site.path()
   species_path = options.species.path()
+  svg_path = options.svg.path()
   csv_path = options.csv.path()
   design = read_design(site_path, species_path, options.style())
-  refuse_to_overwrite(csv_path, site_path)
-  refuse_to_overwrite(csv_path, species_path)
+  for input in [site_path, species_path] {
+    refuse_to_overwrite(svg_path, input)
+    refuse_to_overwrite(csv_path, input)
+  }
+
+  refuse_to_overwrite(csv_path, svg_path)
   for row in design.species { warn_if_too_dense(row) }
 
   trunks = design.plant()
+  save(svg_path, drawing.svg(design.site, design.species, trunks))
+
+  // If the file is new, two names for it can only be recognized now that it exists.
+  refuse_to_overwrite(csv_path, svg_path)
   save(csv_path, schedule.trunk_csv(design.site, design.species, trunks))
   io.write_stdout(schedule.count_table(design.species, trunks)) catch e {
     fail Failure.write_failed("the counts weren't printed: {e}")

@@ -11,7 +11,7 @@ fn with_tool(scene: fn()) {
 }
 
 fn plan(options: Str = "") -> CommandResult {
-  run_command("site.json species.csv --csv trunks.csv {options}".trim())
+  run_command("site.json species.csv --svg plan.svg --csv trunks.csv {options}".trim())
 }
 
 fn saved(name: Str) -> Text { read_file(name) else panic("{name} wasn't saved") }
@@ -35,8 +35,8 @@ test "the printed counts are those of the saved trunks" with scenarios {
 
 test "a plan repeats exactly, and each option changes it" with scenarios {
   with_tool(() => {
-    first = (plan(), saved("trunks.csv"))
-    expect (plan(), saved("trunks.csv")) == first
+    first = (plan(), saved("trunks.csv"), saved("plan.svg"))
+    expect (plan(), saved("trunks.csv"), saved("plan.svg")) == first
     for option in ["--seed 2", "--clumping 0", "--patch-size 8.5", "--clump-size 50"] {
       expect plan(option).exit_code == 0 and saved("trunks.csv") != first.1
     }
@@ -62,24 +62,37 @@ test "bad input is named, and nothing is saved" with scenarios {
     expect plan() == failure(2, `site.json: "outline": needs at least 3 points`)
     scenarios.remove_file("site.json")
     expect plan() == failure(2, "site.json: no such file or folder")
-    expect read_file("trunks.csv") is none
+    expect read_file("trunks.csv") is none and read_file("plan.svg") is none
   })
 }
 
 test "an input is never overwritten" with scenarios {
   with_tool(() => {
     for input in ["site.json", "species.csv"] {
-      expect run_command("site.json species.csv --csv ./{input}")
-        == failure(2, "saving ./{input} would overwrite {input}")
+      for outputs in ["--svg a --csv ./{input}", "--svg ./{input} --csv a"] {
+        expect run_command("site.json species.csv {outputs}")
+          == failure(2, "saving ./{input} would overwrite {input}")
+      }
     }
 
     expect saved("site.json") == site_json and saved("species.csv") == species_csv
   })
 }
 
+test "the CSV never replaces the drawing" with scenarios {
+  with_tool(() => {
+    // The file is new the first time, and exists the second.
+    for _ in 0..2 {
+      expect run_command("site.json species.csv --svg a --csv ./a")
+        == failure(2, "saving ./a would overwrite a")
+      expect saved("a").starts_with("<svg")
+    }
+  })
+}
+
 test "a file that can't be saved is reported" with scenarios {
   with_tool(() => {
-    expect run_command("site.json species.csv --csv missing/trunks.csv")
+    expect run_command("site.json species.csv --svg plan.svg --csv missing/trunks.csv")
       == failure(3, "missing/trunks.csv: no such file or folder")
   })
 }

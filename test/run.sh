@@ -20,12 +20,12 @@ expect_text() {
 }
 
 cp "$examples/park.json" "$examples/species.csv" .
-expect_exit 0 "$PROGRAM" park.json species.csv --csv trunks.csv
+expect_exit 0 "$PROGRAM" park.json species.csv --svg plan.svg --csv trunks.csv
 expect_text out 'Silver birch'
 expect_text trunks.csv ',Silver birch'
 
 ln -s species.csv link.csv
-expect_exit 2 "$PROGRAM" park.json species.csv --csv link.csv
+expect_exit 2 "$PROGRAM" park.json species.csv --svg plan.svg --csv link.csv
 cmp species.csv "$examples/species.csv"
 
 expect_exit 0 "$PROGRAM" --help

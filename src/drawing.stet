@@ -1,0 +1,123 @@
+// The plan as SVG. The map is drawn in metres with north up, and then scaled to fit the page.
+import markup
+import ./crowns
+import ./geometry { Bounds, Point }
+import ./metres
+import ./site { Exclusion, Kind, Site }
+import ./species { Species }
+import ./stand { Trunk }
+
+// These are in pixels.
+const map_size = 1100.0
+const page_margin = 30.0
+
+const ink: Literal = "#33392b"
+
+table fill_of(kind: Kind) -> Literal {
+  :pond     => "#9cc7dc"
+  :path     => "#ecc98f"
+  :building => "#a89c94"
+  :other    => "#d9d6cb"
+}
+
+// Where the map goes on the page. `scale` is in pixels per metre, and the rest are in pixels.
+data Frame { scale: F64, left: F64, top: F64, width: F64, height: F64 }
+
+// Leaves room for crowns that hang over the outline.
+fn Frame.new(site: Site, all: [Species]) -> Frame {
+  bounds = Bounds.around(site.outline)
+  overhang = 0.6 * F64(all.map(row => row.crown).max() else panic("there's at least one species"))
+  width = F64(bounds.width()) + 2.0 * overhang
+  height = F64(bounds.height()) + 2.0 * overhang
+  per_millimetre = map_size / max(width, height)
+  Frame {
+    scale: 1000.0 * per_millimetre,
+    left: page_margin + (overhang - F64(bounds.low.x)) * per_millimetre,
+    top: page_margin + (overhang + F64(bounds.high.y)) * per_millimetre,
+    width: width * per_millimetre,
+    height: height * per_millimetre,
+  }
+}
+
+fn Frame.in_metres(self, pixels: F64) -> Text { (pixels / @scale).to_fixed(5) }
+
+fn px(pixels: F64) -> Text { pixels.to_fixed(2).without_trailing_zeros() }
+fn x_of(point: Point) -> Text { metres.short(point.x) }
+fn y_of(point: Point) -> Text { metres.short(-point.y) }
+fn points(corners: [Point]) -> Text { corners.map(p => "{x_of(p)},{y_of(p)}").join(" ") }
+
+fn exclusion_shape(exclusion: Exclusion) -> Html {
+  fill = fill_of(exclusion.kind)
+  match exclusion.shape {
+    :polygon(corners) => "<polygon points='{points(corners)}' fill='{fill}'/>\n"
+    :circle(centre, radius) =>
+      "<circle cx='{x_of(centre)}' cy='{y_of(centre)}' r='{metres.short(radius)}' fill='{fill}'/>\n"
+    :path(route, half_width) => "<polyline points='{points(route)}' fill='none' stroke='{fill}' stroke-width='{metres.short(2 * half_width)}'/>\n"
+  }
+}
+
+fn crown_symbols(all: [Species]) -> List<Html> {
+  var symbols = List<Html>()
+  for row, species in all {
+    for variant in 0..crowns.variants {
+      symbols.push("<g id='crown-{row}-{variant}'>{crowns.symbol(species, variant)}</g>\n")
+    }
+  }
+
+  symbols
+}
+
+// Wider crowns are taken to be taller, so they're drawn over the others.
+fn canopy(all: [Species], trunks: [Trunk]) -> Html {
+  var drawn: Html = ""
+  for index, trunk in trunks.sorted_by(trunk => all[trunk.species].crown) {
+    (x, y) = (x_of(trunk.position), y_of(trunk.position))
+    drawn.add("<use href='#crown-{trunk.species}-{index % crowns.variants}' x='{x}' y='{y}'/>\n")
+  }
+
+  drawn
+}
+
+// These go over every crown, so that no planting position is hidden.
+fn trunk_dots(all: [Species], trunks: [Trunk]) -> Html {
+  var drawn: Html = ""
+  for trunk in trunks {
+    radius = metres.short(min(all[trunk.species].crown / 24, trunk.spacing / 6) + 1)
+    drawn.add("<circle cx='{x_of(trunk.position)}' cy='{y_of(trunk.position)}' r='{radius}'/>\n")
+  }
+
+  drawn
+}
+
+// The exclusions are drawn again over the canopy, faintly, so that a path can be followed under it.
+fn map(site: Site, all: [Species], trunks: [Trunk], frame: Frame) -> Html {
+  outline = points(site.outline)
+  exclusions = site.exclusions.map(exclusion => exclusion_shape(exclusion))
+  """
+    <g transform="translate({px(frame.left)} {px(frame.top)}) scale({frame.scale})" fill-rule="evenodd" stroke-linecap="round" stroke-linejoin="round">
+    <clipPath id="site"><polygon points="{outline}" clip-rule="evenodd"/></clipPath>
+    <polygon id="ground" points="{outline}" fill="#e3e9cb"/>
+    <g id="exclusions" clip-path="url(#site)">{exclusions}</g>
+    <g id="crowns">{canopy(all, trunks)}</g>
+    <use href="#exclusions" opacity="0.55"/>
+    <g id="trunks" fill="#33261a">{trunk_dots(all, trunks)}</g>
+    <polygon id="outline" points="{outline}" fill="none" stroke="{ink}" stroke-width="{frame.in_metres(1.2)}" stroke-dasharray="{frame.in_metres(9.0)} {frame.in_metres(5.0)}"/>
+    </g>
+    """
+}
+
+pub fn svg(site: Site, all: [Species], trunks: [Trunk]) -> Text {
+  frame = Frame(site, all)
+  width = px(frame.width + 2.0 * page_margin)
+  height = px(frame.height + 2.0 * page_margin)
+  page: Html = """
+    <svg xmlns="http://www.w3.org/2000/svg" width="{width}" height="{height}" viewBox="0 0 {width} {height}">
+    <title>Planting plan</title>
+    <defs>{crown_symbols(all)}</defs>
+    <rect width="100%" height="100%" fill="#faf8f1"/>
+    {map(site, all, trunks, frame)}
+    </svg>
+
+    """
+  page.xml()
+}

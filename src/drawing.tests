@@ -1,0 +1,39 @@
+import colors
+import ./geometry { Coordinate }
+
+fn at(x: Coordinate, y: Coordinate) -> Point { Point { x: x * 1000, y: y * 1000 } }
+
+fn tree(name: Str, crown: geometry.Length) -> Species {
+  Species { name, spacing: 1000, density: 1.0, crown, color: colors.rgb(0, 128, 0) }
+}
+
+fn field() -> Site {
+  Site {
+    outline: [at(0, 0), at(98, 0), at(98, 43)],
+    exclusions: [
+      Exclusion { kind: :pond, shape: :circle(at(50, 9), 2500) },
+      Exclusion { kind: :path, shape: :path([at(60, 0), at(70, 20)], 750) },
+    ],
+  }
+}
+
+fn trunk_at(position: Point, row: Size) -> Trunk {
+  Trunk { position, species: row, spacing: 1000, gap: 1000 }
+}
+
+test "the frame fits the site and its overhanging crowns" {
+  expect Frame(field(), [tree("Oak", 10_000)])
+    == Frame { scale: 10.0, left: 90.0, top: 520.0, width: 1100.0, height: 550.0 }
+}
+
+test "north is up, and wide crowns are on top" {
+  trunks = [trunk_at(at(90, 30), 0), trunk_at(at(20, 2), 1)]
+  expect canopy([tree("Oak", 10_000), tree("Hazel", 3000)], trunks).text()
+    == "<use href='#crown-1-0' x='20' y='-2'/>\n<use href='#crown-0-1' x='90' y='-30'/>\n"
+}
+
+test "exclusions are drawn to scale" {
+  drawn = svg(field(), [tree("Oak", 10_000)], [])
+  expect drawn.contains("<circle cx='50' cy='-9' r='2.5'")
+  expect drawn.contains("points='60,0 70,-20'") and drawn.contains("stroke-width='1.5'")
+}
