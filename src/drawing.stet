@@ -1,8 +1,10 @@
 // The plan as SVG. The map is drawn in metres with north up, and then scaled to fit the page.
 import markup
+import unicode
 import ./crowns
 import ./geometry { Bounds, Point }
 import ./metres
+import ./schedule
 import ./site { Exclusion, Kind, Site }
 import ./species { Species }
 import ./stand { Trunk }
@@ -10,6 +12,8 @@ import ./stand { Trunk }
 // These are in pixels.
 const map_size = 1100.0
 const page_margin = 30.0
+const legend_row_height = 46.0
+const footer_height = 40.0
 
 const ink: Literal = "#33392b"
 
@@ -106,16 +110,76 @@ fn map(site: Site, all: [Species], trunks: [Trunk], frame: Frame) -> Html {
     """
 }
 
+// The crowns here are all one size, since a shrub's could be too small to see at the map's scale.
+fn legend(all: [Species], trunks: [Trunk]) -> Html {
+  total = trunks.size.with_noun("trunk", "trunks")
+  var drawn: Html = """
+    <text y="22" font-size="22">Planting plan</text>
+    <text y="44">{total}</text>
+
+    """
+  for row, count in schedule.counts(all.size, trunks) {
+    species = all[row]
+    details = "{count.with_commas()} · spacing {metres.short(species.spacing)} m · crown {metres.short(species.crown)} m"
+    drawn.add("""
+      <g transform="translate(16 {px(legend_row_height * F64(row + 2))})">
+      <use href="#crown-{row}-0" transform="scale({32_000.0 / F64(species.crown)})"/>
+      <text x="28" y="-3" font-size="15" font-weight="bold">{species.name}</text>
+      <text x="28" y="14">{details}</text>
+      </g>
+
+      """)
+  }
+
+  drawn
+}
+
+// A guess that's wide enough for the longest name, since the viewer chooses the font.
+fn legend_width(all: [Species]) -> F64 {
+  longest =
+    all.map(row => unicode.display_width(row.name)).max() else panic("there's at least one species")
+  max(300.0, 50.0 + 10.0 * F64(longest))
+}
+
+// The longest length of 1, 2 or 5 times a power of ten that's within the limit, in millimetres.
+fn round_length(limit: F64) -> Int {
+  var power = 1
+  while F64(10 * power) <= limit { power *= 10 }
+  if F64(5 * power) <= limit {
+    5 * power
+  } else if F64(2 * power) <= limit {
+    2 * power
+  } else {
+    power
+  }
+}
+
+fn north_arrow_and_scale_bar(frame: Frame) -> Html {
+  length = round_length(200.0 * 1000.0 / frame.scale)
+  pixels = F64(length) / 1000.0 * frame.scale
+  """
+    <polygon points="7,-20 14,4 7,-2 0,4"/>
+    <text x="18" y="4">N</text>
+    <rect id="scale-bar" x="60" y="-3" width="{px(pixels)}" height="6" fill="none" stroke="{ink}"/>
+    <rect x="60" y="-3" width="{px(pixels / 2.0)}" height="6"/>
+    <text x="{px(68.0 + pixels)}" y="4">{metres.short(length)} m</text>
+    """
+}
+
 pub fn svg(site: Site, all: [Species], trunks: [Trunk]) -> Text {
   frame = Frame(site, all)
-  width = px(frame.width + 2.0 * page_margin)
-  height = px(frame.height + 2.0 * page_margin)
+  legend_left = frame.width + 2.0 * page_margin
+  footer_top = page_margin + max(frame.height, legend_row_height * F64(all.size + 2))
+  width = px(legend_left + legend_width(all) + page_margin)
+  height = px(footer_top + footer_height + page_margin)
   page: Html = """
-    <svg xmlns="http://www.w3.org/2000/svg" width="{width}" height="{height}" viewBox="0 0 {width} {height}">
+    <svg xmlns="http://www.w3.org/2000/svg" width="{width}" height="{height}" viewBox="0 0 {width} {height}" font-family="sans-serif" font-size="13" fill="{ink}">
     <title>Planting plan</title>
     <defs>{crown_symbols(all)}</defs>
     <rect width="100%" height="100%" fill="#faf8f1"/>
     {map(site, all, trunks, frame)}
+    <g id="legend" transform="translate({px(legend_left)} {px(page_margin)})">{legend(all, trunks)}</g>
+    <g transform="translate({px(page_margin)} {px(footer_top + footer_height)})">{north_arrow_and_scale_bar(frame)}</g>
     </svg>
 
     """

@@ -37,3 +37,18 @@ test "exclusions are drawn to scale" {
   expect drawn.contains("<circle cx='50' cy='-9' r='2.5'")
   expect drawn.contains("points='60,0 70,-20'") and drawn.contains("stroke-width='1.5'")
 }
+
+test "the legend counts each species, and escapes its name" {
+  trunks = [trunk_at(at(90, 30), 0), trunk_at(at(20, 2), 0)]
+  drawn = svg(field(), [tree("Oak <&>", 10_000), tree("Hazel", 3500)], trunks)
+  expect drawn.contains(">2 trunks<") and drawn.contains(">Oak &lt;&amp;&gt;<")
+  expect drawn.contains(">2 · spacing 1 m · crown 10 m<")
+  expect drawn.contains(">0 · spacing 1 m · crown 3.5 m<")
+}
+
+test "the scale bar is a round length at the map's scale" {
+  expect [0.4, 19.9, 20.0, 999.0, 1000.0].map(limit => round_length(limit))
+    == [1, 10, 20, 500, 1000]
+  drawn = svg(field(), [tree("Oak", 10_000)], [])
+  expect drawn.contains(`id="scale-bar" x="60" y="-3" width="200"`) and drawn.contains(">20 m<")
+}
