@@ -105,8 +105,10 @@ fn Design.try_planting(self, edit stand: Stand, position: Point) {
   gap = density.gap(@species[row], @clumps.factor_at(position))
   candidate = Trunk { position, species: row, spacing: @species[row].spacing, gap }
 
-  // The site comes last, since testing it visits every edge.
-  if stand.has_room_for(candidate) and @site.allows(position) { stand.add(candidate) }
+  // The order is for speed. The site's test visits every edge, and the full search is slowest off
+  // the site, where no trunk cuts it short.
+  if stand.is_plainly_crowded(candidate) or not @site.allows(position) { return }
+  if stand.has_room_for(candidate) { stand.add(candidate) }
 }
 
 fn random_point(bounds: Bounds, edit rng: random.Rng) -> Point {

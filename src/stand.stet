@@ -63,13 +63,15 @@ spec fn Stand.is_clear(self, cell: Int, trunk: Trunk) -> Bool {
   }
 }
 
+// Looks only in the trunk's own cell, which is enough to refuse most candidates.
+pub fn Stand.is_plainly_crowded(self, trunk: Trunk) -> Bool {
+  @is_crowded_in(@grid.cell_at(trunk.position), trunk)
+}
+
 pub fn Stand.has_room_for(self, trunk: Trunk) -> Bool {
   claim if result {
     every other in @trunks { are_spaced(trunk, other) }
   }
-
-  // Most candidates are refused, and nearly always by a trunk that's listed in their own cell.
-  if @is_crowded_in(@grid.cell_at(trunk.position), trunk) { return false }
 
   span = @grid.span(trunk.position, trunk.gap)
   for row in span.first_row..span.last_row + 1 {
@@ -94,7 +96,6 @@ pub fn Stand.has_room_for(self, trunk: Trunk) -> Bool {
 // If two trunks are too close, one of them is within the other's gap, and they share its cell.
 proof fn search_is_enough(stand: Stand, trunk: Trunk, id: Int) {
   require 0 <= id < stand.trunks.size
-  require stand.is_clear(stand.grid.cell_at(trunk.position), trunk)
 
   spec span = stand.grid.span(trunk.position, trunk.gap)
 
@@ -117,7 +118,9 @@ proof fn search_is_enough(stand: Stand, trunk: Trunk, id: Int) {
   } else if not geometry.are_apart(trunk.position, other.position, other.spacing) {
     geometry.close_on_each_axis(trunk.position, other.position, other.spacing)
     span_has_nearby_cell(stand.grid, other.position, other.gap, trunk.position)
+    span_has_nearby_cell(stand.grid, trunk.position, trunk.gap, trunk.position)
     prove lists(stand.cells, stand.grid.cell_at(trunk.position), id)
+    prove stand.is_clear(stand.grid.cell_at(trunk.position), trunk)
   }
 }
 

@@ -21,6 +21,7 @@ test "the grid gives the same answer as looking at every trunk" (
     trunk = trunk_at(each_one.x, each_one.y, each_one.spacing, each_one.gap)
     has_room = stand.has_room_for(trunk)
     expect has_room == not stand.trunks.any(other => trunk.crowds(other))
+    expect not (has_room and stand.is_plainly_crowded(trunk))
     if has_room { stand.add(trunk) }
   }
 }
