@@ -66,42 +66,65 @@ pub fn Design.plant(self) -> List<Trunk> {
     trunk.species == @patches.species_of(@patches.patch_at(trunk.position))
   }
 
-  bounds = Bounds.around(@site.outline)
-  cells = Grid(bounds, @smallest_usual_gap())
-  var stand = Stand(cells), rng = random.new(@seed), grown = 0
-  for _ in 0..max(starts_per_cell * cells.cell_count(), least_starts) {
+  var stand = Stand(@grid_for(1)), rng = random.new(@seed)
+  for least_spacing in tiers(@species) {
     invariant every trunk in stand.trunks { @belongs(trunk) }
 
-    @try_planting(edit stand, random_point(bounds, edit rng))
-    while grown < stand.trunks.size {
-      invariant every trunk in stand.trunks { @belongs(trunk) }
-
-      @grow_around(edit stand, stand.trunks[grown], edit rng)
-      grown += 1
-    }
+    @scatter(edit stand, least_spacing, edit rng)
   }
 
   stand.trunks
 }
 
-fn Design.smallest_usual_gap(self) -> Length {
-  @species.map(row => density.gap(row, 1.0)).min() else panic("there's at least one species")
+// Large trees are planted first, or the shrubs around a small patch could leave them no room.
+// Species whose spacings are within a factor of 2 go together. Returns each tier's least spacing.
+fn tiers(all: SpeciesTable) -> List<Length> {
+  var least_spacings = List<Length>(), tier_top = 0
+  for row in all.sorted_by(row => -row.spacing) {
+    if least_spacings.is_empty() or 2 * row.spacing < tier_top {
+      least_spacings.push(row.spacing)
+      tier_top = row.spacing
+    } else {
+      least_spacings[least_spacings.size - 1] = row.spacing
+    }
+  }
+
+  least_spacings
 }
 
-fn Design.grow_around(self, edit stand: Stand, parent: Trunk, edit rng: random.Rng) {
+// A grid with about one trunk to a cell, for the densest species that has at least that spacing.
+fn Design.grid_for(self, least_spacing: Length) -> Grid {
+  gaps = @species.filter(row => row.spacing >= least_spacing).map(row => density.gap(row, 1.0))
+  Grid(Bounds.around(@site.outline), gaps.min() else panic("every tier has a species"))
+}
+
+// Fills the patches of every species that has at least that spacing.
+fn Design.scatter(self, edit stand: Stand, least_spacing: Length, edit rng: random.Rng) {
   proved require every trunk in stand.trunks { @belongs(trunk) }
   claim every trunk in stand.trunks { @belongs(trunk) }
 
-  for _ in 0..tries_per_trunk {
-    if point_in_ring(parent, edit rng) is some(position) { @try_planting(edit stand, position) }
+  bounds = Bounds.around(@site.outline)
+  var grown = stand.trunks.size
+  for _ in 0..max(starts_per_cell * @grid_for(least_spacing).cell_count(), least_starts) {
+    @try_planting(edit stand, random_point(bounds, edit rng), least_spacing)
+    while grown < stand.trunks.size {
+      for _ in 0..tries_per_trunk {
+        position = point_in_ring(stand.trunks[grown], edit rng) else continue
+        @try_planting(edit stand, position, least_spacing)
+      }
+
+      grown += 1
+    }
   }
 }
 
-fn Design.try_planting(self, edit stand: Stand, position: Point) {
+fn Design.try_planting(self, edit stand: Stand, position: Point, least_spacing: Length) {
   proved require every trunk in stand.trunks { @belongs(trunk) }
   claim every trunk in stand.trunks { @belongs(trunk) }
 
   row = @patches.species_of(@patches.patch_at(position))
+  if @species[row].spacing < least_spacing { return }
+
   gap = density.gap(@species[row], @clumps.factor_at(position))
   candidate = Trunk { position, species: row, spacing: @species[row].spacing, gap }
 

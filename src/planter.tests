@@ -109,3 +109,24 @@ test "a seed always gives the same plan, and another seed doesn't" {
   plans = [1, 1, 2].map(seed => Design(yard(), [tree(2000, 400.0)], style(seed, 0.5)).plant())
   expect plans[0] == plans[1] and plans[0] != plans[2]
 }
+
+test "tiers go from the widest spacing to the narrowest" {
+  expect tiers([tree(800, 1.0), tree(8000, 1.0), tree(3999, 1.0), tree(4000, 1.0)])
+    == [4000, 3999, 800]
+  expect tiers([tree(5, 1.0), tree(5, 1.0)]) == [5]
+}
+
+test "shrubs don't crowd the large trees out of a small garden" {
+  all: SpeciesTable = [tree(800, 6000.0), tree(1500, 2000.0), tree(4000, 300.0), tree(8000, 100.0)]
+  trunks = Design(Site { outline: rectangle(40, 30) }, all, style(each(1..=8), 0.7)).plant()
+  for row in 0..all.size { expect trunks.count(trunk => trunk.species == row) >= 2 }
+}
+
+test "each species of a mix gets about its density, on its share of the ground" {
+  all: SpeciesTable = [tree(1000, 900.0), tree(2500, 300.0)]
+  trunks = Design(Site { outline: rectangle(400, 400) }, all, style(1, 0.7)).plant()
+  for row in 0..all.size {
+    achieved = F64(trunks.count(trunk => trunk.species == row)) / 8.0
+    expect 0.9 < achieved / all[row].density < 1.1
+  }
+}
