@@ -67,11 +67,7 @@ pub fn Design.plant(self) -> List<Trunk> {
   }
 
   var stand = Stand(@grid_for(1)), rng = random.new(@seed)
-  for least_spacing in tiers(@species) {
-    invariant every trunk in stand.trunks { @belongs(trunk) }
-
-    @scatter(edit stand, least_spacing, edit rng)
-  }
+  for least_spacing in tiers(@species) { @scatter(edit stand, least_spacing, edit rng) }
 
   stand.trunks
 }

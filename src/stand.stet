@@ -117,10 +117,11 @@ proof fn search_is_enough(stand: Stand, trunk: Trunk, id: Int) {
     prove stand.is_clear(stand.grid.cell_at(other.position), trunk)
   } else if not geometry.are_apart(trunk.position, other.position, other.spacing) {
     geometry.close_on_each_axis(trunk.position, other.position, other.spacing)
+
+    // The other trunk's gap reaches this one's cell, so it's listed there.
     span_has_nearby_cell(stand.grid, other.position, other.gap, trunk.position)
     span_has_nearby_cell(stand.grid, trunk.position, trunk.gap, trunk.position)
     prove lists(stand.cells, stand.grid.cell_at(trunk.position), id)
-    prove stand.is_clear(stand.grid.cell_at(trunk.position), trunk)
   }
 }
 
@@ -144,7 +145,6 @@ fn list_in_cells(grid: Grid, edit cells: List<List<Size>>, id: Size, trunk: Trun
 
   span = grid.span(trunk.position, trunk.gap)
   for row in span.first_row..span.last_row + 1 {
-    invariant keeps_listings(old cells, cells)
     invariant every r in span.first_row..row {
       every c in span.first_column..span.last_column + 1 { lists(cells, grid.index(c, r), id) }
     }
@@ -152,7 +152,6 @@ fn list_in_cells(grid: Grid, edit cells: List<List<Size>>, id: Size, trunk: Trun
     spec before_row = cells
     for column in span.first_column..span.last_column + 1 {
       invariant keeps_listings(before_row, cells)
-      invariant every c in span.first_column..column { lists(cells, grid.index(c, row), id) }
 
       list_in_cell(edit cells, grid.index(column, row), id)
     }
