@@ -13,3 +13,15 @@
 5. The plan, the CSV and the printed counts all show the same trunks.
 6. The same files and options always give the same plan.
 7. A run never overwrites my site or my species table.
+
+## Other rules
+- Points are rounded to the millimetre, and trunks stay 1 mm clear of every border to make up for it. Spacings, widths and radii may have at most three decimal places.
+- Every point has to be within 1,000 km, on each axis, of the outline's first point. That keeps the arithmetic exact.
+- Only trunks are kept out of exclusions. Crowns may hang over them, and over the outline.
+- A polygon that crosses itself is read by the even-odd rule.
+- Each species gets about the same area of patches. One may get no trunks if the site has too few patches, or no room.
+- Widely spaced species are planted first. Where patches are only a spacing or two wide, they get more than their preferred density, and their smaller neighbours get less.
+- A site with no open ground gives an empty plan, and isn't an error.
+- Species names have to differ by more than case. Unknown columns in the table are ignored, but an unknown name in the site is refused.
+- In the CSV, a name that a spreadsheet would run as a formula gets a `'` before it.
+- The SVG is saved before the CSV, so if the CSV can't be saved, the new SVG stays.
