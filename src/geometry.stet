@@ -1,4 +1,5 @@
 // Exact plane geometry. Everything is in whole millimetres, so no test here has a rounding error.
+part proofs/segments
 
 // 1,000 km. Within this range, the square of any distance fits in an Int.
 pub const max_length = 1_000_000_000
@@ -33,6 +34,40 @@ pub spec fn are_apart(a: Point, b: Point, distance: Int) -> Bool {
   square(a.x - b.x) + square(a.y - b.y) >= square(distance)
 }
 
+// A place on a segment, which is `part / whole` of the way along it. These have no limit, so the
+// places are as close together as you like.
+pub spec data Share { part: Int, whole: Int }
+
+// Whether that place is less than `distance` from `point`. Lengths are scaled by `whole`, which
+// saves dividing by it.
+pub spec fn is_near_at(point: Point, from: Point, to: Point, share: Share, distance: Int) -> Bool {
+  x = share.whole * (from.x - point.x) + share.part * (to.x - from.x)
+  y = share.whole * (from.y - point.y) + share.part * (to.y - from.y)
+  0 <= share.part <= share.whole and square(x) + square(y) < square(share.whole * distance)
+}
+
+pub spec fn segment_comes_within(point: Point, from: Point, to: Point, distance: Int) -> Bool {
+  opaque
+  any share: Share { is_near_at(point, from, to, share, distance) }
+}
+
+pub spec fn line_comes_within(point: Point, points: [Point], distance: Int) -> Bool {
+  any i in 1..points.size {
+    segment_comes_within(point, points[i - 1], points[i], distance)
+  }
+}
+
+// Edge `i` of a polygon runs from this corner to corner `i`.
+pub spec fn corner_before(polygon: Polygon, i: Int) -> Point {
+  polygon[if 0 < i < polygon.size { i - 1 } else { polygon.size - 1 }]
+}
+
+pub spec fn border_comes_within(point: Point, polygon: Polygon, distance: Int) -> Bool {
+  any i, corner in polygon {
+    segment_comes_within(point, corner_before(polygon, i), corner, distance)
+  }
+}
+
 pub proof fn close_on_each_axis(a: Point, b: Point, distance: Length) {
   require not are_apart(a, b, distance)
   claim (a.x - b.x).abs() < distance and (a.y - b.y).abs() < distance
@@ -53,12 +88,16 @@ fn side(point: Point, from: Point, to: Point) -> Int {
 
 // Whether some part of the segment is less than `distance` from `point`.
 pub fn is_near_segment(point: Point, from: Point, to: Point, distance: Length) -> Bool {
+  claim result == segment_comes_within(point, from, to, distance)
+
   // Most segments are far away, and these tests are much cheaper than the exact one.
   if point.y <= min(from.y, to.y) - distance or point.y >= max(from.y, to.y) + distance {
+    proof far_on_an_axis(point, from, to, distance)
     return false
   }
 
   if point.x <= min(from.x, to.x) - distance or point.x >= max(from.x, to.x) + distance {
+    proof far_on_an_axis(point, from, to, distance)
     return false
   }
 
@@ -66,15 +105,25 @@ pub fn is_near_segment(point: Point, from: Point, to: Point, distance: Length) -
   dy = to.y - from.y
   along = dx * (point.x - from.x) + dy * (point.y - from.y)
   length_squared = dx * dx + dy * dy
-  if along <= 0 { return is_closer(point, from, distance) }
-  if along >= length_squared { return is_closer(point, to, distance) }
+  if along <= 0 {
+    proof start_is_nearest(point, from, to, distance)
+    return is_closer(point, from, distance)
+  }
 
+  if along >= length_squared {
+    proof end_is_nearest(point, from, to, distance)
+    return is_closer(point, to, distance)
+  }
+
+  proof foot_is_nearest(point, from, to, distance)
   across = i128(side(point, from, to))
   across * across < i128(distance * distance) * i128(length_squared)
 }
 
 // Whether the line through `points`, which isn't closed, comes within `distance` of `point`.
 pub fn is_near_line(point: Point, points: [Point], distance: Length) -> Bool {
+  claim result == line_comes_within(point, points, distance)
+
   for i in 1..points.size {
     if is_near_segment(point, points[i - 1], points[i], distance) { return true }
   }
@@ -83,6 +132,8 @@ pub fn is_near_line(point: Point, points: [Point], distance: Length) -> Bool {
 }
 
 pub fn is_near_border(point: Point, polygon: Polygon, distance: Length) -> Bool {
+  claim result == border_comes_within(point, polygon, distance)
+
   is_near_line(point, polygon, distance)
     or is_near_segment(point, polygon[polygon.size - 1], polygon[0], distance)
 }

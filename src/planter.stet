@@ -36,7 +36,7 @@ spec fn Design.belongs(self, trunk: Trunk) -> Bool {
   trunk.species < @species.size
     and trunk.spacing == @species[trunk.species].spacing
     and trunk.species == @patches.species_of(@patches.patch_at(trunk.position))
-    and @site.allows(trunk.position)
+    and @site.is_open_at(trunk.position)
 }
 
 pub fn Design.plant(self) -> List<Trunk> {
@@ -56,10 +56,7 @@ pub fn Design.plant(self) -> List<Trunk> {
   }
 
   // Rule 2.
-  claim every trunk in result { geometry.is_inside(trunk.position, @site.outline) }
-  claim every trunk in result {
-    every exclusion in @site.exclusions { not exclusion.shape.covers(trunk.position) }
-  }
+  claim every trunk in result { @site.is_open_at(trunk.position) }
 
   // Rule 3.
   claim every trunk in result {

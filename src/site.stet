@@ -20,8 +20,28 @@ pub data Site { origin: (Int, Int) = (0, 0), outline: Polygon, exclusions: List<
 // the right side of the border that the user gave, and not just of the rounded one.
 const margin = 1
 
+// Outside the shape, and at least 1 mm from it. The specs here don't name `margin`, so that a
+// change to it has to answer to them.
+pub spec fn Shape.is_clear_of(self, point: Point) -> Bool {
+  match self {
+    :polygon(polygon) =>
+      not geometry.is_inside(point, polygon) and not geometry.border_comes_within(point, polygon, 1)
+    :circle(centre, radius) => geometry.are_apart(point, centre, radius + 1)
+    :path(route, half_width) => not geometry.line_comes_within(point, route, half_width + 1)
+  }
+}
+
+// Rule 2.
+pub spec fn Site.is_open_at(self, point: Point) -> Bool {
+  geometry.is_inside(point, @outline)
+    and not geometry.border_comes_within(point, @outline, 1)
+    and every exclusion in @exclusions { exclusion.shape.is_clear_of(point) }
+}
+
 // Includes the margin.
 pub fn Shape.covers(self, point: Point) -> Bool {
+  claim result == not @is_clear_of(point)
+
   match self {
     :polygon(polygon) =>
       geometry.is_inside(point, polygon) or geometry.is_near_border(point, polygon, margin)
@@ -31,10 +51,7 @@ pub fn Shape.covers(self, point: Point) -> Bool {
 }
 
 pub fn Site.allows(self, point: Point) -> Bool {
-  claim if result { geometry.is_inside(point, @outline) }
-  claim if result {
-    every exclusion in @exclusions { not exclusion.shape.covers(point) }
-  }
+  claim result == @is_open_at(point)
 
   geometry.is_inside(point, @outline)
     and not geometry.is_near_border(point, @outline, margin)
