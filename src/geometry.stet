@@ -1,5 +1,5 @@
 // Exact plane geometry. Everything is in whole millimetres, so no test here has a rounding error.
-part proofs/segments
+part proofs/segments, proofs/polygons
 
 // 1,000 km. Within this range, the square of any distance fits in an Int.
 pub const max_length = 1_000_000_000
@@ -38,11 +38,16 @@ pub spec fn are_apart(a: Point, b: Point, distance: Int) -> Bool {
 // places are as close together as you like.
 pub spec data Share { part: Int, whole: Int }
 
-// Whether that place is less than `distance` from `point`. Lengths are scaled by `whole`, which
-// saves dividing by it.
+// How far that place is from `at` on one axis. It's multiplied by `whole`, to keep it a whole
+// number.
+pub spec fn offset_at(at: Int, start: Int, end: Int, share: Share) -> Int {
+  share.whole * (start - at) + share.part * (end - start)
+}
+
+// Whether that place is less than `distance` from `point`.
 pub spec fn is_near_at(point: Point, from: Point, to: Point, share: Share, distance: Int) -> Bool {
-  x = share.whole * (from.x - point.x) + share.part * (to.x - from.x)
-  y = share.whole * (from.y - point.y) + share.part * (to.y - from.y)
+  x = offset_at(point.x, from.x, to.x, share)
+  y = offset_at(point.y, from.y, to.y, share)
   0 <= share.part <= share.whole and square(x) + square(y) < square(share.whole * distance)
 }
 
@@ -66,6 +71,27 @@ pub spec fn border_comes_within(point: Point, polygon: Polygon, distance: Int) -
   any i, corner in polygon {
     segment_comes_within(point, corner_before(polygon, i), corner, distance)
   }
+}
+
+// Whether the edge crosses the point's row at a place that's east of the point. A corner that's on
+// the row counts as south of it.
+pub spec fn passes_east_of(point: Point, from: Point, to: Point) -> Bool {
+  share = Share { part: (point.y - from.y).abs(), whole: (to.y - from.y).abs() }
+  (from.y > point.y) != (to.y > point.y) and offset_at(point.x, from.x, to.x, share) > 0
+}
+
+// How many of the first `edges` edges do.
+pub spec fn crossings(point: Point, polygon: Polygon, edges: Int) -> Int {
+  claim result >= 0
+
+  if not (0 < edges <= polygon.size) { return 0 }
+  crosses = passes_east_of(point, corner_before(polygon, edges - 1), polygon[edges - 1])
+  crossings(point, polygon, edges - 1) + if crosses { 1 } else { 0 }
+}
+
+// The even-odd rule. proofs/polygons.stet shows that it has the properties that "inside" should.
+pub spec fn encloses(polygon: Polygon, point: Point) -> Bool {
+  crossings(point, polygon, polygon.size) % 2 == 1
 }
 
 pub proof fn close_on_each_axis(a: Point, b: Point, distance: Length) {
@@ -141,6 +167,8 @@ pub fn is_near_border(point: Point, polygon: Polygon, distance: Length) -> Bool 
 // Whether a ray going east from `point` crosses the edge. An edge includes only its southern end,
 // so a ray that passes through a corner is counted correctly.
 fn ray_crosses(point: Point, from: Point, to: Point) -> Bool {
+  claim result == passes_east_of(point, from, to)
+
   if from.y <= point.y < to.y { return side(point, from, to) > 0 }
   if to.y <= point.y < from.y { return side(point, from, to) < 0 }
   false
@@ -148,8 +176,12 @@ fn ray_crosses(point: Point, from: Point, to: Point) -> Bool {
 
 // Uses the even-odd rule. A point that's exactly on the border may get either answer.
 pub fn is_inside(point: Point, polygon: Polygon) -> Bool {
+  claim result == encloses(polygon, point)
+
   var is_odd = ray_crosses(point, polygon[polygon.size - 1], polygon[0])
   for i in 1..polygon.size {
+    invariant is_odd == (crossings(point, polygon, i) % 2 == 1)
+
     if ray_crosses(point, polygon[i - 1], polygon[i]) { is_odd = not is_odd }
   }
 

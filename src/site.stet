@@ -25,7 +25,7 @@ const margin = 1
 pub spec fn Shape.is_clear_of(self, point: Point) -> Bool {
   match self {
     :polygon(polygon) =>
-      not geometry.is_inside(point, polygon) and not geometry.border_comes_within(point, polygon, 1)
+      not geometry.encloses(polygon, point) and not geometry.border_comes_within(point, polygon, 1)
     :circle(centre, radius) => geometry.are_apart(point, centre, radius + 1)
     :path(route, half_width) => not geometry.line_comes_within(point, route, half_width + 1)
   }
@@ -33,7 +33,7 @@ pub spec fn Shape.is_clear_of(self, point: Point) -> Bool {
 
 // Rule 2.
 pub spec fn Site.is_open_at(self, point: Point) -> Bool {
-  geometry.is_inside(point, @outline)
+  geometry.encloses(@outline, point)
     and not geometry.border_comes_within(point, @outline, 1)
     and every exclusion in @exclusions { exclusion.shape.is_clear_of(point) }
 }

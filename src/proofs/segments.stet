@@ -5,7 +5,7 @@ proof fn square_is_nonnegative(n: Int) { claim square(n) >= 0 }
 
 // Each place on a segment is a mean of its ends, so it's as far along an axis as the nearer end.
 proof fn mean_is_as_far(at: Int, start: Int, end: Int, share: Share, distance: Int) {
-  spec offset = share.whole * (start - at) + share.part * (end - start)
+  spec offset = offset_at(at, start, end, share)
 
   require 0 <= share.part <= share.whole, distance >= 0
 

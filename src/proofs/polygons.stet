@@ -1,0 +1,192 @@
+// `encloses` counts crossings just as the code does, so the two could share a mistake, most likely
+// where a ray meets a corner. These say what "inside" has to mean, without mentioning a ray.
+part of geometry
+
+// A point that's beyond all of the corners, in any of the four directions, is outside.
+pub proof fn beyond_the_corners_is_outside(polygon: Polygon, point: Point) {
+  require (every corner in polygon { corner.x < point.x })
+    or (every corner in polygon { corner.x > point.x })
+    or (every corner in polygon { corner.y < point.y })
+    or (every corner in polygon { corner.y > point.y })
+  claim not encloses(polygon, point)
+
+  if every corner in polygon { corner.x > point.x } {
+    crossings_from_the_west(polygon, point, polygon.size)
+  } else {
+    no_crossings(polygon, point, polygon.size)
+  }
+}
+
+// There's no way in or out that doesn't meet the border.
+pub proof fn neighbours_are_on_the_same_side(polygon: Polygon, a: Point, b: Point) {
+  require (a.x - b.x).abs() + (a.y - b.y).abs() == 1
+  require not border_comes_within(a, polygon, 1), not border_comes_within(b, polygon, 1)
+  claim encloses(polygon, a) == encloses(polygon, b)
+
+  if a.x < b.x or a.y < b.y {
+    crossings_after_a_step(polygon, a, b, polygon.size)
+  } else {
+    crossings_after_a_step(polygon, b, a, polygon.size)
+  }
+}
+
+proof fn crossing_is_between_the_ends(point: Point, from: Point, to: Point) {
+  claim if from.x < point.x and to.x < point.x { not passes_east_of(point, from, to) }
+  claim if from.x > point.x and to.x > point.x {
+    passes_east_of(point, from, to) == ((from.y > point.y) != (to.y > point.y))
+  }
+
+  part = (point.y - from.y).abs()
+  whole = (to.y - from.y).abs()
+  if (from.y > point.y) != (to.y > point.y) {
+    scaling_keeps_order(point.x, from.x, whole - part)
+    scaling_keeps_order(point.x, to.x, part)
+  }
+}
+
+proof fn no_crossings(polygon: Polygon, point: Point, edges: Int) {
+  require 0 <= edges <= polygon.size
+  require (every corner in polygon { corner.x < point.x })
+    or (every corner in polygon { corner.y < point.y })
+    or (every corner in polygon { corner.y > point.y })
+  claim crossings(point, polygon, edges) == 0
+
+  if edges > 0 {
+    no_crossings(polygon, point, edges - 1)
+    crossing_is_between_the_ends(point, corner_before(polygon, edges - 1), polygon[edges - 1])
+  }
+}
+
+// Each crossing takes the border to the other side of the row, and it ends where it began.
+proof fn crossings_from_the_west(polygon: Polygon, point: Point, edges: Int) {
+  require 0 <= edges <= polygon.size, every corner in polygon { corner.x > point.x }
+  claim (crossings(point, polygon, edges) % 2 == 0)
+    == ((corner_before(polygon, 0).y > point.y) == (corner_before(polygon, edges).y > point.y))
+
+  if edges > 0 {
+    crossings_from_the_west(polygon, point, edges - 1)
+    crossing_is_between_the_ends(point, corner_before(polygon, edges - 1), polygon[edges - 1])
+  }
+}
+
+spec fn is_step(a: Point, b: Point) -> Bool {
+  (b.x == a.x + 1 and b.y == a.y) or (b.x == a.x and b.y == a.y + 1)
+}
+
+// Whether the ray passes over the corner as its start moves from `a` to `b`.
+spec fn is_swept(corner: Point, a: Point, b: Point) -> Bool {
+  corner.x > a.x and a.y < corner.y <= b.y
+}
+
+// A swept corner changes the count for both of its edges, so the changes cancel around the polygon.
+proof fn crossings_after_a_step(polygon: Polygon, a: Point, b: Point, edges: Int) {
+  require 0 <= edges <= polygon.size, is_step(a, b)
+  require not border_comes_within(a, polygon, 1), not border_comes_within(b, polygon, 1)
+  claim (crossings(a, polygon, edges) % 2 == crossings(b, polygon, edges) % 2)
+    == (is_swept(corner_before(polygon, 0), a, b) == is_swept(corner_before(polygon, edges), a, b))
+
+  if edges > 0 {
+    crossings_after_a_step(polygon, a, b, edges - 1)
+    edge_after_a_step(a, b, corner_before(polygon, edges - 1), polygon[edges - 1])
+  }
+}
+
+proof fn edge_after_a_step(a: Point, b: Point, from: Point, to: Point) {
+  require is_step(a, b)
+  require not segment_comes_within(a, from, to, 1), not segment_comes_within(b, from, to, 1)
+  claim (passes_east_of(a, from, to) == passes_east_of(b, from, to))
+    == (is_swept(from, a, b) == is_swept(to, a, b))
+
+  (south, north) = if from.y <= to.y { (from, to) } else { (to, from) }
+  either_way_round(a, to, from, 1)
+  either_way_round(b, to, from, 1)
+  passes_on_the_left(a, from, to)
+  passes_on_the_left(b, from, to)
+  if south.y <= a.y < north.y {
+    step_stays_on_one_side(a, b, south, north)
+    if north.y == b.y { side_at_an_end(b, south, north) }
+  } else if south.y == b.y and b.y < north.y {
+    side_at_an_end(b, south, north)
+  } else if south.y == b.y and north.y == b.y and (from.x > b.x) != (to.x > b.x) {
+    far_along_the_column(b, from, to)
+    prove leftness(b, from, to) == 0
+  }
+}
+
+spec fn leftness(point: Point, from: Point, to: Point) -> Int {
+  (to.x - from.x) * (point.y - from.y) - (to.y - from.y) * (point.x - from.x)
+}
+
+proof fn passes_on_the_left(point: Point, from: Point, to: Point) {
+  claim passes_east_of(point, from, to)
+    == ((from.y <= point.y < to.y and leftness(point, from, to) > 0)
+      or (to.y <= point.y < from.y and leftness(point, to, from) > 0))
+}
+
+proof fn side_at_an_end(point: Point, south: Point, north: Point) {
+  require south.y < north.y
+  claim if point.y == south.y { (leftness(point, south, north) > 0) == (south.x > point.x) }
+  claim if point.y == north.y { (leftness(point, south, north) > 0) == (north.x > point.x) }
+
+  scaling_keeps_order(point.x, south.x, north.y - south.y)
+  scaling_keeps_order(point.x, north.x, north.y - south.y)
+}
+
+proof fn step_stays_on_one_side(a: Point, b: Point, south: Point, north: Point) {
+  require is_step(a, b), south.y <= a.y < north.y
+  require not segment_comes_within(a, south, north, 1), not segment_comes_within(b, south, north, 1)
+  claim (leftness(a, south, north) > 0) == (leftness(b, south, north) > 0)
+
+  far_along_the_row(a, south, north)
+  far_along_the_row(b, south, north)
+  if a.y == b.y {
+    prove leftness(b, south, north) == leftness(a, south, north) - (north.y - south.y)
+  } else {
+    prove leftness(b, south, north) == leftness(a, south, north) + (north.x - south.x)
+    if min(south.x, north.x) <= a.x <= max(south.x, north.x) {
+      far_along_the_column(a, south, north)
+      far_along_the_column(b, south, north)
+    } else {
+      beside_the_edge(a, south, north)
+      beside_the_edge(b, south, north)
+    }
+  }
+}
+
+proof fn beside_the_edge(point: Point, south: Point, north: Point) {
+  require south.y <= point.y <= north.y, south.y < north.y
+  claim if point.x < min(south.x, north.x) { leftness(point, south, north) > 0 }
+  claim if point.x > max(south.x, north.x) { leftness(point, south, north) < 0 }
+
+  scaling_keeps_order(point.x, south.x, north.y - point.y)
+  scaling_keeps_order(point.x, north.x, point.y - south.y)
+}
+
+proof fn far_along_the_row(point: Point, south: Point, north: Point) {
+  require south.y <= point.y <= north.y, not segment_comes_within(point, south, north, 1)
+  claim leftness(point, south, north).abs() >= north.y - south.y
+
+  share = Share { part: point.y - south.y, whole: north.y - south.y }
+  prove offset_at(point.y, south.y, north.y, share) == 0
+  prove offset_at(point.x, south.x, north.x, share) == leftness(point, south, north)
+  prove not is_near_at(point, south, north, share, 1)
+  smaller_has_smaller_square(leftness(point, south, north), share.whole)
+}
+
+proof fn far_along_the_column(point: Point, from: Point, to: Point) {
+  require min(from.x, to.x) <= point.x <= max(from.x, to.x)
+  require not segment_comes_within(point, from, to, 1)
+  claim leftness(point, from, to).abs() >= (to.x - from.x).abs()
+
+  share = Share { part: (point.x - from.x).abs(), whole: (to.x - from.x).abs() }
+  prove offset_at(point.x, from.x, to.x, share) == 0
+  prove offset_at(point.y, from.y, to.y, share).abs() == leftness(point, from, to).abs()
+  prove not is_near_at(point, from, to, share, 1)
+  smaller_has_smaller_square(offset_at(point.y, from.y, to.y, share), share.whole)
+}
+
+proof fn smaller_has_smaller_square(n: Int, limit: Int) {
+  claim if n.abs() < limit { square(n) < square(limit) }
+
+  product_grows(n.abs(), n.abs(), limit - 1, limit - 1)
+}
