@@ -40,9 +40,29 @@ fn default_color(index: Size) -> Color {
   colors.oklab(0.55 + 0.1 * F64(index % 3), 0.09 * hue.cos(), 0.09 * hue.sin())
 }
 
+// A Metres has three decimal places, so its units are millimetres.
+spec fn Row.describes(self, species: Species) -> Bool {
+  species.name == unicode.trim(@name)
+    and species.spacing == @spacing.units
+    and identical(species.density, @density)
+    and species.crown == (@crown else @spacing).units
+}
+
 pub fn parse(text: Str) -> SpeciesTable {
-  options = csv.RecordOptions { allow_missing: ["crown", "color"], trim_cells: true }
-  rows = csv.decode<Row>(text, ',', options) catch e { fail Invalid { message: "{e}" } }
+  claim if succeeds {
+    read_rows(text) returns rows
+      and result.size == rows.size
+      and every i, row in rows { row.describes(result[i]) }
+  }
+
+  // A name in the CSV or the counts can only mean one row.
+  claim if succeeds {
+    every i, a in result {
+      every b in result[..i] { unicode.name_key(a.name) != unicode.name_key(b.name) }
+    }
+  }
+
+  rows = read_rows(text)
   var all = List<Species>(), names = Set<Text>()
   for index, row in rows {
     name = unicode.trim(row.name)
@@ -58,4 +78,9 @@ pub fn parse(text: Str) -> SpeciesTable {
 
   if all.is_empty() { fail Invalid { message: "there are no species" } }
   all
+}
+
+fn read_rows(text: Str) -> List<Row> {
+  options = csv.RecordOptions { allow_missing: ["crown", "color"], trim_cells: true }
+  csv.decode<Row>(text, ',', options) catch e { fail Invalid { message: "{e}" } }
 }
