@@ -9,7 +9,11 @@ pub fn to_length(metres: Metres) -> Length { metres.units }
 type Signed = Decimal(3)
 
 // Always has three decimal places.
-pub fn exact(millimetres: Int) -> Text { Signed.units(millimetres).text() }
+pub fn exact(millimetres: Int) -> Text {
+  claim result == fixed_point_text(millimetres, 3)
+
+  Signed.units(millimetres).text()
+}
 
 pub fn short(millimetres: Int) -> Text { exact(millimetres).without_trailing_zeros() }
 

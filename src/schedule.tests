@@ -20,6 +20,18 @@ test "the CSV has exact positions in the user's coordinates, and safe names" {
   ]
 }
 
+// The proof allows for a ' in any cell, but one in a coordinate would stop a program reading it.
+test "a coordinate reads back as a plain number" (east: i32, north: i32, position: Point) {
+  origin = (Int(east) * 400, Int(north) * 400)
+  site = Site { origin, outline: [position, position, position] }
+  [_, [x, y, _]] = csv.rows(
+    trunk_csv(site, [named("=A1")], [trunk_at(position.x, position.y, 0)]),
+    ',',
+  ) else panic("one trunk")
+  expect x.to_float() == F64(origin.0 + position.x) / 1000.0
+  expect y.to_float() == F64(origin.1 + position.y) / 1000.0
+}
+
 test "every species is counted, even one with no trunks" {
   trunks = [trunk_at(0, 0, 2), trunk_at(5, 0, 0), trunk_at(9, 0, 2)]
   expect count_table([named("Oak"), named("Yew"), named("Silver birch")], trunks) == """
