@@ -10,6 +10,10 @@ import ./planter { Design, Style }
 import ./schedule
 import ./site_file
 import ./species { Species }
+import ./stand { Trunk }
+
+// Rule 7. `run` says what may be saved and where, and this leaves no other way to change a file.
+claim never uses files except [run]
 
 // Plans a woodland with natural clumps and patches of species.
 data Options {
@@ -47,6 +51,19 @@ fn read_input(path: Path) -> Text {
 }
 
 fn read_design(site_path: Path, species_path: Path, style: Style) -> Design {
+  // Rule 6. A claim can only call code whose result depends on its arguments alone.
+  claim if succeeds {
+    any io.read_text(first, _) returned site_text {
+      any io.read_text(second, _) returned species_text {
+        first == site_path
+          and second == species_path
+          and site_file.parse(site_text) returns site
+          and species.parse(species_text) returns all
+          and identical(result, Design(site, all, style))
+      }
+    }
+  }
+
   site = site_file.parse(read_input(site_path)) catch site_file.Invalid(e) {
     fail Failure.bad_input("{site_path}: {e.message}")
   }
@@ -66,6 +83,8 @@ fn refuse_to_overwrite(output: Path, input: Path) {
 }
 
 fn save(path: Path, text: Str) {
+  claim if succeeds { io.save_or_print(path, _) returned _ }
+
   io.save_or_print(path, add => add(text)) catch e { fail Failure.write_failed(e.unquoted()) }
 }
 
@@ -79,6 +98,29 @@ fn warn_if_too_dense(row: Species) {
 }
 
 fn run(options: Options) {
+  // Rule 7.
+  claim never uses files except [files.read, io.save_or_print]
+  claim before io.save_or_print(out, _) {
+    out is some(path)
+      and io.is_same_file(path, options.site.path()) returned false
+      and io.is_same_file(path, options.species.path()) returned false
+  }
+
+  // Rules 5 and 6. What's saved is the planting of the user's files.
+  claim if succeeds { save_plan returned _ }
+  claim save_plan.calls.size <= 1
+  claim never uses save except [save_plan]
+  claim before save_plan(design, trunks, svg_path, csv_path) {
+    svg_path == options.svg.path()
+      and csv_path == options.csv.path()
+      and trunks == design.plant()
+      and last read_design(site_path, species_path, style) returned read
+      and identical(design, read)
+      and site_path == options.site.path()
+      and species_path == options.species.path()
+      and identical(style, options.style())
+  }
+
   site_path = options.site.path()
   species_path = options.species.path()
   svg_path = options.svg.path()
@@ -92,7 +134,18 @@ fn run(options: Options) {
   refuse_to_overwrite(csv_path, svg_path)
   for row in design.species { warn_if_too_dense(row) }
 
-  trunks = design.plant()
+  save_plan(design, design.plant(), svg_path, csv_path)
+}
+
+fn save_plan(design: Design, trunks: [Trunk], svg_path: Path, csv_path: Path) {
+  // Rule 5.
+  claim save.calls.size <= 2
+  claim if succeeds {
+    save(svg_path, drawing.svg(design.site, design.species, trunks)) returned _
+      and save(csv_path, schedule.trunk_csv(design.site, design.species, trunks)) returned _
+      and io.write_stdout(schedule.count_table(design.species, trunks)) returned _
+  }
+
   save(svg_path, drawing.svg(design.site, design.species, trunks))
 
   // If the file is new, two names for it can only be recognized now that it exists.

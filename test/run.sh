@@ -24,6 +24,17 @@ expect_exit 0 "$PROGRAM" park.json species.csv --svg plan.svg --csv trunks.csv
 expect_text out 'Silver birch'
 expect_text trunks.csv ',Silver birch'
 
+# Another process, in another folder, makes the same plan.
+mkdir again
+(cd again && expect_exit 0 "$PROGRAM" ../park.json ../species.csv --svg plan.svg --csv trunks.csv)
+for file in plan.svg trunks.csv out; do cmp "$file" "again/$file"; done
+
+# The proof of rule 7 relies on is_same_file, so these try it on real links.
+ln park.json hard.json
+expect_exit 2 "$PROGRAM" park.json species.csv --svg hard.json --csv trunks.csv
+ln -s . here
+expect_exit 2 "$PROGRAM" here/park.json species.csv --svg park.json --csv trunks.csv
+cmp park.json "$examples/park.json"
 ln -s species.csv link.csv
 expect_exit 2 "$PROGRAM" park.json species.csv --svg plan.svg --csv link.csv
 cmp species.csv "$examples/species.csv"
