@@ -28,6 +28,8 @@ const survey_steps = 200
 
 // Counts the survey's points that may be planted, for each patch that has any.
 fn Layout.survey(self, site: Site) -> Map<u64, Int> {
+  claim every _, area in result { area >= 1 }
+
   bounds = Bounds.around(site.outline)
   var areas = Map<u64, Int>()
   for row in 0..survey_steps {
@@ -49,10 +51,32 @@ pub type SpeciesCount = Size where it >= 1
 // Gives each patch, largest first, to the species that has the least ground so far. Choosing at
 // random would often leave a species off a small site.
 fn deal(areas: Map<u64, Int>, species_count: SpeciesCount) -> Map<u64, Size> {
+  proved require every _, area in areas { area >= 1 }
+  claim every patch, _ in areas { result.has(patch) }
+  claim every _, species in result { species < species_count }
+
+  // No species is left out while another has two patches.
+  claim if areas.size >= species_count {
+    every species in 0..species_count {
+      any _, dealt_to in result { dealt_to == species }
+    }
+  }
+
   var ground = List.filled(species_count, 0), dealt = Map<u64, Size>()
 
   // Ids are random, so breaking ties by them keeps the survey's rows from showing as stripes.
-  for patch in areas.entry_list().sorted_by(patch => (-patch.value, patch.key)) {
+  order = areas.entry_list().sorted_by(patch => (-patch.value, patch.key))
+  prove every i, a in order {
+    a.value >= 1 and every b in order[..i] { a.key != b.key }
+  }
+
+  for at, patch in order {
+    invariant ground.size == species_count
+    invariant every row, area in ground { area >= 0 and (area > 0) == (row < at) }
+    invariant every row in 0..min(at, species_count) { dealt.get(order[row].key) == row }
+    invariant every done in order[..at] { dealt.has(done.key) }
+    invariant every _, row in dealt { row < species_count }
+
     species = ground.find_min_by(area => area) else panic("there's at least one species")
     ground[species] += patch.value
     dealt[patch.key] = species
@@ -61,7 +85,8 @@ fn deal(areas: Map<u64, Int>, species_count: SpeciesCount) -> Map<u64, Size> {
   dealt
 }
 
-pub type Patches { layout: Layout, species_count: SpeciesCount, dealt: Map<u64, Size> }
+pub type Patches { layout: Layout, pub readonly species_count: SpeciesCount, dealt: Map<u64, Size> }
+  claim every _, species in @dealt { species < @species_count }
 
 pub fn Patches.new(
   site: Site,
@@ -69,6 +94,8 @@ pub fn Patches.new(
   patch_size: Length,
   edit rng: random.Rng,
 ) -> Patches {
+  claim result.species_count == species_count
+
   layout = Layout(patch_size, edit rng)
   Patches { layout, species_count, dealt: deal(layout.survey(site), species_count) }
 }
@@ -78,6 +105,8 @@ pub fn Patches.patch_at(self, position: Point) -> u64 { @layout.patch_at(positio
 
 // The patch's row in the species table. One that the survey missed gets a row by its random id.
 pub fn Patches.species_of(self, patch: u64) -> Size {
+  claim result < @species_count
+
   @dealt.get(patch) else Size(patch % u64(@species_count))
 }
 
