@@ -16,6 +16,15 @@ pub type Polygon = List<Point> where it.size >= 3
 pub data Bounds { low: Point, high: Point } where low.x <= high.x and low.y <= high.y
 
 pub fn Bounds.around(polygon: Polygon) -> Bounds {
+  claim every corner in polygon {
+    result.low.x <= corner.x <= result.high.x and result.low.y <= corner.y <= result.high.y
+  }
+
+  claim polygon.any(corner => corner.x == result.low.x)
+  claim polygon.any(corner => corner.x == result.high.x)
+  claim polygon.any(corner => corner.y == result.low.y)
+  claim polygon.any(corner => corner.y == result.high.y)
+
   var low = polygon[0], high = polygon[0]
   for corner in polygon {
     low = Point { x: min(low.x, corner.x), y: min(low.y, corner.y) }

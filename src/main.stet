@@ -35,6 +35,8 @@ Options is cli.Cli {
 }
 
 fn Options.style(self) -> Style {
+  claim result.patch_size == @patch_size.map(size => size.units)
+
   Style {
     seed: @seed,
     clumping: @clumping,

@@ -1,26 +1,63 @@
 // Divides the site into irregular patches, and assigns a species to each.
 import random
 import extra/perlin
-import ./geometry { Bounds, Length, Point }
+import ./geometry { Bounds, Coordinate, Length, Point }
 import ./site { Site }
 
 // The cells of cellular noise have straight sides. Displacing each position by smooth noise first
 // makes them wander.
-type Layout { cells: perlin.CellularNoise, warp_x: perlin.Noise, warp_y: perlin.Noise, warp: F64 }
+type Layout {
+  patch_size: Length,
+  cells: perlin.CellularNoise,
+  warp_x: perlin.Noise,
+  warp_y: perlin.Noise,
+}
+  claim @cells.grid_spacing == F64(@patch_size)
 
 fn Layout.new(patch_size: Length, edit rng: random.Rng) -> Layout {
+  claim result.patch_size == patch_size
+
   size = F64(patch_size)
   Layout {
+    patch_size,
     cells: perlin.CellularNoise { grid_spacing: size, seed: rng.next() },
     warp_x: perlin.Noise { grid_spacing: 1.2 * size, seed: rng.next(), octaves: 3 },
     warp_y: perlin.Noise { grid_spacing: 1.2 * size, seed: rng.next(), octaves: 3 },
-    warp: 0.3 * size,
+  }
+}
+
+// What the library says of its noise. It has no claim to that effect.
+spec fn is_in_range(noise: perlin.Noise, position: Point) -> Bool {
+  -1.0 <= noise.sample(F64(position.x), F64(position.y)) <= 1.0
+}
+
+// Whether `patch` is the cell of some place that's within a third of a patch's width of the
+// position, on each axis. That rules out one patch for the whole site, and one for each position.
+spec fn Layout.is_cell_near(self, patch: u64, position: Point) -> Bool {
+  if not (is_in_range(@warp_x, position) and is_in_range(@warp_y, position)) { return true }
+  reach = F64(@patch_size) / 3.0
+  any place: (F64, F64) {
+    (place.0 - F64(position.x)).abs() <= reach
+      and (place.1 - F64(position.y)).abs() <= reach
+      and @cells.sample(place.0, place.1).id == patch
   }
 }
 
 fn Layout.patch_at(self, position: Point) -> u64 {
+  claim @is_cell_near(result, position)
+
   (x, y) = (F64(position.x), F64(position.y))
-  @cells.sample(x + @warp * @warp_x.sample(x, y), y + @warp * @warp_y.sample(x, y)).id
+  place = (
+    displace(position.x, @warp_x.sample(x, y), @patch_size),
+    displace(position.y, @warp_y.sample(x, y), @patch_size),
+  )
+  @cells.sample(place.0, place.1).id
+}
+
+fn displace(from: Coordinate, noise: F64, patch_size: Length) -> F64 {
+  claim if -1.0 <= noise <= 1.0 { (result - F64(from)).abs() <= F64(patch_size) / 3.0 }
+
+  F64(from) + 0.3 * F64(patch_size) * noise
 }
 
 // The site is surveyed at this many steps along each side.
@@ -94,14 +131,24 @@ pub fn Patches.new(
   patch_size: Length,
   edit rng: random.Rng,
 ) -> Patches {
-  claim result.species_count == species_count
+  claim result.species_count == species_count and result.patch_size() == patch_size
 
   layout = Layout(patch_size, edit rng)
   Patches { layout, species_count, dealt: deal(layout.survey(site), species_count) }
 }
 
+pub spec fn Patches.patch_size(self) -> Int { @layout.patch_size }
+
+pub spec fn Patches.is_cell_near(self, patch: u64, position: Point) -> Bool {
+  @layout.is_cell_near(patch, position)
+}
+
 // The id of the patch that contains the position.
-pub fn Patches.patch_at(self, position: Point) -> u64 { @layout.patch_at(position) }
+pub fn Patches.patch_at(self, position: Point) -> u64 {
+  claim @is_cell_near(result, position)
+
+  @layout.patch_at(position)
+}
 
 // The patch's row in the species table. One that the survey missed gets a row by its random id.
 pub fn Patches.species_of(self, patch: u64) -> Size {
@@ -112,7 +159,29 @@ pub fn Patches.species_of(self, patch: u64) -> Size {
 
 // Gives a small site a few patches of each species. A large one gets more patches, not huge ones.
 pub fn default_size(site: Site, species_count: SpeciesCount) -> Length {
+  spec longest = max(Bounds.around(site.outline).width(), Bounds.around(site.outline).height())
+
+  // The site is at least two patches long. Below the limit, it's at most three for each species.
+  claim result == 1 or 2 * result <= longest
+  claim result == 100_000 or 3 * species_count * (result + 1) >= longest
+
   bounds = Bounds.around(site.outline)
-  fitted = F64(max(bounds.width(), bounds.height())) / (2.5 * F64(species_count).sqrt())
-  fitted.to_int_clamped(1, 100_000)
+  fit(max(bounds.width(), bounds.height()), species_count)
+}
+
+fn fit(longest: Size, species_count: SpeciesCount) -> Length {
+  proved require longest <= 2 * geometry.max_length
+  claim result == 1 or 2 * result <= longest
+  claim result == 100_000 or 3 * species_count * (result + 1) >= longest
+
+  root = F64(species_count).sqrt()
+  prove 0.99 <= root <= 3.0e8
+  fitted = F64(longest) / (2.5 * root)
+  prove 0.0 <= fitted <= 0.45 * F64(longest) + 0.001
+  prove root <= 1.01 * F64(species_count)
+  prove 2.7 * F64(species_count) * fitted + 0.5 >= F64(longest)
+  size = fitted.to_int_clamped(1, 100_000)
+  prove size == 1 or F64(size) <= fitted
+  prove size == 100_000 or F64(size) + 1.0 >= fitted
+  size
 }

@@ -25,6 +25,8 @@ pub data Design { site: Site, species: SpeciesTable, patches: Patches, clumps: C
 pub fn Design.new(take site: Site, take species: SpeciesTable, style: Style) -> Design {
   claim result.site == old site and identical(result.species, old species)
   claim result.patches.species_count == result.species.size
+  claim result.patches.patch_size()
+    == (style.patch_size else patches.default_size(result.site, result.species.size))
 
   var rng = random.new(style.seed)
   fitted_size = patches.default_size(site, species.size)
