@@ -43,6 +43,37 @@ test "a plan repeats exactly, and each option changes it" with scenarios {
   })
 }
 
+// Of the pairs of saved trunks that are `from` to `to` metres apart, the share that have one
+// species.
+fn share_alike(from: F64, to: F64) -> F64 {
+  trunks = csv.rows(saved("trunks.csv"), ',')[1..]
+    .map(row => (number(row[0]), number(row[1]), copy row[2]))
+  var pairs = 0, alike = 0
+  for i, a in trunks {
+    for b in trunks[..i] {
+      if not (from <= (a.0 - b.0).hypot(a.1 - b.1) < to) { continue }
+      pairs += 1
+      if a.2 == b.2 { alike += 1 }
+    }
+  }
+
+  F64(alike) / F64(pairs)
+}
+
+fn number(cell: Str) -> F64 { cell.to_float() else panic("{cell} isn't a number") }
+
+test "the saved trunks stand in patches of the size that was asked for" with scenarios {
+  with_tool(() => {
+    write_file("species.csv", "name,spacing,density\nOak,0.5,3000\nYew,0.5,3000\nAsh,0.5,3000\n")
+    size = each(8.0, 20.0)
+    expect plan("--patch-size {size} --clumping 0").exit_code == 0
+
+    // A single patch would give 1 for both, and speckle would give a third.
+    expect share_alike(0.0, size / 4.0) > 0.75
+    expect share_alike(size, 2.0 * size) < 0.4
+  })
+}
+
 test "a density that the spacing rules out gets a warning" with scenarios {
   with_tool(() => {
     write_file("species.csv", "name,spacing,density\nOak,10,400\n")

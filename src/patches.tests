@@ -44,3 +44,52 @@ test "neighbouring points nearly always have the same species" {
 test "another seed gives other patches" {
   expect species_map(100_000, 3, 1) != species_map(100_000, 3, 2)
 }
+
+type Step = Int where 1 <= it <= 100_000
+type Corner = Int where -900_000_000 <= it <= 900_000_000
+
+// The proof stops at the noise's cells, so this measures the patches themselves. It looks at a
+// square that's 10 patches wide, with 8 steps to a patch.
+test "patches are about as wide as was asked" (seed: Int, step: Step, west: Corner, south: Corner) {
+  var rng = random.new(seed)
+  layout = Layout(8 * step, edit rng)
+  ids = List.filled_by(6400, i => layout.patch_at(at(west + i % 80 * step, south + i / 80 * step)))
+  by_patch = List.filled_by(6400, i => i).group_by(i => ids[i])
+
+  // There are 100, and parts of those around them.
+  expect 100 <= by_patch.size <= 150
+  for _, places in by_patch {
+    expect spread(places.map(i => i % 80)) < 3 * 8 and spread(places.map(i => i / 80)) < 3 * 8
+  }
+
+  // Squares would have a border at one step in 8, and these wander.
+  var eastward = 0, northward = 0
+  for i in 80..6400 {
+    if i % 80 > 0 and ids[i] != ids[i - 1] { eastward += 1 }
+    if ids[i] != ids[i - 80] { northward += 1 }
+  }
+
+  expect 6400 / 8 < eastward < 6400 / 4 and 6400 / 8 < northward < 6400 / 4
+}
+
+fn spread(values: [Int]) -> Int { (values.max() else 0) - (values.min() else 0) }
+
+test "a patch that the survey missed still has a species, and they vary" {
+  patches = patches_of(square(1000), 3, 1)
+  beyond = List.filled_by(300, i => patches.species_of(patches.patch_at(at(5000 * (i + 1), 0))))
+  for species in 0..3 { expect 70 < beyond.count(found => found == species) < 130 }
+}
+
+test "ground that's excluded isn't part of a species' share" {
+  lake = site.Exclusion { kind: :pond, shape: :polygon([at(0, 0), at(100_000, 0), at(0, 100_000)]) }
+  shore = Site { ..square(100_000), exclusions: [lake] }
+  var rng = random.new(each(1..=4)), ground = [0; 3]
+  patches = Patches(shore, 3, 10_000, edit rng)
+  for x in 0..100 {
+    for y in 100 - x..100 {
+      ground[patches.species_of(patches.patch_at(at(x * 1000 + 500, y * 1000 + 500)))] += 1
+    }
+  }
+
+  expect ground.all(area => 1570 < area < 1730)
+}
