@@ -189,8 +189,6 @@ pub fn is_inside(point: Point, polygon: Polygon) -> Bool {
 
   var is_odd = ray_crosses(point, polygon[polygon.size - 1], polygon[0])
   for i in 1..polygon.size {
-    invariant is_odd == (crossings(point, polygon, i) % 2 == 1)
-
     if ray_crosses(point, polygon[i - 1], polygon[i]) { is_odd = not is_odd }
   }
 

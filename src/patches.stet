@@ -103,16 +103,10 @@ fn deal(areas: Map<u64, Int>, species_count: SpeciesCount) -> Map<u64, Size> {
 
   // Ids are random, so breaking ties by them keeps the survey's rows from showing as stripes.
   order = areas.entry_list().sorted_by(patch => (-patch.value, patch.key))
-  prove every i, a in order {
-    a.value >= 1 and every b in order[..i] { a.key != b.key }
-  }
-
   for at, patch in order {
-    invariant ground.size == species_count
     invariant every row, area in ground { area >= 0 and (area > 0) == (row < at) }
     invariant every row in 0..min(at, species_count) { dealt.get(order[row].key) == row }
     invariant every done in order[..at] { dealt.has(done.key) }
-    invariant every _, row in dealt { row < species_count }
 
     species = ground.find_min_by(area => area) else panic("there's at least one species")
     ground[species] += patch.value

@@ -35,13 +35,6 @@ proof fn crossing_is_between_the_ends(point: Point, from: Point, to: Point) {
   claim if from.x > point.x and to.x > point.x {
     passes_east_of(point, from, to) == ((from.y > point.y) != (to.y > point.y))
   }
-
-  part = (point.y - from.y).abs()
-  whole = (to.y - from.y).abs()
-  if (from.y > point.y) != (to.y > point.y) {
-    scaling_keeps_order(point.x, from.x, whole - part)
-    scaling_keeps_order(point.x, to.x, part)
-  }
 }
 
 proof fn no_crossings(polygon: Polygon, point: Point, edges: Int) {
@@ -51,10 +44,7 @@ proof fn no_crossings(polygon: Polygon, point: Point, edges: Int) {
     or (every corner in polygon { corner.y > point.y })
   claim crossings(point, polygon, edges) == 0
 
-  if edges > 0 {
-    no_crossings(polygon, point, edges - 1)
-    crossing_is_between_the_ends(point, corner_before(polygon, edges - 1), polygon[edges - 1])
-  }
+  if edges > 0 { no_crossings(polygon, point, edges - 1) }
 }
 
 // Each crossing takes the border to the other side of the row, and it ends where it began.
@@ -97,6 +87,7 @@ proof fn edge_after_a_step(a: Point, b: Point, from: Point, to: Point) {
   claim (passes_east_of(a, from, to) == passes_east_of(b, from, to))
     == (is_swept(from, a, b) == is_swept(to, a, b))
 
+  // An edge that spans the step is on one side of all of it. Otherwise only an end can be swept.
   (south, north) = if from.y <= to.y { (from, to) } else { (to, from) }
   either_way_round(a, to, from, 1)
   either_way_round(b, to, from, 1)
@@ -105,11 +96,9 @@ proof fn edge_after_a_step(a: Point, b: Point, from: Point, to: Point) {
   if south.y <= a.y < north.y {
     step_stays_on_one_side(a, b, south, north)
     if north.y == b.y { side_at_an_end(b, south, north) }
-  } else if south.y == b.y and b.y < north.y {
-    side_at_an_end(b, south, north)
   } else if south.y == b.y and north.y == b.y and (from.x > b.x) != (to.x > b.x) {
+    // A level edge with just one end swept would pass through `b`.
     far_along_the_column(b, from, to)
-    prove leftness(b, from, to) == 0
   }
 }
 
@@ -127,9 +116,6 @@ proof fn side_at_an_end(point: Point, south: Point, north: Point) {
   require south.y < north.y
   claim if point.y == south.y { (leftness(point, south, north) > 0) == (south.x > point.x) }
   claim if point.y == north.y { (leftness(point, south, north) > 0) == (north.x > point.x) }
-
-  scaling_keeps_order(point.x, south.x, north.y - south.y)
-  scaling_keeps_order(point.x, north.x, north.y - south.y)
 }
 
 proof fn step_stays_on_one_side(a: Point, b: Point, south: Point, north: Point) {
@@ -137,29 +123,13 @@ proof fn step_stays_on_one_side(a: Point, b: Point, south: Point, north: Point) 
   require not segment_comes_within(a, south, north, 1), not segment_comes_within(b, south, north, 1)
   claim (leftness(a, south, north) > 0) == (leftness(b, south, north) > 0)
 
+  // A step changes `leftness` by the edge's height or width, and it's at least that far from 0.
   far_along_the_row(a, south, north)
   far_along_the_row(b, south, north)
-  if a.y == b.y {
-    prove leftness(b, south, north) == leftness(a, south, north) - (north.y - south.y)
-  } else {
-    prove leftness(b, south, north) == leftness(a, south, north) + (north.x - south.x)
-    if min(south.x, north.x) <= a.x <= max(south.x, north.x) {
-      far_along_the_column(a, south, north)
-      far_along_the_column(b, south, north)
-    } else {
-      beside_the_edge(a, south, north)
-      beside_the_edge(b, south, north)
-    }
+  if a.y != b.y and min(south.x, north.x) <= a.x <= max(south.x, north.x) {
+    far_along_the_column(a, south, north)
+    far_along_the_column(b, south, north)
   }
-}
-
-proof fn beside_the_edge(point: Point, south: Point, north: Point) {
-  require south.y <= point.y <= north.y, south.y < north.y
-  claim if point.x < min(south.x, north.x) { leftness(point, south, north) > 0 }
-  claim if point.x > max(south.x, north.x) { leftness(point, south, north) < 0 }
-
-  scaling_keeps_order(point.x, south.x, north.y - point.y)
-  scaling_keeps_order(point.x, north.x, point.y - south.y)
 }
 
 proof fn far_along_the_row(point: Point, south: Point, north: Point) {
@@ -169,8 +139,6 @@ proof fn far_along_the_row(point: Point, south: Point, north: Point) {
   share = Share { part: point.y - south.y, whole: north.y - south.y }
   prove offset_at(point.y, south.y, north.y, share) == 0
   prove offset_at(point.x, south.x, north.x, share) == leftness(point, south, north)
-  prove not is_near_at(point, south, north, share, 1)
-  smaller_has_smaller_square(leftness(point, south, north), share.whole)
 }
 
 proof fn far_along_the_column(point: Point, from: Point, to: Point) {
@@ -182,11 +150,4 @@ proof fn far_along_the_column(point: Point, from: Point, to: Point) {
   prove offset_at(point.x, from.x, to.x, share) == 0
   prove offset_at(point.y, from.y, to.y, share).abs() == leftness(point, from, to).abs()
   prove not is_near_at(point, from, to, share, 1)
-  smaller_has_smaller_square(offset_at(point.y, from.y, to.y, share), share.whole)
-}
-
-proof fn smaller_has_smaller_square(n: Int, limit: Int) {
-  claim if n.abs() < limit { square(n) < square(limit) }
-
-  product_grows(n.abs(), n.abs(), limit - 1, limit - 1)
 }

@@ -14,6 +14,7 @@ proof fn mean_is_as_far(at: Int, start: Int, end: Int, share: Share, distance: I
     square(offset) >= square(share.whole * distance)
   }
 
+  // The offset exceeds `least` by a sum of two products, neither of which is negative.
   least = share.whole * distance
   square_is_nonnegative(offset)
   mul_nonnegative(share.whole, distance)
@@ -85,6 +86,7 @@ proof fn end_is_nearest(point: Point, from: Point, to: Point, distance: Length) 
   require (from.x - to.x) * (point.x - to.x) + (from.y - to.y) * (point.y - to.y) <= 0
   claim segment_comes_within(point, from, to, distance) == not are_apart(point, to, distance)
 
+  // It's the start of the same segment, taken the other way.
   start_is_nearest(point, to, from, distance)
   either_way_round(point, from, to, distance)
   either_way_round(point, to, from, distance)
@@ -96,6 +98,7 @@ proof fn leads_away(x: Int, y: Int, dx: Int, dy: Int, share: Share, distance: In
   claim square(share.whole * x + share.part * dx) + square(share.whole * y + share.part * dy)
     >= square(share.whole * distance)
 
+  // Multiplied out, the difference between the two sides is a sum of these terms.
   mul_nonnegative(square(share.whole), square(x) + square(y) - square(distance))
   mul_nonnegative(share.whole, share.part)
   mul_nonnegative(share.whole * share.part, x * dx + y * dy)
