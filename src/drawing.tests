@@ -38,6 +38,15 @@ test "exclusions are drawn to scale" {
   expect drawn.contains("points='60,0 70,-20'") and drawn.contains("stroke-width='1.5'")
 }
 
+test "the outline and a polygon are drawn with all of their corners" {
+  shed = Exclusion { kind: :building, shape: :polygon([at(80, 5), at(90, 5), at(90, 12)]) }
+  drawn = svg(Site { ..field(), exclusions: [shed] }, [tree("Oak", 10_000)], [])
+  expect drawn.contains("<polygon points='80,-5 90,-5 90,-12'")
+  for start in [`<polygon id="ground"`, `<polygon id="outline"`, `<clipPath id="site"><polygon`] {
+    expect drawn.contains(start + ` points="0,0 98,0 98,-43"`)
+  }
+}
+
 test "the legend counts each species, and escapes its name" {
   trunks = [trunk_at(at(90, 30), 0), trunk_at(at(20, 2), 0)]
   drawn = svg(field(), [tree("Oak <&>", 10_000), tree("Hazel", 3500)], trunks)
