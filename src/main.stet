@@ -36,6 +36,7 @@ Options is cli.Cli {
 
 fn Options.style(self) -> Style {
   claim result.patch_size == @patch_size.map(size => size.units)
+  claim result.clump_size == @clump_size.map(size => size.units)
 
   Style {
     seed: @seed,

@@ -126,6 +126,11 @@ pub fn Patches.new(
   edit rng: random.Rng,
 ) -> Patches {
   claim result.species_count == species_count and result.patch_size() == patch_size
+  claim if result.layout.survey(site).size >= species_count {
+    every species in 0..species_count {
+      any _, dealt_to in result.dealt { dealt_to == species }
+    }
+  }
 
   layout = Layout(patch_size, edit rng)
   Patches { layout, species_count, dealt: deal(layout.survey(site), species_count) }
@@ -147,6 +152,7 @@ pub fn Patches.patch_at(self, position: Point) -> u64 {
 // The patch's row in the species table. One that the survey missed gets a row by its random id.
 pub fn Patches.species_of(self, patch: u64) -> Size {
   claim result < @species_count
+  claim if @dealt.get(patch) is some(species) { result == species }
 
   @dealt.get(patch) else Size(patch % u64(@species_count))
 }
