@@ -130,3 +130,10 @@ test "each species of a mix gets about its density, on its share of the ground" 
     expect 0.9 < achieved / all[row].density < 1.1
   }
 }
+
+test "every species gets some of a hedge along two sides of a field" {
+  hedge = Site { outline: [at(0, 0), at(500, 0), at(500, 1), at(1, 1), at(1, 500), at(0, 500)] }
+  all: SpeciesTable = List.filled(5, tree(1000, 2000.0))
+  trunks = Design(hedge, all, style(each(4..=6), 0.7)).plant()
+  for row in 0..all.size { expect trunks.count(trunk => trunk.species == row) > 0 }
+}
