@@ -137,3 +137,62 @@ test "every species gets some of a hedge along two sides of a field" {
   trunks = Design(hedge, all, style(each(4..=6), 0.7)).plant()
   for row in 0..all.size { expect trunks.count(trunk => trunk.species == row) > 0 }
 }
+
+type Degrees = Int where 0 <= it < 360
+type StripLength = Int where 500 <= it <= 3000  // In metres.
+type StripWidth = Int where 300 <= it <= 5000   // In millimetres.
+
+// How the ground beside a strip is ruled out.
+type Beside = off_site | polygon | path
+
+data Strip { direction: Degrees, length: StripLength, width: StripWidth, beside: Beside }
+
+// The point that's so many millimetres along the strip, and so many to the left of its right edge.
+fn Strip.point(self, along: Int, across: Int) -> Point {
+  angle = F64(@direction).to_radians()
+  x = step(0, F64(along) * angle.cos() - F64(across) * angle.sin())
+  y = step(0, F64(along) * angle.sin() + F64(across) * angle.cos())
+  Point { x: x else panic("a strip is short"), y: y else panic("a strip is short") }
+}
+
+fn Strip.along(self, point: Point) -> F64 {
+  angle = F64(@direction).to_radians()
+  F64(point.x) * angle.cos() + F64(point.y) * angle.sin()
+}
+
+fn Strip.band(self, right: Int, left: Int) -> geometry.Polygon {
+  end = 1000 * @length
+  [@point(0, right), @point(end, right), @point(end, left), @point(0, left)]
+}
+
+fn Strip.site(self) -> Site {
+  field = 400_000
+  middle = [@point(0, @width + field), @point(1000 * @length, @width + field)]
+  shape: Shape = match @beside {
+    :off_site => return Site { outline: @band(0, @width) }
+    :polygon => :polygon(@band(@width, field))
+    :path => :path(copy middle[..], field)
+  }
+
+  Site { outline: @band(0, field), exclusions: [excluding(shape)] }
+}
+
+test "any strip of open ground is planted from end to end" (strip: Strip, seed: Int) {
+  trunks = Design(strip.site(), [tree(4000, 1.0e6)], style(seed, 0.0)).plant()
+  ends = [0.0, 1000.0 * F64(strip.length)]
+  places = (trunks.map(trunk => strip.along(trunk.position)) + ends).sorted_by(place => place)
+  for i in 1..places.size { expect places[i] - places[i - 1] < 8.0 * 4000.0 }
+}
+
+test "any strip of open ground is shared evenly among the species" (strip: Strip, seed: Int) {
+  all: SpeciesTable = List.filled(4, tree(4000, 100.0))
+  design = Design(strip.site(), all, Style { ..style(seed, 0.0), patch_size: 25_000 })
+  var metres = [0; 4]
+  for along in 0..strip.length {
+    patch = design.patches.patch_at(strip.point(1000 * along + 500, strip.width / 2))
+    metres[design.patches.species_of(patch)] += 1
+  }
+
+  // Patches are dealt whole, so a species may be about one patch from its share.
+  expect metres.all(length => (length - strip.length / 4).abs() < 30)
+}
