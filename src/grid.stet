@@ -2,7 +2,7 @@
 import ./geometry { Bounds, Length, Point }
 
 // This bounds a grid's memory. A larger rectangle gets larger cells.
-const max_cells = 4_000_000
+pub const max_cells = 4_000_000
 
 type Count = Int where 1 <= it <= 2 * geometry.max_length + 1
 

@@ -3,6 +3,7 @@ import random
 import extra/perlin
 import ./geometry { Bounds, Coordinate, Length, Point }
 import ./site { Site }
+import ./tiles
 
 // The cells of cellular noise have straight sides. Displacing each position by smooth noise first
 // makes them wander.
@@ -60,23 +61,26 @@ fn displace(from: Coordinate, noise: F64, patch_size: Length) -> F64 {
   F64(from) + 0.3 * F64(patch_size) * noise
 }
 
-// The site is surveyed at this many steps along each side.
-const survey_steps = 200
+// The survey has at least this many points, which are shared among the tiles.
+const survey_points = 40_000
 
 // Counts the survey's points that may be planted, for each patch that has any.
 fn Layout.survey(self, site: Site) -> Map<u64, Int> {
   claim every _, area in result { area >= 1 }
 
-  bounds = Bounds.around(site.outline)
+  ground = tiles.cover(site)
   var areas = Map<u64, Int>()
-  for row in 0..survey_steps {
-    for column in 0..survey_steps {
-      point = Point {
-        x: bounds.low.x + bounds.width() * (2 * column + 1) / (2 * survey_steps),
-        y: bounds.low.y + bounds.height() * (2 * row + 1) / (2 * survey_steps),
-      }
+  for tile in ground {
+    steps = ((survey_points - 1) / ground.size).isqrt() + 1
+    for row in 0..steps {
+      for column in 0..steps {
+        point = Point {
+          x: tile.low.x + tile.width() * (2 * column + 1) / (2 * steps),
+          y: tile.low.y + tile.height() * (2 * row + 1) / (2 * steps),
+        }
 
-      if site.allows(point) { areas.increment(@patch_at(point)) }
+        if site.allows(point) { areas.increment(@patch_at(point)) }
+      }
     }
   }
 

@@ -9,6 +9,7 @@ import ./patches { Patches }
 import ./site { Site }
 import ./species { SpeciesTable }
 import ./stand { Stand, Trunk }
+import ./tiles
 
 const tries_per_trunk = 20
 
@@ -66,8 +67,11 @@ pub fn Design.plant(self) -> List<Trunk> {
     trunk.species == @patches.species_of(@patches.patch_at(trunk.position))
   }
 
-  var stand = Stand(@grid_for(1)), rng = random.new(@seed)
-  for least_spacing in tiers(@species) { @scatter(edit stand, least_spacing, edit rng) }
+  ground = tiles.cover(@site)
+  if ground.is_empty() { return [] }
+
+  var stand = Stand(@grid_for(Bounds.around(@site.outline), 1)), rng = random.new(@seed)
+  for least_spacing in tiers(@species) { @scatter(edit stand, ground, least_spacing, edit rng) }
 
   stand.trunks
 }
@@ -89,20 +93,27 @@ fn tiers(all: SpeciesTable) -> List<Length> {
 }
 
 // A grid with about one trunk to a cell, for the densest species that has at least that spacing.
-fn Design.grid_for(self, least_spacing: Length) -> Grid {
+fn Design.grid_for(self, bounds: Bounds, least_spacing: Length) -> Grid {
   gaps = @species.filter(row => row.spacing >= least_spacing).map(row => density.gap(row, 1.0))
-  Grid(Bounds.around(@site.outline), gaps.min() else panic("every tier has a species"))
+  Grid(bounds, gaps.min() else panic("every tier has a species"))
 }
 
 // Fills the patches of every species that has at least that spacing.
-fn Design.scatter(self, edit stand: Stand, least_spacing: Length, edit rng: random.Rng) {
+fn Design.scatter(
+  self,
+  edit stand: Stand,
+  ground: [Bounds],
+  least_spacing: Length,
+  edit rng: random.Rng,
+) {
   proved require every trunk in stand.trunks { @belongs(trunk) }
   claim every trunk in stand.trunks { @belongs(trunk) }
 
-  bounds = Bounds.around(@site.outline)
+  cells = min(ground.sum(tile => @grid_for(tile, least_spacing).cell_count()), grid.max_cells)
   var grown = stand.trunks.size
-  for _ in 0..max(starts_per_cell * @grid_for(least_spacing).cell_count(), least_starts) {
-    @try_planting(edit stand, random_point(bounds, edit rng), least_spacing)
+  for start in 0..max(starts_per_cell * cells, least_starts) {
+    tile = ground[start % ground.size]
+    @try_planting(edit stand, tiles.random_point(tile, edit rng), least_spacing)
     while grown < stand.trunks.size {
       for _ in 0..tries_per_trunk {
         position = point_in_ring(stand.trunks[grown], edit rng) else continue
@@ -128,10 +139,6 @@ fn Design.try_planting(self, edit stand: Stand, position: Point, least_spacing: 
   // the site, where no trunk cuts it short.
   if stand.is_plainly_crowded(candidate) or not @site.allows(position) { return }
   if stand.has_room_for(candidate) { stand.add(candidate) }
-}
-
-fn random_point(bounds: Bounds, edit rng: random.Rng) -> Point {
-  Point { x: rng.between(bounds.low.x, bounds.high.x), y: rng.between(bounds.low.y, bounds.high.y) }
 }
 
 // A point from one to two gaps away, or none if that's beyond any site.

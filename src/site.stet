@@ -57,3 +57,20 @@ pub fn Site.allows(self, point: Point) -> Bool {
     and not geometry.is_near_border(point, @outline, margin)
     and not @exclusions.any(exclusion => exclusion.shape.covers(point))
 }
+
+fn Shape.covers_all_around(self, point: Point, reach: Length) -> Bool {
+  match self {
+    :polygon(polygon) =>
+      geometry.is_inside(point, polygon) and not geometry.is_near_border(point, polygon, reach)
+    :circle(centre, radius) => radius > reach and geometry.is_closer(point, centre, radius - reach)
+    :path(route, half_width) =>
+      half_width > reach and geometry.is_near_line(point, route, half_width - reach)
+  }
+}
+
+// If this is true, there's no open ground within `reach`. It's false where it would take two shapes
+// to show that.
+pub fn Site.is_closed_around(self, point: Point, reach: Length) -> Bool {
+  not (geometry.is_inside(point, @outline) or geometry.is_near_border(point, @outline, reach))
+    or @exclusions.any(exclusion => exclusion.shape.covers_all_around(point, reach))
+}
