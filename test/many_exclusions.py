@@ -26,6 +26,12 @@ def seconds_to_plant(exclusions):
     return resource.getrusage(resource.RUSAGE_CHILDREN).ru_utime - before
 
 
+# An exclusion's detail should only slow the planting near it, whatever its shape.
+SHAPES = {
+    "polygon": lambda centre: ring(centre, 128),
+    "path": lambda centre: {"points": ring(centre, 128), "width": 2},
+    "circle": lambda centre: {"centre": centre, "radius": 10},
+}
 plain = seconds_to_plant([])
-with_ponds = seconds_to_plant([{"polygon": ring(centre, 128)} for centre in CENTRES])
-assert with_ponds < 4 * plain, (with_ponds, plain)
+seconds = {name: seconds_to_plant([{name: shape(centre)} for centre in CENTRES]) for name, shape in SHAPES.items()}
+assert max(seconds.values()) < 4 * plain, (seconds, plain)
