@@ -11,8 +11,8 @@ fn field() -> Site {
   Site {
     outline: [at(0, 0), at(98, 0), at(98, 43)],
     exclusions: [
-      Exclusion { kind: :pond, shape: :circle(at(50, 9), 2500) },
-      Exclusion { kind: :path, shape: :path([at(60, 0), at(70, 20)], 750) },
+      Exclusion(:pond, :circle(at(50, 9), 2500)),
+      Exclusion(:path, :path([at(60, 0), at(70, 20)], 750)),
     ],
   }
 }
@@ -39,7 +39,7 @@ test "exclusions are drawn to scale" {
 }
 
 test "the outline and a polygon are drawn with all of their corners" {
-  shed = Exclusion { kind: :building, shape: :polygon([at(80, 5), at(90, 5), at(90, 12)]) }
+  shed = Exclusion(:building, :polygon([at(80, 5), at(90, 5), at(90, 12)]))
   drawn = svg(Site { ..field(), exclusions: [shed] }, [tree("Oak", 10_000)], [])
   expect drawn.contains("<polygon points='80,-5 90,-5 90,-12'")
   for start in [`<polygon id="ground"`, `<polygon id="outline"`, `<clipPath id="site"><polygon`] {

@@ -15,18 +15,20 @@ pub type Polygon = List<Point> where it.size >= 3
 
 pub data Bounds { low: Point, high: Point } where low.x <= high.x and low.y <= high.y
 
-pub fn Bounds.around(polygon: Polygon) -> Bounds {
-  claim every corner in polygon {
+pub fn Bounds.around(points: [Point]) -> Bounds {
+  require points.size >= 1
+
+  claim every corner in points {
     result.low.x <= corner.x <= result.high.x and result.low.y <= corner.y <= result.high.y
   }
 
-  claim polygon.any(corner => corner.x == result.low.x)
-  claim polygon.any(corner => corner.x == result.high.x)
-  claim polygon.any(corner => corner.y == result.low.y)
-  claim polygon.any(corner => corner.y == result.high.y)
+  claim points.any(corner => corner.x == result.low.x)
+  claim points.any(corner => corner.x == result.high.x)
+  claim points.any(corner => corner.y == result.low.y)
+  claim points.any(corner => corner.y == result.high.y)
 
-  var low = polygon[0], high = polygon[0]
-  for corner in polygon {
+  var low = points[0], high = points[0]
+  for corner in points {
     low = Point { x: min(low.x, corner.x), y: min(low.y, corner.y) }
     high = Point { x: max(high.x, corner.x), y: max(high.y, corner.y) }
   }
@@ -36,6 +38,14 @@ pub fn Bounds.around(polygon: Polygon) -> Bounds {
 
 pub fn Bounds.width(self) -> Int { @high.x - @low.x }
 pub fn Bounds.height(self) -> Int { @high.y - @low.y }
+
+// Whether `point` is at least `distance` beyond one of the four sides.
+pub fn Bounds.is_far_from(self, point: Point, distance: Length) -> Bool {
+  point.x <= @low.x - distance
+    or point.x >= @high.x + distance
+    or point.y <= @low.y - distance
+    or point.y >= @high.y + distance
+}
 
 pub spec fn square(n: Int) -> Int { n * n }
 

@@ -81,7 +81,7 @@ test "a patch that the survey missed still has a species, and they vary" {
 }
 
 test "ground that's excluded isn't part of a species' share" {
-  lake = site.Exclusion { kind: :pond, shape: :polygon([at(0, 0), at(100_000, 0), at(0, 100_000)]) }
+  lake = site.Exclusion(:pond, :polygon([at(0, 0), at(100_000, 0), at(0, 100_000)]))
   shore = Site { ..square(100_000), exclusions: [lake] }
   var rng = random.new(each(1..=4)), ground = [0; 3]
   patches = Patches(shore, 3, 10_000, edit rng)

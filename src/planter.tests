@@ -16,7 +16,7 @@ fn style(seed: Int, clumping: Clumping) -> Style {
   Style { seed, clumping, patch_size: none, clump_size: 25_000 }
 }
 
-fn excluding(take shape: Shape) -> Exclusion { Exclusion { kind: :other, shape } }
+fn excluding(take shape: Shape) -> Exclusion { Exclusion(:other, shape) }
 
 fn distance(a: Point, b: Point) -> F64 { F64(a.x - b.x).hypot(F64(a.y - b.y)) }
 

@@ -1,5 +1,5 @@
 // The ground that may be planted.
-import ./geometry { Length, Point, Polygon }
+import ./geometry { Bounds, Length, Point, Polygon }
 
 pub type Route = List<Point> where it.size >= 2
 
@@ -10,8 +10,26 @@ pub type Shape =
 
 pub type Kind = pond | path | building | other
 
-// `kind` only chooses how the area is drawn.
-pub data Exclusion { kind: Kind, shape: Shape }
+// `kind` only chooses how the area is drawn. The shape lies within `reach` of `bounds`, so most
+// points can be tested without visiting its edges.
+pub type Exclusion {
+  pub readonly kind: Kind,
+  pub readonly shape: Shape,
+  bounds: Bounds,
+  reach: Length,
+}
+  claim every point: Point {
+    if @bounds.is_far_from(point, @reach) { @shape.is_clear_of(point) }
+  }
+
+pub fn Exclusion.new(kind: Kind, take shape: Shape) -> Exclusion {
+  claim result.kind == kind and result.shape == old shape
+
+  (bounds, reach) = shape.extent()
+  Exclusion { kind, shape, bounds, reach }
+}
+
+fn Exclusion.may_cover(self, point: Point) -> Bool { not @bounds.is_far_from(point, @reach) }
 
 // Points are measured from `origin`, which is in the user's own coordinates, in millimetres.
 pub data Site { origin: (Int, Int) = (0, 0), outline: Polygon, exclusions: List<Exclusion> = [] }
@@ -38,6 +56,37 @@ pub spec fn Site.is_open_at(self, point: Point) -> Bool {
     and every exclusion in @exclusions { exclusion.shape.is_clear_of(point) }
 }
 
+// A rectangle, and how far beyond it the shape and its margin can reach.
+fn Shape.extent(self) -> (Bounds, Length) {
+  claim every point: Point {
+    if result.0.is_far_from(point, result.1) { @is_clear_of(point) }
+  }
+
+  match self {
+    :polygon(polygon) => {
+      prove every point: Point {
+        if Bounds.around(polygon).is_far_from(point, margin) { @is_clear_of(point) }
+      } by {
+        geometry.far_from_the_bounds(point, polygon, margin)
+        geometry.beyond_the_corners_is_outside(polygon, point)
+      }
+
+      (Bounds.around(polygon), margin)
+    }
+    :circle(centre, radius) => (Bounds { low: centre, high: centre }, radius + margin)
+    :path(route, half_width) => {
+      reach: Length = half_width + margin
+      prove every point: Point {
+        if Bounds.around(route).is_far_from(point, reach) { @is_clear_of(point) }
+      } by {
+        geometry.far_from_the_bounds(point, route, reach)
+      }
+
+      (Bounds.around(route), reach)
+    }
+  }
+}
+
 // Includes the margin.
 pub fn Shape.covers(self, point: Point) -> Bool {
   claim result == not @is_clear_of(point)
@@ -55,7 +104,9 @@ pub fn Site.allows(self, point: Point) -> Bool {
 
   geometry.is_inside(point, @outline)
     and not geometry.is_near_border(point, @outline, margin)
-    and not @exclusions.any(exclusion => exclusion.shape.covers(point))
+    and not @exclusions.any(
+      exclusion => exclusion.may_cover(point) and exclusion.shape.covers(point)
+    )
 }
 
 fn Shape.covers_all_around(self, point: Point, reach: Length) -> Bool {
@@ -72,5 +123,7 @@ fn Shape.covers_all_around(self, point: Point, reach: Length) -> Bool {
 // to show that.
 pub fn Site.is_closed_around(self, point: Point, reach: Length) -> Bool {
   not (geometry.is_inside(point, @outline) or geometry.is_near_border(point, @outline, reach))
-    or @exclusions.any(exclusion => exclusion.shape.covers_all_around(point, reach))
+    or @exclusions.any(
+      exclusion => exclusion.may_cover(point) and exclusion.shape.covers_all_around(point, reach)
+    )
 }

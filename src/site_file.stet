@@ -70,7 +70,7 @@ fn SiteFile.site(self) -> Site {
     }
 
     kind: Kind = entry.kind else if shape is :path(_, _) { :path } else { :other }
-    exclusions.push(Exclusion { kind, shape })
+    exclusions.push(Exclusion(kind, shape))
   }
 
   Site { origin, outline, exclusions }

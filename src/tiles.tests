@@ -16,7 +16,7 @@ fn Obstacle.exclusion(self) -> Exclusion {
     :path(route, half_width) => :path(route.points(), half_width)
   }
 
-  Exclusion { kind: :other, shape }
+  Exclusion(:other, shape)
 }
 
 fn Bounds.has(self, point: Point) -> Bool {

@@ -159,3 +159,12 @@ proof fn line_is_far(x: Int, y: Int, dx: Int, dy: Int, share: Share, distance: I
   mul_monotonic(square(distance) * length_squared, square(dy * x - dx * y), square(share.whole))
   scaling_keeps_order(square(east) + square(north), square(share.whole * distance), length_squared)
 }
+
+pub proof fn far_from_the_bounds(point: Point, points: [Point], distance: Length) {
+  require points.size >= 1, Bounds.around(points).is_far_from(point, distance)
+  claim every from in points {
+    every to in points { not segment_comes_within(point, from, to, distance) }
+  } by {
+    far_on_an_axis(point, from, to, distance)
+  }
+}
