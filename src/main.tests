@@ -84,6 +84,15 @@ test "a density that the spacing rules out gets a warning" with scenarios {
   })
 }
 
+test "thickets that the spacing has no room for get a warning" with scenarios {
+  with_tool(() => {
+    // 172 would fit on a hectare if they were planted evenly.
+    write_file("species.csv", "name,spacing,density\nOak,6,170\n")
+    expect plan("--clumping 0").stderr == ""
+    expect plan().stderr.starts_with("forest-stand: Oak: at 6 m apart, only about 14")
+  })
+}
+
 test "bad input is named, and nothing is saved" with scenarios {
   with_tool(() => {
     expect plan("--clumping 2").exit_code == 2 and plan("--patch-size 0").exit_code == 2
