@@ -93,6 +93,27 @@ test "thickets that the spacing has no room for get a warning" with scenarios {
   })
 }
 
+type PerHectare = Int where 60 <= it <= 400
+type Percent = Int where 0 <= it <= 100
+
+test "a plan has about the density that was asked for, or else the one in its warning" (
+  wanted: PerHectare,
+  clumping: Percent,
+) with scenarios {
+  with_tool(() => {
+    write_file("site.json", `{"outline": [[0, 0], [300, 0], [300, 300], [0, 300]]}`)
+    write_file("species.csv", "name,spacing,density\nOak,6,{wanted}\n")
+    outcome = plan("--clumping {F64(clumping) / 100.0} --clump-size 25")
+    achieved = F64(csv.rows(saved("trunks.csv"), ',').size - 1) / 9.0
+    promised = match outcome.stderr.cut_text("only about ") {
+      (_, some(rest)) => number(rest.cut(' ').0)
+      (_, none) => F64(wanted)
+    }
+
+    expect 0.92 < achieved / promised < 1.08
+  })
+}
+
 test "bad input is named, and nothing is saved" with scenarios {
   with_tool(() => {
     expect plan("--clumping 2").exit_code == 2 and plan("--patch-size 0").exit_code == 2
