@@ -19,9 +19,11 @@ pub fn Clumps.new(clumping: Clumping, clump_size: Length, seed: u64) -> Clumps {
 }
 
 // What to multiply the preferred density by. It averages 1 over a large area.
-pub fn Clumps.factor_at(self, position: Point) -> F64 {
+pub fn Clumps.factor_at(self, position: Point) -> F64 { @factor(F64(position.x), F64(position.y)) }
+
+fn Clumps.factor(self, x: F64, y: F64) -> F64 {
   // The noise stays mostly near 0, so the sine spreads it out, to make real thickets and glades.
-  1.0 + @swing * (@noise.sample(F64(position.x), F64(position.y)) * pi / 2.0).sin()
+  1.0 + @swing * (@noise.sample(x, y) * pi / 2.0).sin()
 }
 
 // The planter fits this many trunks in a square whose side is their gap. This was measured, and a
@@ -41,6 +43,22 @@ pub fn gap(species: Species, factor: F64) -> Length {
 }
 
 // About how many trunks fit on a hectare when only the spacing keeps them apart.
-pub fn most_that_fit(species: Species) -> F64 {
+fn most_that_fit(species: Species) -> F64 {
   packing * square_millimetres_per_hectare / F64(species.spacing * species.spacing)
+}
+
+// About how many trunks a hectare gets, if the spacing leaves no room for the preferred density.
+// That can happen where uniform planting would fit, since the spacing holds the thickets down and
+// the glades don't make up for it. A loss of under 5% in that way doesn't count.
+pub fn Clumps.reduced_density(self, species: Species) -> F64? {
+  most = most_that_fit(species)
+
+  // The steps are uneven, so that they don't line up with the noise's grid.
+  factors = List.filled_by(4000, i => {
+    along = F64(i) * @noise.grid_spacing
+    @factor(0.618 * along, 0.414 * along)
+  })
+
+  mean = factors.sum(factor => min(species.density * factor, most)) / F64(factors.size)
+  if species.density > most or mean < 0.95 * species.density { mean } else { none }
 }

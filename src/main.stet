@@ -3,7 +3,7 @@
 // Reads the two files, plants the site, saves the plan and prints a count for each species.
 import cli
 import io
-import ./density { Clumping }
+import ./density { Clumping, Clumps }
 import ./drawing
 import ./metres { Metres }
 import ./planter { Design, Style }
@@ -91,12 +91,11 @@ fn save(path: Path, text: Str) {
   io.save_or_print(path, add => add(text)) catch e { fail Failure.write_failed(e.unquoted()) }
 }
 
-fn warn_if_too_dense(row: Species) {
-  most = density.most_that_fit(row)
-  if row.density <= most { return }
+fn warn_if_too_dense(row: Species, clumps: Clumps) {
+  reduced = clumps.reduced_density(row) else return
   spacing = metres.short(row.spacing)
   print_message(
-    "{row.name}: at {spacing} m apart, only about {most.to_fixed(1)} fit on a hectare, not {row.density}"
+    "{row.name}: at {spacing} m apart, only about {reduced.to_fixed(1)} fit on a hectare, not {row.density}"
   )
 }
 
@@ -135,7 +134,7 @@ fn run(options: Options) {
   }
 
   refuse_to_overwrite(csv_path, svg_path)
-  for row in design.species { warn_if_too_dense(row) }
+  for row in design.species { warn_if_too_dense(row, design.clumps) }
 
   save_plan(design, design.plant(), svg_path, csv_path)
 }
