@@ -184,7 +184,7 @@ test "any strip of open ground is planted from end to end" (strip: Strip, seed: 
   for i in 1..places.size { expect places[i] - places[i - 1] < 8.0 * 4000.0 }
 }
 
-test "any strip of open ground is shared evenly among the species" (strip: Strip, seed: Int) {
+fn expect_even_shares(strip: Strip, seed: Int) {
   all: SpeciesTable = List.filled(4, tree(4000, 100.0))
   design = Design(strip.site(), all, Style { ..style(seed, 0.0), patch_size: 25_000 })
   var metres = [0; 4]
@@ -195,4 +195,15 @@ test "any strip of open ground is shared evenly among the species" (strip: Strip
 
   // Patches are dealt whole, so a species may be about one patch from its share.
   expect metres.all(length => (length - strip.length / 4).abs() < 30)
+}
+
+test "any strip of open ground is shared evenly among the species" (strip: Strip, seed: Int) {
+  expect_even_shares(strip, seed)
+}
+
+test "a strip that fills its bounds is shared evenly too" {
+  expect_even_shares(
+    Strip { direction: each(0, 90), length: 2167, width: 300, beside: :off_site },
+    0,
+  )
 }
