@@ -104,13 +104,17 @@ test "a plan has about the density that was asked for, or else the one in its wa
     write_file("site.json", `{"outline": [[0, 0], [300, 0], [300, 300], [0, 300]]}`)
     write_file("species.csv", "name,spacing,density\nOak,6,{wanted}\n")
     outcome = plan("--clumping {F64(clumping) / 100.0} --clump-size 25")
-    achieved = F64(csv.rows(saved("trunks.csv"), ',').size - 1) / 9.0
+    trunks = csv.rows(saved("trunks.csv"), ',')[1..].map(row => (number(row[0]), number(row[1])))
     promised = match outcome.stderr.cut_text("only about ") {
       (_, some(rest)) => number(rest.cut(' ').0)
       (_, none) => F64(wanted)
     }
 
-    expect 0.92 < achieved / promised < 1.08
+    expect F64(trunks.size) / 9.0 > 0.92 * promised
+
+    // A border has extra trunks, since none beyond it crowds them, so this leaves out 20 m of it.
+    inner = trunks.count(((x, y)) => 20.0 <= x < 280.0 and 20.0 <= y < 280.0)
+    expect F64(inner) / 6.76 < 1.08 * promised
   })
 }
 
