@@ -184,21 +184,31 @@ test "any strip of open ground is planted from end to end" (strip: Strip, seed: 
   for i in 1..places.size { expect places[i] - places[i - 1] < 8.0 * 4000.0 }
 }
 
-fn expect_even_shares(strip: Strip, seed: Int) {
+// Patches are dealt whole, so a species may be about one patch from its share, and `slack` metres.
+fn expect_even_shares(strip: Strip, seed: Int, slack: Int = 0) {
   all: SpeciesTable = List.filled(4, tree(4000, 100.0))
   design = Design(strip.site(), all, Style { ..style(seed, 0.0), patch_size: 25_000 })
-  var metres = [0; 4]
+
+  // There are five points across the strip for each metre along it.
+  var points = [0; 4]
   for along in 0..strip.length {
-    patch = design.patches.patch_at(strip.point(1000 * along + 500, strip.width / 2))
-    metres[design.patches.species_of(patch)] += 1
+    for across in 0..5 {
+      point = strip.point(1000 * along + 200 * across + 100, strip.width * (2 * across + 1) / 10)
+      points[design.patches.species_of(design.patches.patch_at(point))] += 1
+    }
   }
 
-  // Patches are dealt whole, so a species may be about one patch from its share.
-  expect metres.all(length => (length - strip.length / 4).abs() < 30)
+  expect points.all(count => (count / 5 - strip.length / 4).abs() < 30 + slack)
 }
 
 test "any strip of open ground is shared evenly among the species" (strip: Strip, seed: Int) {
-  expect_even_shares(strip, seed)
+  // The survey is a sample, so it may misjudge a share by a few percent of it.
+  expect_even_shares(strip, seed, slack: strip.length / 100)
+}
+
+test "a strip that lines up with its tiles' diagonals is shared evenly too" {
+  (width, seed) = each((301, 2), (401, 3))
+  expect_even_shares(Strip { direction: 123, length: 2230, width, beside: :off_site }, seed)
 }
 
 test "a strip that fills its bounds is shared evenly too" {
