@@ -70,13 +70,17 @@ fn Layout.survey(self, site: Site) -> Map<u64, Int> {
 
   ground = tiles.cover(site)
   var areas = Map<u64, Int>()
-  for tile in ground {
+  for index, tile in ground {
     steps = ((survey_points - 1) / ground.size).isqrt() + 1
+
+    // Each tile's points are shifted by their own thousandths of a step. Otherwise their rows could
+    // line up with a straight strip, and count some stretches of it twice as much as others.
+    (east, north) = ((500 + 757 * index) % 1000, (500 + 571 * index) % 1000)
     for row in 0..steps {
       for column in 0..steps {
         point = Point {
-          x: tile.low.x + tile.width() * (2 * column + 1) / (2 * steps),
-          y: tile.low.y + tile.height() * (2 * row + 1) / (2 * steps),
+          x: tile.low.x + tile.width() * (1000 * column + east) / (1000 * steps),
+          y: tile.low.y + tile.height() * (1000 * row + north) / (1000 * steps),
         }
 
         if site.allows(point) { areas.increment(@patch_at(point)) }

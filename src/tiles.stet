@@ -8,11 +8,12 @@ import ./site { Site }
 const enough_tiles = 50_000
 
 // Rectangles of about equal area, which have all of the site's open ground in them. They're halved,
-// and those with none are dropped, until a fair part of what's left is open.
+// and those with none are dropped, until a fair part of what's left is open and they aren't
+// slender.
 pub fn cover(site: Site) -> List<Bounds> {
   var tiles: List<Bounds> = [Bounds.around(site.outline)]
   while tiles.size < enough_tiles and tiles.any(tile => can_halve(tile)) {
-    if are_open_enough(tiles, site) { break }
+    if not is_slender(tiles[0]) and are_open_enough(tiles, site) { break }
     tiles = tiles.flat_map(tile => halves(tile)).filter(tile => not is_closed(tile, site))
   }
 
@@ -34,6 +35,11 @@ fn are_open_enough(tiles: [Bounds], site: Site) -> Bool {
   }
 
   4 * open >= samples
+}
+
+// A grid of samples on such a tile would be too coarse along it.
+fn is_slender(tile: Bounds) -> Bool {
+  max(tile.width(), tile.height()) > 8 * min(tile.width(), tile.height())
 }
 
 fn can_halve(tile: Bounds) -> Bool { tile.low != tile.high }
