@@ -47,6 +47,12 @@ test "the outline and a polygon are drawn with all of their corners" {
   }
 }
 
+test "polygons are filled and clipped by the nonzero rule" {
+  drawn = svg(field(), [tree("Oak", 10_000)], [])
+  expect drawn.contains(`fill-rule="nonzero"`) and drawn.contains(`clip-rule="nonzero"`)
+  expect not drawn.contains("evenodd")
+}
+
 test "the legend counts each species, and escapes its name" {
   trunks = [trunk_at(at(90, 30), 0), trunk_at(at(20, 2), 0)]
   drawn = svg(field(), [tree("Oak <&>", 10_000), tree("Hazel", 3500)], trunks)

@@ -4,6 +4,7 @@ import server/scenarios { CommandResult, read_file, run_command, write_file }
 
 const site_json = `{"outline": [[-20, 100], [40, 100], [40, 150], [-20, 150]]}`
 const species_csv = "name,spacing,density\nOak,4,150\nHazel,1.5,900\n"
+const one_oak = "Species  Trunks\nOak           1\nTotal         1\n"
 
 fn with_tool(scene: fn()) {
   files: List<(Str, [u8])> = [("site.json", site_json), ("species.csv", species_csv)]
@@ -115,6 +116,32 @@ test "a plan has about the density that was asked for, or else the one in its wa
     // A border has extra trunks, since none beyond it crowds them, so this leaves out 20 m of it.
     inner = trunks.count(((x, y)) => 20.0 <= x < 280.0 and 20.0 <= y < 280.0)
     expect F64(inner) / 6.76 < 1.08 * promised
+  })
+}
+
+test "a pond that's traced twice gets no trunks" with scenarios {
+  with_tool(() => {
+    border = "[-5, -5], [45, -5], [45, 30], [-5, 30]"
+    pond = `{"kind": "pond", "polygon": [` + "{border}, {border}]}"
+    write_file(
+      "site.json",
+      `{"outline": [[0, 0], [40, 0], [40, 25], [0, 25]], "exclusions": [` + pond + "]}",
+    )
+    write_file("species.csv", "name,spacing,density\nOak,6,90\nHazel,1.8,600\n")
+    outcome = plan()
+    expect outcome.exit_code == 0
+    expect outcome.stdout == "Species  Trunks\nOak           0\nHazel         0\nTotal         0\n"
+  })
+}
+
+test "an outline that's traced twice is planted" with scenarios {
+  with_tool(() => {
+    write_file(
+      "site.json",
+      `{"outline": [[0, 0], [3, 0], [3, 3], [0, 3], [0, 0], [3, 0], [3, 3], [0, 3]]}`,
+    )
+    write_file("species.csv", "name,spacing,density\nOak,6,90\n")
+    expect plan() == CommandResult { stdout: one_oak }
   })
 }
 
