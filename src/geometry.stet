@@ -99,18 +99,23 @@ pub spec fn passes_east_of(point: Point, from: Point, to: Point) -> Bool {
   (from.y > point.y) != (to.y > point.y) and offset_at(point.x, from.x, to.x, share) > 0
 }
 
-// How many of the first `edges` edges do.
-pub spec fn crossings(point: Point, polygon: Polygon, edges: Int) -> Int {
-  claim result >= 0
-
-  if not (0 < edges <= polygon.size) { return 0 }
-  crosses = passes_east_of(point, corner_before(polygon, edges - 1), polygon[edges - 1])
-  crossings(point, polygon, edges - 1) + if crosses { 1 } else { 0 }
+// Such an edge counts 1 if it runs north, and -1 if it runs south.
+pub spec fn crossing(point: Point, from: Point, to: Point) -> Int {
+  if not passes_east_of(point, from, to) { return 0 }
+  if from.y < to.y { 1 } else { -1 }
 }
 
-// The even-odd rule. proofs/polygons.stet shows that it has the properties that "inside" should.
+// The total for the first `edges` edges. For all of them, it's how many times the border goes round
+// the point anticlockwise, on balance.
+pub spec fn crossings(point: Point, polygon: Polygon, edges: Int) -> Int {
+  if not (0 < edges <= polygon.size) { return 0 }
+  crossings(point, polygon, edges - 1)
+    + crossing(point, corner_before(polygon, edges - 1), polygon[edges - 1])
+}
+
+// The nonzero rule. proofs/polygons.stet shows that it has the properties that "inside" should.
 pub spec fn encloses(polygon: Polygon, point: Point) -> Bool {
-  crossings(point, polygon, polygon.size) % 2 == 1
+  crossings(point, polygon, polygon.size) != 0
 }
 
 pub proof fn close_on_each_axis(a: Point, b: Point, distance: Length) {

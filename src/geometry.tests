@@ -3,6 +3,7 @@ import math { tau }
 // A small range makes points share rows and corners, which is where a ray test goes wrong.
 type Small = Int where -6 <= it <= 6
 type Reach = Int where 1 <= it <= 8
+type Laps = Int where 1 <= it <= 4
 data Spot { x: Small, y: Small }
 
 fn Spot.point(self) -> Point { at(@x, @y) }
@@ -33,13 +34,15 @@ fn distance_by_walking(point: Point, from: Point, to: Point) -> F64 {
   least
 }
 
-test "a point is inside if the border winds around it an odd number of times" (
+test "a point is inside if the border goes round it on balance, in either direction" (
   a: Spot,
   b: Spot,
   c: Spot,
   more: List<Spot>,
+  laps: Laps,
 ) {
-  polygon: Polygon = [a.point(), b.point(), c.point()] + more.map(spot => spot.point())
+  lap = [a.point(), b.point(), c.point()] + more.map(spot => spot.point())
+  polygon: Polygon = List.filled_by(laps * lap.size, i => lap[i % lap.size])
   for x in -7..=7 {
     for y in -7..=7 {
       point = at(x, y)
@@ -47,10 +50,18 @@ test "a point is inside if the border winds around it an odd number of times" (
       if is_on_border {
         expect is_near_border(point, polygon, 1)
       } else {
-        expect is_inside(point, polygon) == (turns_around(point, polygon) % 2 != 0)
+        expect is_inside(point, polygon) == (turns_around(point, polygon) != 0)
       }
     }
   }
+}
+
+test "an island is a hole only if it's traced the opposite way" {
+  shore: Polygon = [at(0, 0), at(9, 0), at(9, 9), at(0, 9), at(0, 0)]
+  island: Polygon = [at(3, 3), at(6, 3), at(6, 6), at(3, 6), at(3, 3)]
+  expect not is_inside(at(4, 5), shore + island.reversed())
+  expect is_inside(at(7, 5), shore + island.reversed())
+  expect is_inside(at(4, 5), shore + island)
 }
 
 fn is_on_edge(point: Point, polygon: Polygon) -> Bool {

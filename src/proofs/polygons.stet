@@ -30,6 +30,27 @@ pub proof fn neighbours_are_on_the_same_side(polygon: Polygon, a: Point, b: Poin
   }
 }
 
+// Tracing a border a second time doesn't change what's inside it.
+pub proof fn a_second_lap_changes_nothing(once: Polygon, twice: Polygon, point: Point) {
+  require twice == once + once
+  claim encloses(twice, point) == encloses(once, point)
+
+  crossings_on_each_lap(once, twice, point, once.size)
+}
+
+proof fn crossings_on_each_lap(once: Polygon, twice: Polygon, point: Point, edges: Int) {
+  require twice == once + once, 0 <= edges <= once.size
+  claim crossings(point, twice, edges) == crossings(point, once, edges)
+  claim crossings(point, twice, once.size + edges)
+    == crossings(point, twice, once.size) + crossings(point, once, edges)
+
+  if edges > 0 { crossings_on_each_lap(once, twice, point, edges - 1) }
+}
+
+spec fn one_if(condition: Bool) -> Int {
+  if condition { 1 } else { 0 }
+}
+
 proof fn crossing_is_between_the_ends(point: Point, from: Point, to: Point) {
   claim if from.x < point.x and to.x < point.x { not passes_east_of(point, from, to) }
   claim if from.x > point.x and to.x > point.x {
@@ -50,8 +71,9 @@ proof fn no_crossings(polygon: Polygon, point: Point, edges: Int) {
 // Each crossing takes the border to the other side of the row, and it ends where it began.
 proof fn crossings_from_the_west(polygon: Polygon, point: Point, edges: Int) {
   require 0 <= edges <= polygon.size, every corner in polygon { corner.x > point.x }
-  claim (crossings(point, polygon, edges) % 2 == 0)
-    == ((corner_before(polygon, 0).y > point.y) == (corner_before(polygon, edges).y > point.y))
+  claim crossings(point, polygon, edges)
+    == one_if(corner_before(polygon, edges).y > point.y)
+      - one_if(corner_before(polygon, 0).y > point.y)
 
   if edges > 0 {
     crossings_from_the_west(polygon, point, edges - 1)
@@ -72,8 +94,9 @@ spec fn is_swept(corner: Point, a: Point, b: Point) -> Bool {
 proof fn crossings_after_a_step(polygon: Polygon, a: Point, b: Point, edges: Int) {
   require 0 <= edges <= polygon.size, is_step(a, b)
   require not border_comes_within(a, polygon, 1), not border_comes_within(b, polygon, 1)
-  claim (crossings(a, polygon, edges) % 2 == crossings(b, polygon, edges) % 2)
-    == (is_swept(corner_before(polygon, 0), a, b) == is_swept(corner_before(polygon, edges), a, b))
+  claim crossings(a, polygon, edges) - crossings(b, polygon, edges)
+    == one_if(is_swept(corner_before(polygon, edges), a, b))
+      - one_if(is_swept(corner_before(polygon, 0), a, b))
 
   if edges > 0 {
     crossings_after_a_step(polygon, a, b, edges - 1)
@@ -84,8 +107,8 @@ proof fn crossings_after_a_step(polygon: Polygon, a: Point, b: Point, edges: Int
 proof fn edge_after_a_step(a: Point, b: Point, from: Point, to: Point) {
   require is_step(a, b)
   require not segment_comes_within(a, from, to, 1), not segment_comes_within(b, from, to, 1)
-  claim (passes_east_of(a, from, to) == passes_east_of(b, from, to))
-    == (is_swept(from, a, b) == is_swept(to, a, b))
+  claim crossing(a, from, to) - crossing(b, from, to)
+    == one_if(is_swept(to, a, b)) - one_if(is_swept(from, a, b))
 
   // An edge that spans the step is on one side of all of it. Otherwise only an end can be swept.
   (south, north) = if from.y <= to.y { (from, to) } else { (to, from) }
