@@ -7,14 +7,13 @@
 - Should density be a count to meet? It only sets the distance between trunks, so narrow ground and small patches get more. A strip of 1,000 m by 2 m at 100 to the hectare gets 102 trunks, not 20. Oaks at 10 to the hectare among four shrubs on 4 ha get 21, not 8.
 - Should there be a limit on trunks, or a check on units? A garden written in millimetres is taken as 120 km wide, and runs on silently with its memory growing. A site in degrees of latitude and longitude gets about one trunk.
 - Should an unknown column in the table get a warning? `Crown`, `crown (m)` and `colour` are ignored, so the plan silently has the default crowns or colors.
-- Should a polygon that crosses itself be refused? Ground that an exclusion goes round twice counts as outside it, and is planted.
 - Should a species with no trunks get a warning, or smaller patches? The default patch size follows the site's length, so two 50 m plots that are 1 km apart can have too few patches for five species.
 - Should the two files be saved all or nothing? If the CSV can't be saved, the run fails, but the new SVG stays beside any old CSV.
 - Does a seed have to give the same plan in later versions? Rule 6 is taken to be about one version.
 
 ## Rules that must always hold
 1. No two trunks are closer than the larger of their two species' spacings.
-2. Every trunk lies inside the site outline and outside every exclusion area.
+2. Every trunk lies inside the site outline and outside every exclusion area. No trunk stands on ground that an exclusion goes round, by the nonzero rule.
 3. Each trunk's species is the one assigned to the patch that contains it.
 4. The lookup from a position to its cell in the acceleration grid always returns an index within the grid.
 5. The plan, the CSV and the printed counts all show the same trunks.
@@ -25,7 +24,6 @@
 - Points are rounded to the millimetre, and trunks stay 1 mm clear of every border to make up for it. Spacings, widths and radii may have at most three decimal places.
 - Every point has to be within 1,000 km, on each axis, of the outline's first point. That keeps the arithmetic exact.
 - Only trunks are kept out of exclusions. Crowns may hang over them, and over the outline.
-- A polygon that crosses itself is read by the even-odd rule.
 - Each species gets about the same area of patches. One may get no trunks if the site has too few patches, or no room.
 - Widely spaced species are planted first. Where patches are only a tree or two wide, they get more than their preferred density, and their smaller neighbours get less.
 - The warning about density is given if even planting wouldn't fit, or if the spacing and the clumping together cost over 5% of it. Its figure is for a large area with that clumping.

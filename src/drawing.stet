@@ -98,8 +98,8 @@ fn map(site: Site, all: [Species], trunks: [Trunk], frame: Frame) -> Html {
   outline = points(site.outline)
   exclusions = site.exclusions.map(exclusion => exclusion_shape(exclusion))
   """
-    <g transform="translate({px(frame.left)} {px(frame.top)}) scale({frame.scale})" fill-rule="evenodd" stroke-linecap="round" stroke-linejoin="round">
-    <clipPath id="site"><polygon points="{outline}" clip-rule="evenodd"/></clipPath>
+    <g transform="translate({px(frame.left)} {px(frame.top)}) scale({frame.scale})" fill-rule="nonzero" stroke-linecap="round" stroke-linejoin="round">
+    <clipPath id="site"><polygon points="{outline}" clip-rule="nonzero"/></clipPath>
     <polygon id="ground" points="{outline}" fill="#e3e9cb"/>
     <g id="exclusions" clip-path="url(#site)">{exclusions}</g>
     <g id="crowns">{canopy(all, trunks)}</g>

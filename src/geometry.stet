@@ -1,6 +1,8 @@
 // Exact plane geometry. Everything is in whole millimetres, so no test here has a rounding error.
 part proofs/segments, proofs/polygons
 
+import hint
+
 // 1,000 km. Within this range, the square of any distance fits in an Int.
 pub const max_length = 1_000_000_000
 
@@ -188,24 +190,27 @@ pub fn is_near_border(point: Point, polygon: Polygon, distance: Length) -> Bool 
     or is_near_segment(point, polygon[polygon.size - 1], polygon[0], distance)
 }
 
-// Whether a ray going east from `point` crosses the edge. An edge includes only its southern end,
-// so a ray that passes through a corner is counted correctly.
-fn ray_crosses(point: Point, from: Point, to: Point) -> Bool {
-  claim result == passes_east_of(point, from, to)
+// 1 or -1 if the edge crosses a ray going east from `point`, and otherwise 0. An edge includes only
+// its southern end, so a ray that passes through a corner is counted correctly.
+fn ray_crossing(point: Point, from: Point, to: Point) -> Int {
+  claim result == crossing(point, from, to)
 
-  if from.y <= point.y < to.y { return side(point, from, to) > 0 }
-  if to.y <= point.y < from.y { return side(point, from, to) < 0 }
-  false
+  if (from.y > point.y) != (to.y > point.y) {
+    // Few edges get here. Without the hint, a vectorized loop would multiply for all of them.
+    hint.cold_path()
+    if from.y < to.y and side(point, from, to) > 0 { return 1 }
+    if from.y > to.y and side(point, from, to) < 0 { return -1 }
+  }
+
+  0
 }
 
-// Uses the even-odd rule. A point that's exactly on the border may get either answer.
+// Uses the nonzero rule. A point that's exactly on the border may get either answer.
 pub fn is_inside(point: Point, polygon: Polygon) -> Bool {
   claim result == encloses(polygon, point)
 
-  var is_odd = ray_crosses(point, polygon[polygon.size - 1], polygon[0])
-  for i in 1..polygon.size {
-    if ray_crosses(point, polygon[i - 1], polygon[i]) { is_odd = not is_odd }
-  }
+  var turns = ray_crossing(point, polygon[polygon.size - 1], polygon[0])
+  for i in 1..polygon.size { turns += ray_crossing(point, polygon[i - 1], polygon[i]) }
 
-  is_odd
+  turns != 0
 }
