@@ -145,6 +145,21 @@ test "an outline that's traced twice is planted" with scenarios {
   })
 }
 
+test "a garden that's written in millimetres is refused" with scenarios {
+  with_tool(() => {
+    write_file("site.json", `{"outline": [[0, 0], [40000, 0], [40000, 25000], [0, 25000]]}`)
+    write_file("species.csv", "name,spacing,density\nOak,6,90\nHazel,1.8,600\n")
+    expect plan() == failure(2, too_many("34,500,000", "2,000,000", "40000", "25000"))
+    expect read_file("trunks.csv") is none and read_file("plan.svg") is none
+  })
+}
+
+fn too_many(estimate: Str, limit: Str, width: Str, height: Str) -> Text {
+  "this plan would have about {estimate} trunks, and the limit is {limit}. "
+    + "The site's width is {width} and its height is {height}, and lengths are in metres. "
+    + "If that's right, raise the limit with --max-trunks N"
+}
+
 test "bad input is named, and nothing is saved" with scenarios {
   with_tool(() => {
     expect plan("--clumping 2").exit_code == 2 and plan("--patch-size 0").exit_code == 2
