@@ -30,7 +30,7 @@ fn Clumps.factor(self, x: F64, y: F64) -> F64 {
 // test of the planter checks it.
 const packing = 0.62
 
-const square_millimetres_per_hectare = 1.0e10
+pub const square_millimetres_per_hectare = 1.0e10
 
 // The gap that gives `factor` times the species' preferred density, if its spacing allows that.
 pub fn gap(species: Species, factor: F64) -> Length {
@@ -43,7 +43,7 @@ pub fn gap(species: Species, factor: F64) -> Length {
 }
 
 // About how many trunks fit on a hectare when only the spacing keeps them apart.
-fn most_that_fit(species: Species) -> F64 {
+pub fn most_that_fit(species: Species) -> F64 {
   packing * square_millimetres_per_hectare / F64(species.spacing * species.spacing)
 }
 

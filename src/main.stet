@@ -5,26 +5,32 @@ import cli
 import io
 import ./density { Clumping, Clumps }
 import ./drawing
+import ./estimate
+import ./geometry { Bounds }
 import ./metres { Metres }
 import ./planter { Design, Style }
 import ./schedule
+import ./site { Site }
 import ./site_file
-import ./species { Species }
+import ./species { Species, SpeciesTable }
 import ./stand { Trunk }
 
 // Rule 7. `run` says what may be saved and where, and this leaves no other way to change a file.
 claim never uses files except [run]
 
+type TrunkLimit = Int where it >= 1, "must be at least 1"
+
 // Plans a woodland with natural clumps and patches of species.
 data Options {
-  site: cli.File,            // a JSON file with the outline and the exclusion areas
-  species: cli.File,         // a CSV file with the columns name, spacing and density
-  svg: cli.File,             // where to save the drawing
-  csv: cli.File,             // where to save the list of trunks
-  seed: Int = 1,             // each seed gives a different plan
+  site: cli.File,  // a JSON file with the outline and the exclusion areas
+  species: cli.File,  // a CSV file with the columns name, spacing and density
+  svg: cli.File,  // where to save the drawing
+  csv: cli.File,  // where to save the list of trunks
+  seed: Int = 1,  // each seed gives a different plan
   clumping: Clumping = 0.7,  // from 0 for even planting to 1 for thickets and glades
-  patch_size: Metres?,       // the width of a species patch, fitted to the site by default
-  clump_size: Metres?,       // the distance between thickets, fitted to the site by default
+  patch_size: Metres?,  // the width of a species patch, fitted to the site by default
+  clump_size: Metres?,  // the distance between thickets, fitted to the site by default
+  max_trunks: TrunkLimit = 2_000_000,  // refuse a plan that's estimated to have more trunks
 }
 
 Options is cli.Cli {
@@ -32,6 +38,7 @@ Options is cli.Cli {
   species as "SPECIES"
   patch_size as "--patch-size METRES"
   clump_size as "--clump-size METRES"
+  max_trunks as "--max-trunks N"
 }
 
 fn Options.style(self) -> Style {
@@ -53,7 +60,24 @@ fn read_input(path: Path) -> Text {
   io.read_text(path) catch e { fail Failure.bad_input(e.unquoted()) }
 }
 
-fn read_design(site_path: Path, species_path: Path, style: Style) -> Design {
+fn refuse_if_too_large(site: Site, all: SpeciesTable, limit: TrunkLimit) {
+  claim succeeds == (estimate.trunks(site, all) <= limit)
+
+  trunks = estimate.trunks(site, all)
+  if trunks <= limit { return }
+
+  bounds = Bounds.around(site.outline)
+  (width, height) = (metres.short(bounds.width()), metres.short(bounds.height()))
+  fail Failure.bad_input(
+    "this plan would have about {trunks.with_commas()} trunks, and the limit is {limit.with_commas()}. "
+      + "The site's width is {width} and its height is {height}, and lengths are in metres. "
+      + "If that's right, raise the limit with --max-trunks N"
+  )
+}
+
+fn read_design(site_path: Path, species_path: Path, style: Style, limit: TrunkLimit) -> Design {
+  claim if succeeds { estimate.trunks(result.site, result.species) <= limit }
+
   // Rule 6. A claim can only call code whose result depends on its arguments alone.
   claim if succeeds {
     any io.read_text(first, _) returned site_text {
@@ -75,6 +99,8 @@ fn read_design(site_path: Path, species_path: Path, style: Style) -> Design {
     fail Failure.bad_input("{species_path}: {e.message}")
   }
 
+  // This comes first, since making a design surveys the site, which can take seconds.
+  refuse_if_too_large(site, all, limit)
   Design(site, all, style)
 }
 
@@ -108,7 +134,12 @@ fn run(options: Options) {
       and io.is_same_file(path, options.species.path()) returned false
   }
 
-  // Rules 5 and 6. What's saved is the planting of the user's files.
+  // Nothing over the limit is planted.
+  claim before Design.plant(design) {
+    estimate.trunks(design.site, design.species) <= options.max_trunks
+  }
+
+  // Rules 5, 6 and 8. What's saved is the whole planting of the user's files.
   claim if succeeds { save_plan returned _ }
   claim save_plan.calls.size <= 1
   claim never uses save except [save_plan]
@@ -116,7 +147,7 @@ fn run(options: Options) {
     svg_path == options.svg.path()
       and csv_path == options.csv.path()
       and trunks == design.plant()
-      and last read_design(site_path, species_path, style) returned read
+      and last read_design(site_path, species_path, style, _) returned read
       and identical(design, read)
       and site_path == options.site.path()
       and species_path == options.species.path()
@@ -127,7 +158,7 @@ fn run(options: Options) {
   species_path = options.species.path()
   svg_path = options.svg.path()
   csv_path = options.csv.path()
-  design = read_design(site_path, species_path, options.style())
+  design = read_design(site_path, species_path, options.style(), options.max_trunks)
   for input in [site_path, species_path] {
     refuse_to_overwrite(svg_path, input)
     refuse_to_overwrite(csv_path, input)

@@ -3,7 +3,6 @@ import random
 import extra/perlin
 import ./geometry { Bounds, Coordinate, Length, Point }
 import ./site { Site }
-import ./tiles
 
 // The cells of cellular noise have straight sides. Displacing each position by smooth noise first
 // makes them wander.
@@ -65,10 +64,9 @@ fn displace(from: Coordinate, noise: F64, patch_size: Length) -> F64 {
 const survey_points = 40_000
 
 // Counts the survey's points that may be planted, for each patch that has any.
-fn Layout.survey(self, site: Site) -> Map<u64, Int> {
+fn Layout.survey(self, site: Site, ground: [Bounds]) -> Map<u64, Int> {
   claim every _, area in result { area >= 1 }
 
-  ground = tiles.cover(site)
   var areas = Map<u64, Int>()
   for index, tile in ground {
     steps = ((survey_points - 1) / ground.size).isqrt() + 1
@@ -127,21 +125,23 @@ fn deal(areas: Map<u64, Int>, species_count: SpeciesCount) -> Map<u64, Size> {
 pub type Patches { layout: Layout, pub readonly species_count: SpeciesCount, dealt: Map<u64, Size> }
   claim every _, species in @dealt { species < @species_count }
 
+// `ground` is the tiles that cover the site's open ground.
 pub fn Patches.new(
   site: Site,
+  ground: [Bounds],
   species_count: SpeciesCount,
   patch_size: Length,
   edit rng: random.Rng,
 ) -> Patches {
   claim result.species_count == species_count and result.patch_size() == patch_size
-  claim if result.layout.survey(site).size >= species_count {
+  claim if result.layout.survey(site, ground).size >= species_count {
     every species in 0..species_count {
       any _, dealt_to in result.dealt { dealt_to == species }
     }
   }
 
   layout = Layout(patch_size, edit rng)
-  Patches { layout, species_count, dealt: deal(layout.survey(site), species_count) }
+  Patches { layout, species_count, dealt: deal(layout.survey(site, ground), species_count) }
 }
 
 pub spec fn Patches.patch_size(self) -> Int { @layout.patch_size }

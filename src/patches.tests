@@ -1,3 +1,5 @@
+import ./tiles
+
 fn at(x: geometry.Coordinate, y: geometry.Coordinate) -> Point { Point { x, y } }
 
 fn square(side: geometry.Coordinate) -> Site {
@@ -6,7 +8,7 @@ fn square(side: geometry.Coordinate) -> Site {
 
 fn patches_of(site: Site, species_count: SpeciesCount, seed: Int) -> Patches {
   var rng = random.new(seed)
-  Patches(site, species_count, default_size(site, species_count), edit rng)
+  Patches(site, tiles.cover(site), species_count, default_size(site, species_count), edit rng)
 }
 
 // The species at 50 by 50 points of a square site, row by row.
@@ -84,7 +86,7 @@ test "ground that's excluded isn't part of a species' share" {
   lake = site.Exclusion(:pond, :polygon([at(0, 0), at(100_000, 0), at(0, 100_000)]))
   shore = Site { ..square(100_000), exclusions: [lake] }
   var rng = random.new(each(1..=4)), ground = [0; 3]
-  patches = Patches(shore, 3, 10_000, edit rng)
+  patches = Patches(shore, tiles.cover(shore), 3, 10_000, edit rng)
   for x in 0..100 {
     for y in 100 - x..100 {
       ground[patches.species_of(patches.patch_at(at(x * 1000 + 500, y * 1000 + 500)))] += 1

@@ -20,8 +20,15 @@ const least_starts = 20_000
 // A size that's none is fitted to the site.
 pub data Style { seed: Int, clumping: Clumping, patch_size: Length?, clump_size: Length? }
 
-// All that decides what may grow where.
-pub data Design { site: Site, species: SpeciesTable, patches: Patches, clumps: Clumps, seed: u64 }
+// All that decides what may grow where. `ground` is the tiles that cover the site's open ground.
+pub data Design {
+  site: Site,
+  ground: List<Bounds>,
+  species: SpeciesTable,
+  patches: Patches,
+  clumps: Clumps,
+  seed: u64,
+}
 
 pub fn Design.new(take site: Site, take species: SpeciesTable, style: Style) -> Design {
   claim result.site == old site and identical(result.species, old species)
@@ -31,9 +38,10 @@ pub fn Design.new(take site: Site, take species: SpeciesTable, style: Style) -> 
 
   var rng = random.new(style.seed)
   fitted_size = patches.default_size(site, species.size)
-  layout = Patches(site, species.size, style.patch_size else fitted_size, edit rng)
+  ground = tiles.cover(site)
+  layout = Patches(site, ground, species.size, style.patch_size else fitted_size, edit rng)
   clumps = Clumps(style.clumping, style.clump_size else fitted_size, rng.next())
-  Design { site, species, patches: layout, clumps, seed: rng.next() }
+  Design { site, ground, species, patches: layout, clumps, seed: rng.next() }
 }
 
 spec fn Design.belongs(self, trunk: Trunk) -> Bool {
@@ -67,11 +75,10 @@ pub fn Design.plant(self) -> List<Trunk> {
     trunk.species == @patches.species_of(@patches.patch_at(trunk.position))
   }
 
-  ground = tiles.cover(@site)
-  if ground.is_empty() { return [] }
+  if @ground.is_empty() { return [] }
 
   var stand = Stand(@grid_for(Bounds.around(@site.outline), 1)), rng = random.new(@seed)
-  for least_spacing in tiers(@species) { @scatter(edit stand, ground, least_spacing, edit rng) }
+  for least_spacing in tiers(@species) { @scatter(edit stand, least_spacing, edit rng) }
 
   stand.trunks
 }
@@ -99,20 +106,14 @@ fn Design.grid_for(self, bounds: Bounds, least_spacing: Length) -> Grid {
 }
 
 // Fills the patches of every species that has at least that spacing.
-fn Design.scatter(
-  self,
-  edit stand: Stand,
-  ground: [Bounds],
-  least_spacing: Length,
-  edit rng: random.Rng,
-) {
+fn Design.scatter(self, edit stand: Stand, least_spacing: Length, edit rng: random.Rng) {
   proved require every trunk in stand.trunks { @belongs(trunk) }
   claim every trunk in stand.trunks { @belongs(trunk) }
 
-  cells = min(ground.sum(tile => @grid_for(tile, least_spacing).cell_count()), grid.max_cells)
+  cells = min(@ground.sum(tile => @grid_for(tile, least_spacing).cell_count()), grid.max_cells)
   var grown = stand.trunks.size
   for start in 0..max(starts_per_cell * cells, least_starts) {
-    tile = ground[start % ground.size]
+    tile = @ground[start % @ground.size]
     @try_planting(edit stand, tiles.random_point(tile, edit rng), least_spacing)
     while grown < stand.trunks.size {
       for _ in 0..tries_per_trunk {

@@ -30,11 +30,29 @@ fn are_open_enough(tiles: [Bounds], site: Site) -> Bool {
   samples = 400
   var rng = random.new(0), open = 0
   for _ in 0..samples {
-    tile = tiles[rng.below(tiles.size)]
-    if site.allows(random_point(tile, edit rng)) { open += 1 }
+    if is_sample_open(tiles, site, edit rng) { open += 1 }
   }
 
   4 * open >= samples
+}
+
+// In square millimetres. It's usually within 5%, unless very little of the tiles' area is open.
+pub fn open_area(site: Site) -> F64 {
+  tiles = cover(site)
+  if tiles.is_empty() { return 0.0 }
+
+  var rng = random.new(0), samples = 0, open = 0
+  while open < 1000 and samples < 40_000 {
+    samples += 1
+    if is_sample_open(tiles, site, edit rng) { open += 1 }
+  }
+
+  tiles.sum(tile => F64(tile.width() * tile.height())) * F64(open) / F64(samples)
+}
+
+fn is_sample_open(tiles: [Bounds], site: Site, edit rng: random.Rng) -> Bool {
+  tile = tiles[rng.below(tiles.size)]
+  site.allows(random_point(tile, edit rng))
 }
 
 // A grid of samples on such a tile would be too coarse along it.
