@@ -3,6 +3,7 @@ import csv
 import server/scenarios { CommandResult, read_file, run_command, write_file }
 
 const site_json = `{"outline": [[-20, 100], [40, 100], [40, 150], [-20, 150]]}`
+const tiny_site_json = `{"outline": [[0, 0], [3, 0], [3, 3], [0, 3]]}`
 const species_csv = "name,spacing,density\nOak,4,150\nHazel,1.5,900\n"
 const one_oak = "Species  Trunks\nOak           1\nTotal         1\n"
 
@@ -228,10 +229,39 @@ test "the limit is on the estimate, and never cuts a plan short" with scenarios 
 
 test "the limit is a whole number of at least 1" with scenarios {
   with_tool(() => {
-    write_file("site.json", `{"outline": [[0, 0], [3, 0], [3, 3], [0, 3]]}`)
+    write_file("site.json", tiny_site_json)
     write_file("species.csv", "name,spacing,density\nOak,6,90\n")
     for limit in ["0", "-1", "1.5", "many"] { expect plan("--max-trunks {limit}").exit_code == 2 }
     expect plan("--max-trunks 1") == CommandResult { stdout: one_oak }
+  })
+}
+
+test "the columns Crown and colour reach the drawing" with scenarios {
+  with_tool(() => {
+    write_file("species.csv", "name,spacing,density,Crown,colour\nOak,6,90,11,red\n")
+    expect plan().stderr == ""
+    expect saved("plan.svg").contains("crown 11 m") and saved("plan.svg").contains(`fill="#ff0000"`)
+  })
+}
+
+test "headers may have capitals and spaces, and an unknown one gets a warning" with scenarios {
+  with_tool(() => {
+    write_file("site.json", tiny_site_json)
+    write_file(
+      "species.csv",
+      "Name, Spacing ,DENSITY,Crown,Colour,supplier\nOak,6,90,11,red,bare root\n",
+    )
+    expect plan() == CommandResult {
+      stdout: one_oak,
+      stderr: "forest-stand: species.csv: the column \"supplier\" is ignored\n",
+    }
+  })
+}
+
+test "a column that's given twice is refused" with scenarios {
+  with_tool(() => {
+    write_file("species.csv", "name,spacing,density,color,Colour\nOak,6,90,red,green\n")
+    expect plan() == failure(2, "species.csv: the column color is given twice")
   })
 }
 
