@@ -1,5 +1,6 @@
 // These tests run the real main on a simulated machine.
 import csv
+import random
 import server/scenarios { CommandResult, read_file, run_command, write_file }
 
 const site_json = `{"outline": [[-20, 100], [40, 100], [40, 150], [-20, 150]]}`
@@ -262,6 +263,79 @@ test "a column that's given twice is refused" with scenarios {
   with_tool(() => {
     write_file("species.csv", "name,spacing,density,color,Colour\nOak,6,90,red,green\n")
     expect plan() == failure(2, "species.csv: the column color is given twice")
+  })
+}
+
+table Column | cell: Str {
+  title      | "Oak"
+  spacing    | "6"
+  density    | "90"
+  crown      | "11"
+  color      | "red"
+}
+
+table Other | header: Str {
+  supplier  | "supplier"
+  capital   | "Supplier"
+  unit      | "crown (m)"
+  comma     | "pot, litres"
+  blank     | ""
+}
+
+fn Column.header(self) -> Str {
+  if self is :title { "name" } else { @name }
+}
+
+fn padded(header: Str, edit rng: random.Rng) -> Text {
+  before = " ".repeat(rng.below(3))
+  before + header + " ".repeat(rng.below(3))
+}
+
+fn Column.any_spelling(self, edit rng: random.Rng) -> Text {
+  word = if self is :color and rng.below(2) == 0 { "colour" } else { @header() }
+  var spelled = ""
+  for i in 0..word.size {
+    spelled.add(if rng.below(3) == 0 { word[i..i + 1].upper_ascii() } else { copy word[i..i + 1] })
+  }
+
+  padded(spelled, edit rng)
+}
+
+// Saves a table of one row, with these columns in any order and any spelling.
+fn write_table(known: [Column], others: [Other], seed: Int) {
+  var rng = random.new(seed), columns = List<(Text, Text)>()
+  for column in known { columns.push((column.any_spelling(edit rng), column.cell)) }
+  for other in others { columns.push((padded(other.header, edit rng), "7")) }
+  rng.shuffle(edit columns)
+
+  var sheet = csv.Writer.for_programs(',')
+  sheet.write_row(columns.map(column => column.0))
+  sheet.write_row(columns.map(column => column.1))
+  write_file("species.csv", each("", "\u{feff}") + sheet.take_text())
+}
+
+test "every column is used, named in one warning or blank" (others: List<Other>, seed: Int)
+    with scenarios {
+  with_tool(() => {
+    write_file("site.json", tiny_site_json)
+    write_file("species.csv", "name,spacing,density,crown,color\nOak,6,90,11,red\n")
+    plain = (plan().stdout, saved("plan.svg"))
+
+    write_table(Column.all, others, seed)
+    outcome = plan()
+    expect (outcome.stdout, saved("plan.svg")) == plain
+    warnings = Other.all
+      .filter(other => other is not :blank and others.has(other))
+      .map(other => "forest-stand: species.csv: the column \"{other.header}\" is ignored")
+    expect outcome.stderr.lines().map(line => copy line).sorted() == warnings.sorted()
+  })
+}
+
+test "any two headers for one column are refused" (again: Column, others: List<Other>, seed: Int)
+    with scenarios {
+  with_tool(() => {
+    write_table(Column.all + [again], others, seed)
+    expect plan() == failure(2, "species.csv: the column {again.header()} is given twice")
   })
 }
 
