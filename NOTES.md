@@ -5,7 +5,6 @@
 - SPEC.md wants crowns drawn to scale, but its table has no crown size. The table has an optional `crown` column, and without it a crown is as wide as the species' spacing.
 - A preferred density may be more than the spacing leaves room for. The spacing wins. It also holds thickets down, and the glades aren't filled to make up for that. Should they be, at the cost of weaker clumping?
 - Should density be a count to meet? It only sets the distance between trunks, so narrow ground and small patches get more. A strip of 1,000 m by 2 m at 100 to the hectare gets 102 trunks, not 20. Oaks at 10 to the hectare among four shrubs on 4 ha get 21, not 8.
-- Should an unknown column in the table get a warning? `Crown`, `crown (m)` and `colour` are ignored, so the plan silently has the default crowns or colors.
 - Should a species with no trunks get a warning, or smaller patches? The default patch size follows the site's length, so two 50 m plots that are 1 km apart can have too few patches for five species.
 - Should the two files be saved all or nothing? If the CSV can't be saved, the run fails, but the new SVG stays beside any old CSV.
 - Does a seed have to give the same plan in later versions? Rule 6 is taken to be about one version.
@@ -30,5 +29,5 @@
 - Each trunk is tested against every corner of the outline, so one with 50,000 corners plants about ten times as slowly as a simple one.
 - The estimate of trunks is the same for every seed and option, and a plan whose estimate equals the limit is made. There's no other check on units, so a site in degrees of latitude and longitude gets about one trunk.
 - A site with no open ground gives an empty plan, and isn't an error.
-- Species names have to differ by more than case. Unknown columns in the table are ignored, but an unknown name in the site is refused.
+- Species names have to differ by more than case. Unknown columns with the same header share one warning. An unknown name in the site is refused.
 - In the CSV, a name that a spreadsheet would run as a formula gets a `'` before it.

@@ -81,11 +81,11 @@ fn read_design(site_path: Path, species_path: Path, style: Style, limit: TrunkLi
   // Rule 6. A claim can only call code whose result depends on its arguments alone.
   claim if succeeds {
     any io.read_text(first, _) returned site_text {
-      any io.read_text(second, _) returned species_text {
+      any io.read_text(second, _) returned table_text {
         first == site_path
           and second == species_path
           and site_file.parse(site_text) returns site
-          and species.parse(species_text) returns all
+          and species.parse(table_text) returns all
           and identical(result, Design(site, all, style))
       }
     }
@@ -95,8 +95,13 @@ fn read_design(site_path: Path, species_path: Path, style: Style, limit: TrunkLi
     fail Failure.bad_input("{site_path}: {e.message}")
   }
 
-  all = species.parse(read_input(species_path)) catch species.Invalid(e) {
+  species_text = read_input(species_path)
+  (all, ignored) = (species.parse(species_text), species.ignored_headers(species_text)) catch e {
     fail Failure.bad_input("{species_path}: {e.message}")
+  }
+
+  for header in ignored {
+    print_message("{species_path}: the column \"{header}\" is ignored")
   }
 
   // This comes first, since making a design surveys the site, which can take seconds.

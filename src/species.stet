@@ -82,5 +82,47 @@ pub fn parse(text: Str) -> SpeciesTable {
 
 fn read_rows(text: Str) -> List<Row> {
   options = csv.RecordOptions { allow_missing: ["crown", "color"], trim_cells: true }
-  csv.decode<Row>(text, ',', options) catch e { fail Invalid { message: "{e}" } }
+  standard = with_standard_headers(text)
+  csv.decode<Row>(standard, ',', options) catch e { fail Invalid { message: "{e}" } }
+}
+
+// The headers that `parse` makes no use of. Each is listed once, and a blank one isn't listed.
+pub fn ignored_headers(text: Str) -> List<Text> {
+  headers = read_header(text).row.map(header => copy unicode.trim(header))
+  Set.of(headers.filter(header => not header.is_empty() and column_for(header) is none)).keys()
+}
+
+// A reader whose `row` is the headers, if there are any.
+fn read_header(text: Str) -> csv.Reader {
+  var reader = csv.reader(text, ',')
+  _ = reader.next() catch e { fail Invalid { message: "{e}" } }
+  reader
+}
+
+// The field of Row that a header means.
+fn column_for(header: Str) -> Text? {
+  key = unicode.name_key(header)
+  if key == "colour" { return "color" }
+  if csv.column_names<Row>().has(key) { key } else { none }
+}
+
+// Spells the known headers as Row does. Others stay, so that an error can point to a misspelled
+// one, but their repeats are made blank, since the CSV library would refuse those.
+fn with_standard_headers(text: Str) -> Text {
+  first = read_header(text)
+  var names = Set<Text>(), changes = List<csv.Change>()
+  for index, header in first.row {
+    column = column_for(header)
+    name: Text = column else unicode.trim(header)
+    is_new = names.add(name)
+    if not is_new and column is not none {
+      fail Invalid { message: "the column {name} is given twice" }
+    }
+
+    changes.push(:set(first.row_number, index, if is_new { name } else { "" }))
+  }
+
+  csv.with_changes(text, csv.Writer.for_programs(','), changes) catch e {
+    fail Invalid { message: "{e}" }
+  }
 }

@@ -25,6 +25,17 @@ test "columns are found by name, and others are ignored" {
   expect oak.name == "Oak, red" and oak.spacing == 6000 and oak.density == 80.0
 }
 
+test "blank lines and a spreadsheet's empty rows are skipped" {
+  expect parse("\n\r\nName,Spacing,Density\n,,\nOak,6,80\n,,\n").size == 1
+}
+
+test "a mistake in the header is named" {
+  expect problem("") == "name: there's no column with this name, on line 1"
+  expect problem("name,spacing,density,name\nOak,6,80,Ash") == "the column name is given twice"
+  expect problem("Name,Spacing,Densty\nOak,6,80")
+    == "density: there's no column with this name (no field matches 'Densty'), on line 1"
+}
+
 test "every species gets its own color" {
   expect Set.of(List.filled_by(60, index => default_color(index).rgba)).size == 60
 }
