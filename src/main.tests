@@ -365,14 +365,13 @@ test "an input is never overwritten" with scenarios {
   })
 }
 
-test "the CSV never replaces the drawing" with scenarios {
+test "two names for one file are refused, and it stays as it was" with scenarios {
   with_tool(() => {
-    // The file is new the first time, and exists the second.
-    for _ in 0..2 {
-      expect run_command("site.json species.csv --svg a --csv ./a")
-        == failure(2, "saving ./a would overwrite a")
-      expect saved("a").starts_with("<svg")
-    }
+    if each(false, true) { write_file("a", "an old plan") }
+    before = read_file("a")
+    expect run_command("site.json species.csv --svg a --csv ./a")
+      == failure(2, "saving ./a would overwrite a")
+    expect read_file("a") == before
   })
 }
 
@@ -380,5 +379,17 @@ test "a file that can't be saved is reported" with scenarios {
   with_tool(() => {
     expect run_command("site.json species.csv --svg plan.svg --csv missing/trunks.csv")
       == failure(3, "missing/trunks.csv: no such file or folder")
+  })
+}
+
+test "the drawing is kept if the CSV can't be saved" with scenarios {
+  with_tool(() => {
+    write_file("species.csv", "name,spacing,density\nOak,6,90\n")
+    write_file("kept.json", tiny_site_json)
+    expect run_command("site.json species.csv --svg kept.json --csv missing/trunks.csv")
+      == failure(3, "missing/trunks.csv: no such file or folder")
+    expect saved("kept.json") == tiny_site_json
+    expect run_command("kept.json species.csv --svg plan.svg --csv trunks.csv")
+      == CommandResult { stdout: one_oak }
   })
 }
