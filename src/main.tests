@@ -1,6 +1,7 @@
 // These tests run the real main on a simulated machine.
 import csv
 import random
+import system { FakeDisk }
 import server/scenarios { CommandResult, read_file, run_command, write_file }
 
 const site_json = `{"outline": [[-20, 100], [40, 100], [40, 150], [-20, 150]]}`
@@ -391,5 +392,58 @@ test "the drawing is kept if the CSV can't be saved" with scenarios {
     expect saved("kept.json") == tiny_site_json
     expect run_command("kept.json species.csv --svg plan.svg --csv trunks.csv")
       == CommandResult { stdout: one_oak }
+  })
+}
+
+fn all_files() -> Map<Text, List<u8>> { scenarios.main_host().edit_disk(disk => copy disk.files) }
+
+// Gives a plan of a few trunks, and tries it with and without an older file at each path.
+fn with_any_old_files(scene: fn()) {
+  with_tool(() => {
+    write_file("site.json", `{"outline": [[0, 0], [20, 0], [20, 20], [0, 20]]}`)
+    write_file("species.csv", "name,spacing,density\nOak,4,150\n")
+    if each(false, true) { write_file("plan.svg", "an old plan") }
+    if each(false, true) { write_file("trunks.csv", "an old list") }
+    scene()
+  })
+}
+
+// Runs the command while the disk has a fault, and then again without it.
+fn expect_both_or_neither(set_fault: nonblocking fn(edit FakeDisk)) -> Int {
+  before = all_files()
+  scenarios.main_host().edit_disk(set_fault)
+  exit_code = plan().exit_code
+  after = all_files()
+  scenarios.main_host().edit_disk(disk => {
+    disk.failing_changes = []
+    disk.free_bytes = 1_000_000
+  })
+
+  expect plan().exit_code == 0
+  if exit_code == 0 {
+    expect after == all_files()
+  } else {
+    expect exit_code == 3 and after == before
+  }
+
+  exit_code
+}
+
+test "whichever change to the disk fails, both files are saved or neither is" with scenarios {
+  with_any_old_files(() => {
+    passing = each(0..=30)
+    exit_code = expect_both_or_neither(disk => disk.failing_changes = [passing])
+
+    // So the range covers the whole run.
+    if passing == 30 { expect exit_code == 0 }
+  })
+}
+
+test "wherever the disk fills up, both files are saved or neither is" with scenarios {
+  with_any_old_files(() => {
+    expect run_command("site.json species.csv --svg sized.svg --csv sized.csv").exit_code == 0
+    (svg_size, csv_size) = (saved("sized.svg").size, saved("sized.csv").size)
+    room = each(0, csv_size, svg_size - 1, svg_size, svg_size + csv_size - 1, svg_size + csv_size)
+    _ = expect_both_or_neither(disk => disk.free_bytes = room)
   })
 }
