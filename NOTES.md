@@ -6,7 +6,6 @@
 - A preferred density may be more than the spacing leaves room for. The spacing wins. It also holds thickets down, and the glades aren't filled to make up for that. Should they be, at the cost of weaker clumping?
 - Should density be a count to meet? It only sets the distance between trunks, so narrow ground and small patches get more. A strip of 1,000 m by 2 m at 100 to the hectare gets 102 trunks, not 20. Oaks at 10 to the hectare among four shrubs on 4 ha get 21, not 8.
 - Should a species with no trunks get a warning, or smaller patches? The default patch size follows the site's length, so two 50 m plots that are 1 km apart can have too few patches for five species.
-- Should the two files be saved all or nothing? If the CSV can't be saved, the run fails, but the new SVG stays beside any old CSV.
 - Does a seed have to give the same plan in later versions? Rule 6 is taken to be about one version.
 
 ## Rules that must always hold
@@ -18,6 +17,7 @@
 6. The same files and options always give the same plan.
 7. A run never overwrites my site or my species table.
 8. A plan is whole or refused, and never cut short by the limit on trunks.
+9. A run that can't write one of its two files, or is refused, changes neither and leaves no stray file. README.md gives the limits to this.
 
 ## Other rules
 - Points are rounded to the millimetre, and trunks stay 1 mm clear of every border to make up for it. Spacings, widths and radii may have at most three decimal places.

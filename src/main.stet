@@ -2,6 +2,8 @@
 //
 // Reads the two files, plants the site, saves the plan and prints a count for each species.
 import cli
+import file_changes
+import file_details
 import io
 import ./density { Clumping, Clumps }
 import ./drawing
@@ -9,6 +11,7 @@ import ./estimate
 import ./geometry { Bounds }
 import ./metres { Metres }
 import ./planter { Design, Style }
+import ./saving { Backup, Output }
 import ./schedule
 import ./site { Site }
 import ./site_file
@@ -116,10 +119,31 @@ fn refuse_to_overwrite(output: Path, input: Path) {
   }
 }
 
-fn save(path: Path, text: Str) {
-  claim if succeeds { io.save_or_print(path, _) returned _ }
+// Rule 9.
+fn save_both(svg: Output, csv: Output) {
+  claim saving.save_together.calls.size <= 1
+  claim if succeeds {
+    saving.save_together(svg, csv) returned _ and put_back never called
+  }
 
-  io.save_or_print(path, add => add(text)) catch e { fail Failure.write_failed(e.unquoted()) }
+  (old_svg, old_csv) = (Backup(svg.path), Backup(csv.path)) catch e {
+    fail Failure.write_failed(e.unquoted())
+  }
+
+  {
+    saving.save_together(svg, csv) catch e { fail Failure.write_failed(e.unquoted()) }
+
+    // If the file is new, two names for it can only be recognized now that it exists.
+    refuse_to_overwrite(csv.path, svg.path)
+  } catch failure {
+    put_back(old_svg, svg)
+    put_back(old_csv, csv)
+    fail failure
+  }
+}
+
+fn put_back(backup: Backup, output: Output) {
+  backup.put_back(output) catch e { print_message("a file may have changed: {e.unquoted()}") }
 }
 
 fn warn_if_too_dense(row: Species, clumps: Clumps) {
@@ -132,9 +156,34 @@ fn warn_if_too_dense(row: Species, clumps: Clumps) {
 
 fn run(options: Options) {
   // Rule 7.
-  claim never uses files except [files.read, io.save_or_print]
+  claim never uses files except [
+    files.read,
+    io.save_or_print,
+    file_changes.save_by_writer,
+    file_changes.Writer.add,
+    file_changes.Writer.sync,
+    io.save,
+    io.remove,
+  ]
   claim before io.save_or_print(out, _) {
     out is some(path)
+      and io.is_same_file(path, options.site.path()) returned false
+      and io.is_same_file(path, options.species.path()) returned false
+  }
+
+  claim before file_changes.save_by_writer(path, _, _) {
+    io.is_same_file(path, options.site.path()) returned false
+      and io.is_same_file(path, options.species.path()) returned false
+  }
+
+  claim before io.save(path, _, _) {
+    io.is_same_file(path, options.site.path()) returned false
+      and io.is_same_file(path, options.species.path()) returned false
+  }
+
+  claim before io.remove(removed, _) {
+    last file_details.resolve_link(path) returned target
+      and removed == target
       and io.is_same_file(path, options.site.path()) returned false
       and io.is_same_file(path, options.species.path()) returned false
   }
@@ -147,7 +196,7 @@ fn run(options: Options) {
   // Rules 5, 6 and 8. What's saved is the whole planting of the user's files.
   claim if succeeds { save_plan returned _ }
   claim save_plan.calls.size <= 1
-  claim never uses save except [save_plan]
+  claim never uses files except [files.read, save_plan]
   claim before save_plan(design, trunks, svg_path, csv_path) {
     svg_path == options.svg.path()
       and csv_path == options.csv.path()
@@ -177,18 +226,24 @@ fn run(options: Options) {
 
 fn save_plan(design: Design, trunks: [Trunk], svg_path: Path, csv_path: Path) {
   // Rule 5.
-  claim save.calls.size <= 2
+  claim save_both.calls.size <= 1
+  claim before save_both(svg, csv) {
+    svg.path == svg_path
+      and svg.text == drawing.svg(design.site, design.species, trunks)
+      and csv.path == csv_path
+      and csv.text == schedule.trunk_csv(design.site, design.species, trunks)
+  }
+
   claim if succeeds {
-    save(svg_path, drawing.svg(design.site, design.species, trunks)) returned _
-      and save(csv_path, schedule.trunk_csv(design.site, design.species, trunks)) returned _
+    save_both returned _
       and io.write_stdout(schedule.count_table(design.species, trunks)) returned _
   }
 
-  save(svg_path, drawing.svg(design.site, design.species, trunks))
+  save_both(
+    Output { path: svg_path, text: drawing.svg(design.site, design.species, trunks) },
+    Output { path: csv_path, text: schedule.trunk_csv(design.site, design.species, trunks) },
+  )
 
-  // If the file is new, two names for it can only be recognized now that it exists.
-  refuse_to_overwrite(csv_path, svg_path)
-  save(csv_path, schedule.trunk_csv(design.site, design.species, trunks))
   io.write_stdout(schedule.count_table(design.species, trunks)) catch e {
     fail Failure.write_failed("the counts weren't printed: {e}")
   }

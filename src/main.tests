@@ -395,7 +395,12 @@ test "the drawing is kept if the CSV can't be saved" with scenarios {
   })
 }
 
-fn all_files() -> Map<Text, List<u8>> { scenarios.main_host().edit_disk(disk => copy disk.files) }
+// The fake disk also lists a file that was replaced while it was open, under a key that's no name.
+fn all_files() -> Map<Text, List<u8>> {
+  var files = scenarios.main_host().edit_disk(disk => copy disk.files)
+  files.retain((name, _) => not name.starts_with("\u{0}"))
+  files
+}
 
 // Gives a plan of a few trunks, and tries it with and without an older file at each path.
 fn with_any_old_files(scene: fn()) {
@@ -445,5 +450,14 @@ test "wherever the disk fills up, both files are saved or neither is" with scena
     (svg_size, csv_size) = (saved("sized.svg").size, saved("sized.csv").size)
     room = each(0, csv_size, svg_size - 1, svg_size, svg_size + csv_size - 1, svg_size + csv_size)
     _ = expect_both_or_neither(disk => disk.free_bytes = room)
+  })
+}
+
+test "a run that fails doesn't undo another's save" with scenarios {
+  with_any_old_files(() => {
+    scenarios.check_concurrent(
+      "site.json species.csv --svg plan.svg --csv missing/trunks.csv --seed 2",
+      "site.json species.csv --svg plan.svg --csv trunks.csv",
+    )
   })
 }
