@@ -5,7 +5,6 @@
 - SPEC.md wants crowns drawn to scale, but its table has no crown size. The table has an optional `crown` column, and without it a crown is as wide as the species' spacing.
 - A preferred density may be more than the spacing leaves room for. The spacing wins. It also holds thickets down, and the glades aren't filled to make up for that. Should they be, at the cost of weaker clumping?
 - Should density be a count to meet? It only sets the distance between trunks, so narrow ground and small patches get more. A strip of 1,000 m by 2 m at 100 to the hectare gets 102 trunks, not 20. Oaks at 10 to the hectare among four shrubs on 4 ha get 21, not 8.
-- Should a species with no trunks get a warning, or smaller patches? The default patch size follows the site's length, so two 50 m plots that are 1 km apart can have too few patches for five species.
 - Does a seed have to give the same plan in later versions? Rule 6 is taken to be about one version.
 
 ## Rules that must always hold
@@ -23,7 +22,7 @@
 - Points are rounded to the millimetre, and trunks stay 1 mm clear of every border to make up for it. Spacings, widths and radii may have at most three decimal places.
 - Every point has to be within 1,000 km, on each axis, of the outline's first point. That keeps the arithmetic exact.
 - Only trunks are kept out of exclusions. Crowns may hang over them, and over the outline.
-- Each species gets about the same area of patches. One may get no trunks if the site has too few patches, or no room.
+- Each species gets about the same area of patches. One may get no trunks if the site has too few patches, or no room. The default patch size follows the site's length, so two 50 m plots that are 1 km apart can have too few patches for five species.
 - Widely spaced species are planted first. Where patches are only a tree or two wide, they get more than their preferred density, and their smaller neighbours get less.
 - The warning about density is given if even planting wouldn't fit, or if the spacing and the clumping together cost over 5% of it. Its figure is for a large area with that clumping.
 - Each trunk is tested against every corner of the outline, so one with 50,000 corners plants about ten times as slowly as a simple one.

@@ -84,11 +84,11 @@ fn read_design(site_path: Path, species_path: Path, style: Style, limit: TrunkLi
   // Rule 6. A claim can only call code whose result depends on its arguments alone.
   claim if succeeds {
     any io.read_text(first, _) returned site_text {
-      any io.read_text(second, _) returned table_text {
+      any io.read_text(second, _) returned species_text {
         first == site_path
           and second == species_path
           and site_file.parse(site_text) returns site
-          and species.parse(table_text) returns all
+          and species.parse(species_text) returns all
           and identical(result, Design(site, all, style))
       }
     }
@@ -98,8 +98,8 @@ fn read_design(site_path: Path, species_path: Path, style: Style, limit: TrunkLi
     fail Failure.bad_input("{site_path}: {e.message}")
   }
 
-  species_text = read_input(species_path)
-  (all, ignored) = (species.parse(species_text), species.ignored_headers(species_text)) catch e {
+  text = read_input(species_path)
+  (all, ignored) = (species.parse(text), species.ignored_headers(text)) catch e {
     fail Failure.bad_input("{species_path}: {e.message}")
   }
 
@@ -152,6 +152,14 @@ fn warn_if_too_dense(row: Species, clumps: Clumps) {
   print_message(
     "{row.name}: at {spacing} m apart, only about {reduced.to_fixed(1)} fit on a hectare, not {row.density}"
   )
+}
+
+fn warn_of_unplanted(all: [Species], trunks: [Trunk]) {
+  for row, count in schedule.counts(all.size, trunks) {
+    if count == 0 {
+      print_message("{all[row].name}: the plan has no trunks of this species")
+    }
+  }
 }
 
 fn run(options: Options) {
@@ -221,7 +229,9 @@ fn run(options: Options) {
   refuse_to_overwrite(csv_path, svg_path)
   for row in design.species { warn_if_too_dense(row, design.clumps) }
 
-  save_plan(design, design.plant(), svg_path, csv_path)
+  trunks = design.plant()
+  save_plan(design, trunks, svg_path, csv_path)
+  warn_of_unplanted(design.species, trunks)
 }
 
 fn save_plan(design: Design, trunks: [Trunk], svg_path: Path, csv_path: Path) {

@@ -122,6 +122,22 @@ test "a plan has about the density that was asked for, or else the one in its wa
   })
 }
 
+fn no_trunks(name: Str) -> Text {
+  "forest-stand: {name}: the plan has no trunks of this species\n"
+}
+
+test "each species that gets no trunks gets a warning, and no other does" with scenarios {
+  with_tool(() => {
+    // There's room for just one tree.
+    write_file("site.json", tiny_site_json)
+    write_file("species.csv", "name,spacing,density\nOak,6,90\nAsh,6,90\nYew,6,90\n")
+    outcome = plan("--seed {each(1..=4)}")
+    [_, planted] = csv.rows(saved("trunks.csv"), ',') else panic("one trunk")
+    others = ["Oak", "Ash", "Yew"].filter(name => name != planted[2])
+    expect outcome.exit_code == 0 and outcome.stderr == no_trunks(others[0]) + no_trunks(others[1])
+  })
+}
+
 test "a pond that's traced twice gets no trunks" with scenarios {
   with_tool(() => {
     border = "[-5, -5], [45, -5], [45, 30], [-5, 30]"
@@ -134,6 +150,7 @@ test "a pond that's traced twice gets no trunks" with scenarios {
     outcome = plan()
     expect outcome.exit_code == 0
     expect outcome.stdout == "Species  Trunks\nOak           0\nHazel         0\nTotal         0\n"
+    expect outcome.stderr == no_trunks("Oak") + no_trunks("Hazel")
   })
 }
 
