@@ -1,11 +1,7 @@
 # Notes
 
 ## Open questions
-- SPEC.md gives no file formats or units. The site is JSON and the species table is CSV, with lengths in metres and densities in trunks per hectare.
-- SPEC.md wants crowns drawn to scale, but its table has no crown size. The table has an optional `crown` column, and without it a crown is as wide as the species' spacing.
-- A preferred density may be more than the spacing leaves room for. The spacing wins. It also holds thickets down, and the glades aren't filled to make up for that. Should they be, at the cost of weaker clumping?
-- Should density be a count to meet? It only sets the distance between trunks, so narrow ground and small patches get more. A strip of 1,000 m by 2 m at 100 to the hectare gets 102 trunks, not 20. Oaks at 10 to the hectare among four shrubs on 4 ha get 21, not 8.
-- Does a seed have to give the same plan in later versions? Rule 6 is taken to be about one version.
+There are none.
 
 ## Rules that must always hold
 1. No two trunks are closer than the larger of their two species' spacings.
@@ -13,7 +9,7 @@
 3. Each trunk's species is the one assigned to the patch that contains it.
 4. The lookup from a position to its cell in the acceleration grid always returns an index within the grid.
 5. The plan, the CSV and the printed counts all show the same trunks.
-6. The same files and options always give the same plan.
+6. The same files and options always give the same plan. A later version may give another.
 7. A run never overwrites my site or my species table.
 8. A plan is whole or refused, and never cut short by the limit on trunks.
 9. A run that can't write one of its two files, or is refused, changes neither and leaves no stray file. README.md gives the limits to this.
@@ -23,6 +19,8 @@
 - Every point has to be within 1,000 km, on each axis, of the outline's first point. That keeps the arithmetic exact.
 - Only trunks are kept out of exclusions. Crowns may hang over them, and over the outline.
 - Each species gets about the same area of patches. One may get no trunks if the site has too few patches, or no room. The default patch size follows the site's length, so two 50 m plots that are 1 km apart can have too few patches for five species.
+- The spacing wins over the density. It holds thickets down too, and glades aren't filled to make up for that.
+- Density is a preference, and not a count to meet. It only sets the distance between trunks.
 - Widely spaced species are planted first. Where patches are only a tree or two wide, they get more than their preferred density, and their smaller neighbours get less.
 - The warning about density is given if even planting wouldn't fit, or if the spacing and the clumping together cost over 5% of it. Its figure is for a large area with that clumping.
 - Each trunk is tested against every corner of the outline, so one with 50,000 corners plants about ten times as slowly as a simple one.
