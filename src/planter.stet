@@ -32,6 +32,7 @@ pub data Design {
 
 pub fn Design.new(take site: Site, take species: SpeciesTable, style: Style) -> Design {
   claim result.site == old site and identical(result.species, old species)
+  claim result.ground == tiles.cover(result.site)
   claim result.patches.species_count == result.species.size
   claim result.patches.patch_size()
     == (style.patch_size else patches.default_size(result.site, result.species.size))
