@@ -1,8 +1,6 @@
 // Exact plane geometry. Everything is in whole millimetres, so no test here has a rounding error.
 part proofs/segments, proofs/polygons
 
-import hint
-
 // 1,000 km. Within this range, the square of any distance fits in an Int.
 pub const max_length = 1_000_000_000
 
@@ -195,13 +193,8 @@ pub fn is_near_border(point: Point, polygon: Polygon, distance: Length) -> Bool 
 fn ray_crossing(point: Point, from: Point, to: Point) -> Int {
   claim result == crossing(point, from, to)
 
-  if (from.y > point.y) != (to.y > point.y) {
-    // Few edges get here. Without the hint, a vectorized loop would multiply for all of them.
-    hint.cold_path()
-    if from.y < to.y and side(point, from, to) > 0 { return 1 }
-    if from.y > to.y and side(point, from, to) < 0 { return -1 }
-  }
-
+  if from.y <= point.y < to.y and side(point, from, to) > 0 { return 1 }
+  if to.y <= point.y < from.y and side(point, from, to) < 0 { return -1 }
   0
 }
 
@@ -209,8 +202,22 @@ fn ray_crossing(point: Point, from: Point, to: Point) -> Int {
 pub fn is_inside(point: Point, polygon: Polygon) -> Bool {
   claim result == encloses(polygon, point)
 
-  var turns = ray_crossing(point, polygon[polygon.size - 1], polygon[0])
-  for i in 1..polygon.size { turns += ray_crossing(point, polygon[i - 1], polygon[i]) }
+  var turns = ray_crossing(point, polygon[polygon.size - 1], polygon[0]), i = 1
+  while i < polygon.size {
+    invariant 1 <= i <= polygon.size and turns == crossings(point, polygon, i)
+
+    // Most edges stay on one side of the point's row. One loop over all of them would be
+    // vectorized, with the multiplications done for each, and take twice as long.
+    is_north = polygon[i - 1].y > point.y
+    while i + 1 < polygon.size and (polygon[i].y > point.y) == is_north {
+      invariant (polygon[i - 1].y > point.y) == is_north and turns == crossings(point, polygon, i)
+
+      i += 1
+    }
+
+    turns += ray_crossing(point, polygon[i - 1], polygon[i])
+    i += 1
+  }
 
   turns != 0
 }

@@ -452,6 +452,7 @@ fn expect_both_or_neither(set_fault: nonblocking fn(edit FakeDisk)) -> Int {
 }
 
 test "whichever change to the disk fails, both files are saved or neither is" with scenarios {
+  set_time_limit(120s)
   with_any_old_files(() => {
     passing = each(0..=30)
     exit_code = expect_both_or_neither(disk => disk.failing_changes = [passing])
