@@ -13,18 +13,22 @@ There are none.
 7. A run never overwrites my site or my species table.
 8. A plan is whole or refused, and never cut short by the limit on trunks.
 9. A run that can't write one of its two files, or is refused, changes neither and leaves no stray file. README.md gives the limits to this.
+10. With a mix or `--trunks`, either each species has exactly its number in the CSV, the drawing and the counts, or the run is refused and changes no file.
+11. No number is ever met by breaking a spacing, leaving open ground, or planting in another species' patch.
 
 ## Other rules
 - Points are rounded to the millimetre, and trunks stay 1 mm clear of every border to make up for it. Spacings, widths and radii may have at most three decimal places.
 - Every point has to be within 1,000 km, on each axis, of the outline's first point. That keeps the arithmetic exact.
 - Only trunks are kept out of exclusions. Crowns may hang over them, and over the outline.
-- Each species gets about the same area of patches. One may get no trunks if the site has too few patches, or no room. The default patch size follows the site's length, so two 50 m plots that are 1 km apart can have too few patches for five species.
-- The spacing wins over the density. It holds thickets down too, and glades aren't filled to make up for that.
+- An order is a mix, `--trunks` or both. With one, each species gets ground roughly in proportion to its number over its density, and densities and clumping give way before the numbers do.
+- Without an order, each species gets about the same area of patches. One may get no trunks if the site has too few patches, or no room. The default patch size follows the site's length, so two 50 m plots that are 1 km apart can have too few patches for five species.
+- The spacing wins over the density. It holds thickets down too, and only an order fills glades to make up for that.
 - Density is a preference, and not a count to meet. It only sets the distance between trunks.
-- Widely spaced species are planted first. Where patches are only a tree or two wide, they get more than their preferred density, and their smaller neighbours get less.
-- The warning about density is given if even planting wouldn't fit, or if the spacing and the clumping together cost over 5% of it. Its figure is for a large area with that clumping.
+- Widely spaced species are planted first. Without an order, where patches are only a tree or two wide, they get more than their preferred density, and their smaller neighbours get less.
+- The warning about density is given if even planting wouldn't fit, or if the spacing and the clumping together cost over 5% of it. Its figure is for a large area with that clumping. It isn't given with `--trunks`.
 - Each trunk is tested against every corner of the outline, so one with 50,000 corners plants about ten times as slowly as a simple one.
-- The estimate of trunks is the same for every seed and option, and a plan whose estimate equals the limit is made. There's no other check on units, so a site in degrees of latitude and longitude gets about one trunk.
-- A site with no open ground gives an empty plan, and isn't an error.
+- The estimate of trunks is the same for every seed and option, and a plan whose estimate equals the limit is made. An order's total takes the estimate's place. There's no other check on units, so a site in degrees of latitude and longitude gets about one trunk.
+- A site with no open ground gives an empty plan, and isn't an error, unless `--trunks` is given.
+- A total that the command worked out may be lowered, down to half. One that I gave never is.
 - Species names have to differ by more than case. Unknown columns with the same header share one warning. An unknown name in the site is refused.
 - In the CSV, a name that a spreadsheet would run as a formula gets a `'` before it.
