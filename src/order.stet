@@ -1,0 +1,28 @@
+// How many trunks of each species are ordered.
+
+// A species' part of the trunks, by number. Parts needn't add up to anything.
+pub type Part = Decimal(3) where 0 <= it <= 1_000_000_000
+
+// A part for each row of the species table.
+pub type Mix = List<Part> where it.any(part => part > 0)
+
+pub type Total = Int where it >= 0
+
+type Whole = Decimal(0)
+
+// Whether `number` is the row's exact share, rounded one way or the other.
+pub spec fn is_share(number: Int, total: Int, mix: [Part], row: Int) -> Bool {
+  whole = mix.sum(part => part.units)
+  0 <= row < mix.size and (number * whole - total * mix[row].units).abs() < whole
+}
+
+// Rounds each exact share down, and gives what's left to the largest remainders, with ties to the
+// earlier row.
+pub fn share_out(total: Total, mix: Mix) -> List<Int> {
+  claim result.size == mix.size and result.sum() == total
+  claim every row, number in result { is_share(number, total, mix, row) }
+
+  shares = Whole.units(total).split_by_weights(mix.map(part => part.units))
+    else panic("a mix has a part above 0")
+  shares.map(share => share.units)
+}
