@@ -3,6 +3,7 @@ import random
 import extra/perlin
 import ./geometry { Bounds, Coordinate, Length, Point }
 import ./site { Site }
+import ./survey { Survey }
 
 // The cells of cellular noise have straight sides. Displacing each position by smooth noise first
 // makes them wander.
@@ -60,32 +61,15 @@ fn displace(from: Coordinate, noise: F64, patch_size: Length) -> F64 {
   F64(from) + 0.3 * F64(patch_size) * noise
 }
 
-// The survey has at least this many points, which are shared among the tiles.
+// A survey for equal shares tries at least this many points.
 const survey_points = 40_000
 
-// Counts the survey's points that may be planted, for each patch that has any.
-fn Layout.survey(self, site: Site, ground: [Bounds]) -> Map<u64, Int> {
+// Counts the survey's points, for each patch that has any.
+fn Layout.areas(self, found: Survey) -> Map<u64, Int> {
   claim every _, area in result { area >= 1 }
 
   var areas = Map<u64, Int>()
-  for index, tile in ground {
-    steps = ((survey_points - 1) / ground.size).isqrt() + 1
-
-    // Each tile's points are shifted by their own thousandths of a step. Otherwise their rows could
-    // line up with a straight strip, and count some stretches of it twice as much as others.
-    (east, north) = ((500 + 757 * index) % 1000, (500 + 571 * index) % 1000)
-    for row in 0..steps {
-      for column in 0..steps {
-        point = Point {
-          x: tile.low.x + tile.width() * (1000 * column + east) / (1000 * steps),
-          y: tile.low.y + tile.height() * (1000 * row + north) / (1000 * steps),
-        }
-
-        if site.allows(point) { areas.increment(@patch_at(point)) }
-      }
-    }
-  }
-
+  for point in found.points { areas.increment(@patch_at(point)) }
   areas
 }
 
@@ -122,8 +106,47 @@ fn deal(areas: Map<u64, Int>, species_count: SpeciesCount) -> Map<u64, Size> {
   dealt
 }
 
-pub type Patches { layout: Layout, pub readonly species_count: SpeciesCount, dealt: Map<u64, Size> }
+// A patch fits a species if it leaves it no further over its target than this.
+const overshoot = 1.15
+
+// Gives each patch, largest first, to the species that it fits and that's furthest from its target.
+// A rare species therefore waits for a small patch. Also returns the ground that each one got.
+fn deal_towards(areas: Map<u64, Int>, targets: [F64]) -> (Map<u64, Size>, List<F64>) {
+  claim every _, species in result.0 { species < targets.size and targets[species] > 0.0 }
+
+  var ground = List.filled(targets.size, 0.0), dealt = Map<u64, Size>()
+  rows = List.filled_by(targets.size, row => Size(row)).filter(row => targets[row] > 0.0)
+  var bare = rows.size
+  for at, patch in areas.entry_list().sorted_by(patch => (-patch.value, patch.key)) {
+    // The last patches are kept for any species that still has none.
+    is_kept = areas.size - at <= bare
+    species = rows.min_by(row => {
+      after = (ground[row] + F64(patch.value)) / targets[row]
+      (
+        is_kept and ground[row] > 0.0,
+        if after > overshoot { after } else { ground[row] / targets[row] },
+      )
+    }) else panic("some species has a target")
+
+    if ground[species] == 0.0 { bare -= 1 }
+    ground[species] += F64(patch.value)
+    dealt[patch.key] = species
+  }
+
+  (dealt, ground)
+}
+
+type Rows = List<Size> where it.size >= 1
+
+// A patch that the survey missed gets one of the `spares`.
+pub type Patches {
+  layout: Layout,
+  pub readonly species_count: SpeciesCount,
+  dealt: Map<u64, Size>,
+  spares: Rows,
+}
   claim every _, species in @dealt { species < @species_count }
+  claim every species in @spares { species < @species_count }
 
 // `ground` is the tiles that cover the site's open ground.
 pub fn Patches.new(
@@ -134,14 +157,33 @@ pub fn Patches.new(
   edit rng: random.Rng,
 ) -> Patches {
   claim result.species_count == species_count and result.patch_size() == patch_size
-  claim if result.layout.survey(site, ground).size >= species_count {
+  claim if result.layout.areas(Survey(site, ground, survey_points)).size >= species_count {
     every species in 0..species_count {
       any _, dealt_to in result.dealt { dealt_to == species }
     }
   }
 
   layout = Layout(patch_size, edit rng)
-  Patches { layout, species_count, dealt: deal(layout.survey(site, ground), species_count) }
+  dealt = deal(layout.areas(Survey(site, ground, survey_points)), species_count)
+  Patches { layout, species_count, dealt, spares: List.filled_by(species_count, row => Size(row)) }
+}
+
+// Deals the patches in proportion to `shares`, which has a fraction of the ground for each species.
+// Also returns the fraction that each one got.
+pub fn by_shares(
+  found: Survey,
+  shares: [F64],
+  patch_size: Length,
+  edit rng: random.Rng,
+) -> (Patches, List<F64>) {
+  require not found.points.is_empty() and shares.any(share => share > 0.0)
+  claim result.0.species_count == shares.size and result.0.patch_size() == patch_size
+
+  layout = Layout(patch_size, edit rng)
+  points = F64(found.points.size)
+  (dealt, ground) = deal_towards(layout.areas(found), shares.map(share => share * points))
+  patches = Patches { layout, species_count: shares.size, dealt, spares: dealt.values() }
+  (patches, ground.map(area => area / points))
 }
 
 pub spec fn Patches.patch_size(self) -> Int { @layout.patch_size }
@@ -162,7 +204,7 @@ pub fn Patches.species_of(self, patch: u64) -> Size {
   claim result < @species_count
   claim if @dealt.get(patch) is some(species) { result == species }
 
-  @dealt.get(patch) else Size(patch % u64(@species_count))
+  @dealt.get(patch) else @spares[Size(patch % u64(@spares.size))]
 }
 
 // Gives a small site a few patches of each species. A large one gets more patches, not huge ones.

@@ -95,3 +95,26 @@ test "ground that's excluded isn't part of a species' share" {
 
   expect ground.all(area => 1570 < area < 1730)
 }
+
+test "a rare species waits for a small patch, and one with no target gets none" {
+  areas = Map.of_pairs([(u64(1), 50), (2, 40), (3, 6), (4, 4)])
+  expect deal_towards(areas, [0.0, 6.0, 94.0]).1 == [0.0, 6.0, 94.0]
+  expect deal_towards(areas, [0.0, 0.01, 99.99]).1 == [0.0, 4.0, 96.0]
+}
+
+test "the ground follows the shares, even where the survey missed most patches" {
+  field = square(200_000)
+  var rng = random.new(each(1..=3)), counts = [0; 4]
+  shares = [0.7, 0.0, 0.25, 0.05]
+  found = Survey(field, tiles.cover(field), 10_000)
+  (patches, got) = by_shares(found, shares, each(20_000, 500), edit rng)
+  for _ in 0..10_000 {
+    point = at(rng.below(200_000), rng.below(200_000))
+    counts[patches.species_of(patches.patch_at(point))] += 1
+  }
+
+  for row, share in shares {
+    expect (got[row] - share).abs() <= 0.15 * share
+    expect (F64(counts[row]) / 10_000.0 - share).abs() <= 0.25 * share
+  }
+}

@@ -1,0 +1,44 @@
+// Evenly spaced points on the open ground, each of which stands for an equal piece of it.
+import ./geometry { Bounds, Point }
+import ./site { Site }
+
+// `step` is how far apart the points are, eastward and northward. `area_per_point` is in square
+// millimetres.
+pub data Survey { points: List<Point>, step: (Int, Int), area_per_point: F64 }
+
+// Tries at least `samples` points, which are shared among the tiles that cover the open ground.
+pub fn Survey.new(site: Site, ground: [Bounds], samples: Int) -> Survey {
+  if ground.is_empty() {
+    return Survey { points: [], step: (0, 0), area_per_point: 0.0 }
+  }
+
+  steps = ((samples - 1) / ground.size).isqrt() + 1
+  var points = List<Point>(), width = 0, height = 0, area = 0.0
+  for index, tile in ground {
+    width = max(width, tile.width())
+    height = max(height, tile.height())
+    area += F64(tile.width() + 1) * F64(tile.height() + 1)
+
+    // Each tile's points are shifted by their own thousandths of a step. Otherwise their rows could
+    // line up with a straight strip, and count some stretches of it twice as much as others.
+    (east, north) = ((500 + 757 * index) % 1000, (500 + 571 * index) % 1000)
+    for row in 0..steps {
+      for column in 0..steps {
+        point = Point {
+          x: tile.low.x + tile.width() * (1000 * column + east) / (1000 * steps),
+          y: tile.low.y + tile.height() * (1000 * row + north) / (1000 * steps),
+        }
+
+        if site.allows(point) { points.push(point) }
+      }
+    }
+  }
+
+  Survey {
+    points,
+    step: (width / steps + 1, height / steps + 1),
+    area_per_point: area / F64(ground.size * steps * steps),
+  }
+}
+
+pub fn Survey.area(self) -> F64 { F64(@points.size) * @area_per_point }
