@@ -1,0 +1,74 @@
+// Decides how much ground each species of an order gets, and finds patches that give it that.
+import random
+import ./geometry { Length }
+import ./patches { Patches }
+import ./survey { Survey }
+
+// Fractions of the ground that add up to 1. They're in proportion to `preferred`, except that none
+// is under its `least` fraction. If those add up to more than 1, the shares are in proportion to
+// them.
+pub fn shares(preferred: [F64], least: [F64]) -> List<F64> {
+  var low = 0.0, high = 1.0 / preferred.sum()
+  for _ in 0..50 {
+    scale = (low + high) / 2.0
+    if scaled(preferred, scale, least).sum() < 1.0 { low = scale } else { high = scale }
+  }
+
+  ground = scaled(preferred, low, least)
+  whole = ground.sum()
+  ground.map(area => area / whole)
+}
+
+fn scaled(preferred: [F64], scale: F64, least: [F64]) -> List<F64> {
+  List.filled_by(preferred.size, row => max(scale * preferred[row], least[row]))
+}
+
+// The patch sizes to choose from.
+pub data Sizes { least: Length, most: Length }
+
+const layouts_to_try = 8
+
+// A layout is good enough if no species' ground is out by more than this factor.
+const fair_enough = 1.25
+
+// Patches are dealt whole, so this tries smaller and smaller ones until they can be dealt fairly,
+// and otherwise returns the fairest. `total` is the number of trunks.
+pub fn choose_patches(
+  found: Survey,
+  wanted: [F64],
+  total: Int,
+  sizes: Sizes,
+  edit rng: random.Rng,
+) -> Patches {
+  claim result.species_count == wanted.size
+  claim if sizes.least == sizes.most { result.patch_size() == sizes.most }
+
+  var size = sizes.most
+  (first, first_shares) = patches.by_shares(found, wanted, size, edit rng)
+  var best = first, best_error = unfairness(first_shares, wanted, total)
+  for _ in 1..layouts_to_try {
+    if best_error <= fair_enough { break }
+    size = max(size - size / 7, sizes.least)
+    (layout, got) = patches.by_shares(found, wanted, size, edit rng)
+    error = unfairness(got, wanted, total)
+    if error < best_error {
+      best = layout
+      best_error = error
+    }
+  }
+
+  best
+}
+
+// The largest factor by which any species' ground is out. Spare ground for one more trunk doesn't
+// count, since it wouldn't look bare.
+fn unfairness(got: [F64], wanted: [F64], total: Int) -> F64 {
+  var worst = 1.0
+  for row, share in wanted {
+    if share > 0.0 {
+      worst = max(worst, max(share / got[row], got[row] / (share + 1.0 / F64(total))))
+    }
+  }
+
+  worst
+}

@@ -1,0 +1,28 @@
+import ./geometry { Point }
+import ./site { Site }
+import ./tiles
+
+fn percent(fractions: [F64]) -> List<Text> { fractions.map(part => (100.0 * part).to_fixed(1)) }
+
+test "the shares are the preferred ones, as far as each species' least share allows" {
+  expect percent(shares([6.0, 3.0, 0.0, 1.0], [0.1, 0.1, 0.0, 0.05]))
+    == ["60.0", "30.0", "0.0", "10.0"]
+  expect percent(shares([6.0, 3.0, 1.0], [0.1, 0.1, 0.4])) == ["40.0", "20.0", "40.0"]
+  expect percent(shares([9.0, 1.0], [0.5, 1.5])) == ["25.0", "75.0"]
+}
+
+fn at(x: Int, y: Int) -> Point { Point { x: x * 1000, y: y * 1000 } }
+
+test "patches shrink until a rare species has about its share" {
+  field = Site { outline: [at(0, 0), at(200, 0), at(200, 200), at(0, 200)] }
+  found = Survey(field, tiles.cover(field), 10_000)
+  var rng = random.new(each(1..=6)), ground = [0.0; 3]
+  wanted = [0.9, 0.09, 0.01]
+  chosen = choose_patches(found, wanted, 2000, Sizes { least: 15_000, most: 80_000 }, edit rng)
+  for _ in 0..40_000 {
+    point = Point { x: rng.below(200_000), y: rng.below(200_000) }
+    ground[chosen.species_of(chosen.patch_at(point))] += 1.0 / 40_000.0
+  }
+
+  for row, share in wanted { expect 0.7 < ground[row] / share < 1.4 }
+}
