@@ -21,6 +21,8 @@ pub fn Clumps.new(clumping: Clumping, clump_size: Length, seed: u64) -> Clumps {
 // What to multiply the preferred density by. It averages 1 over a large area.
 pub fn Clumps.factor_at(self, position: Point) -> F64 { @factor(F64(position.x), F64(position.y)) }
 
+pub fn Clumps.least_factor(self) -> F64 { 1.0 - @swing }
+
 fn Clumps.factor(self, x: F64, y: F64) -> F64 {
   // The noise stays mostly near 0, so the sine spreads it out, to make real thickets and glades.
   1.0 + @swing * (@noise.sample(x, y) * pi / 2.0).sin()

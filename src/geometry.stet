@@ -7,6 +7,11 @@ pub const max_length = 1_000_000_000
 pub type Coordinate = Int where -max_length <= it <= max_length
 pub type Length = Int where 1 <= it <= 2 * max_length
 
+// The nearest Length to a distance that only has to be about right.
+pub fn to_length(millimetres: F64) -> Length {
+  millimetres.round().to_int_clamped(1, 2 * max_length)
+}
+
 // x runs east and y runs north.
 pub data Point { x: Coordinate, y: Coordinate }
 

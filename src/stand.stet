@@ -11,18 +11,30 @@ pub spec fn are_spaced(a: Trunk, b: Trunk) -> Bool {
     and geometry.are_apart(a.position, b.position, b.spacing)
 }
 
-// Two trunks keep the mean of their gaps. Where those differ a lot, that's limited, so that a thin
-// patch doesn't clear a moat in the dense one beside it.
-fn Trunk.crowds(self, other: Trunk) -> Bool {
+// Which gap two trunks keep. The mean of theirs is limited where they differ a lot, so that a thin
+// patch doesn't clear a moat in the dense one beside it. Keeping the smaller lets later trunks be
+// squeezed in among earlier ones.
+pub type GapRule = mean | smaller
+
+fn Trunk.crowds(self, other: Trunk, rule: GapRule = :mean) -> Bool {
   claim if not result { are_spaced(self, other) }
 
-  gap = min((@gap + other.gap) / 2, 2 * min(@gap, other.gap))
+  gap = match rule {
+    :mean => min((@gap + other.gap) / 2, 2 * min(@gap, other.gap))
+    :smaller => min(@gap, other.gap)
+  }
+
   geometry.is_closer(@position, other.position, max(gap, max(@spacing, other.spacing)))
 }
 
 // A trunk is listed in every cell that its gap reaches. Two trunks that crowd each other then
 // always share a cell, so a shrub never has to search as far as the largest tree's spacing.
-pub type Stand { grid: Grid, cells: List<List<Size>>, pub readonly trunks: List<Trunk> }
+pub type Stand {
+  grid: Grid,
+  rule: GapRule,
+  cells: List<List<Size>>,
+  pub readonly trunks: List<Trunk>,
+}
   // Rule 1.
   claim every i, a in @trunks {
     every j, b in @trunks {
@@ -45,16 +57,16 @@ spec fn lists(cells: [List<Size>], cell: Int, id: Int) -> Bool {
   0 <= cell < cells.size and any listed in cells[cell] { listed == id }
 }
 
-pub fn Stand.new(grid: Grid) -> Stand {
+pub fn Stand.new(grid: Grid, rule: GapRule = :mean) -> Stand {
   claim result.trunks.is_empty()
 
-  Stand { grid, cells: List.filled(grid.cell_count(), List<Size>()), trunks: [] }
+  Stand { grid, rule, cells: List.filled(grid.cell_count(), List<Size>()), trunks: [] }
 }
 
 fn Stand.is_crowded_in(self, cell: Int, trunk: Trunk) -> Bool {
   claim if not result { @is_clear(cell, trunk) }
 
-  @cells[cell].any(id => trunk.crowds(@trunks[id]))
+  @cells[cell].any(id => trunk.crowds(@trunks[id], @rule))
 }
 
 spec fn Stand.is_clear(self, cell: Int, trunk: Trunk) -> Bool {

@@ -7,20 +7,21 @@ fn trunk_at(x: Near, y: Near, spacing: Small, gap: Small) -> Trunk {
 }
 
 // Some candidates fall outside this grid.
-fn empty_stand(cell_size: Small) -> Stand {
+fn empty_stand(cell_size: Small, rule: GapRule = :mean) -> Stand {
   bounds = geometry.Bounds { low: Point { x: -20, y: -20 }, high: Point { x: 20, y: 25 } }
-  Stand(Grid(bounds, cell_size))
+  Stand(Grid(bounds, cell_size), rule)
 }
 
 test "the grid gives the same answer as looking at every trunk" (
   cell_size: Small,
   candidates: List<Candidate>,
+  rule: GapRule,
 ) {
-  var stand = empty_stand(cell_size)
+  var stand = empty_stand(cell_size, rule)
   for each_one in candidates {
     trunk = trunk_at(each_one.x, each_one.y, each_one.spacing, each_one.gap)
     has_room = stand.has_room_for(trunk)
-    expect has_room == not stand.trunks.any(other => trunk.crowds(other))
+    expect has_room == not stand.trunks.any(other => trunk.crowds(other, rule))
     expect not (has_room and stand.is_plainly_crowded(trunk))
     if has_room { stand.add(trunk) }
   }

@@ -1,0 +1,156 @@
+// Plants a given number of each species, by Poisson disk sampling with darts. They land all over a
+// species' patches, so the planting is even whenever it stops. The gap starts wide, and narrows
+// each time that darts stop finding room, until only the spacing is left.
+import random
+import ./density { Clumps }
+import ./geometry { Bounds, Coordinate, Length, Point }
+import ./grid { Grid }
+import ./patches { Patches }
+import ./site { Site }
+import ./species { Species }
+import ./stand { Stand, Trunk }
+import ./survey { Survey }
+
+// The first gap's square, over the ground that each trunk has. It lets about half of them in.
+const first_packing = 0.9
+const narrowing = 0.9
+
+// The gap narrows when it takes more darts than this to place a trunk.
+const darts_before_narrowing = 15
+
+// Darts are judged in rounds of at least this many.
+const least_round = 200
+
+// With only the spacing left, a species gets this many darts for each trunk that it has, and some
+// more.
+const patience = 60
+const least_patience = 2000
+
+// All that decides what may grow where.
+pub data Field {
+  site: read Site,
+  species: [Species],
+  survey: read Survey,
+  patches: read Patches,
+  clumps: Clumps,
+}
+
+spec fn Field.belongs(self, trunk: Trunk) -> Bool {
+  trunk.species < @species.size
+    and trunk.spacing == @species[trunk.species].spacing
+    and trunk.species == @patches.species_of(@patches.patch_at(trunk.position))
+    and @site.is_open_at(trunk.position)
+}
+
+// One species' number, and the survey's points that are in its patches.
+data Bed { row: Size, number: Int, points: List<Point> }
+
+// Plants each row's number, or as many as there's room for.
+pub fn Field.plant(self, numbers: [Int], edit rng: random.Rng) -> List<Trunk> {
+  var beds = List.filled_by(numbers.size, row => Bed { row, number: numbers[row], points: [] })
+  for point in @survey.points { beds[@species_at(point)].points.push(point) }
+  beds.retain(bed => bed.number > 0 and not bed.points.is_empty())
+
+  // Large trees are planted first, or the shrubs around a small patch could leave them no room.
+  beds.sort_by(bed => -@species[bed.row].spacing)
+  var stand = Stand(@grid_for(beds), :smaller)
+  for bed in beds { @scatter(edit stand, bed, edit rng) }
+  stand.trunks
+}
+
+fn Field.species_at(self, position: Point) -> Size {
+  @patches.species_of(@patches.patch_at(position))
+}
+
+// In millimetres, where the clumping's factor is 1.
+fn Field.first_gap(self, bed: Bed) -> F64 {
+  factors = bed.points.sum(point => @clumps.factor_at(point))
+  (first_packing * factors * @survey.area_per_point / F64(bed.number)).sqrt()
+}
+
+// A grid with about one trunk to a cell, for the densest species. It's coarser if that would take
+// far more cells than there are trunks.
+fn Field.grid_for(self, beds: [Bed]) -> Grid {
+  gaps = beds.map(bed => max(@first_gap(bed), F64(@species[bed.row].spacing)))
+  mean_distance = (@survey.area() / beds.sum(bed => F64(bed.number))).sqrt()
+  cell_size =
+    max(gaps.min_by(gap => gap) else panic("some species has ground"), mean_distance / 8.0)
+  Grid(Bounds.around(@site.outline), geometry.to_length(cell_size))
+}
+
+fn Field.scatter(self, edit stand: Stand, bed: Bed, edit rng: random.Rng) {
+  proved require every trunk in stand.trunks { @belongs(trunk) }
+  claim every trunk in stand.trunks { @belongs(trunk) }
+
+  tightest = F64(@species[bed.row].spacing) * @clumps.least_factor().sqrt()
+  var gap = @first_gap(bed), placed = 0, darts = 0, hits = 0
+  while placed < bed.number {
+    // Thickets get more darts. Otherwise glades, which have fewer places, would fill up first.
+    aim = bed.points[rng.below(bed.points.size)]
+    if gap > tightest and 2.0 * rng.float() > @clumps.factor_at(aim) { continue }
+
+    darts += 1
+    if @throw(edit stand, bed.row, aim, gap, edit rng) {
+      placed += 1
+      hits += 1
+    }
+
+    if gap > tightest {
+      if darts < max(least_round, placed / 4) { continue }
+      if darts > darts_before_narrowing * hits { gap *= narrowing }
+    } else {
+      if darts < max(least_patience, placed) { continue }
+      if is_hopeless(bed.number, placed, darts, hits) { return }
+    }
+
+    darts = 0
+    hits = 0
+  }
+}
+
+// Whether the rest would take too long at the last round's rate. Only so many of the rest count, so
+// that the ground is nearly full when a number that's far too large is given up.
+fn is_hopeless(number: Int, placed: Int, darts: Int, hits: Int) -> Bool {
+  rest = min(number - placed, placed / 2 + 1)
+  F64(rest) * F64(darts) > F64(hits) * F64(patience * placed + least_patience)
+}
+
+// Tries a place near one of a bed's points, and returns whether it got a trunk. A place that's
+// off the bed is drawn towards that point, so a small patch takes no more darts than a large one.
+fn Field.throw(
+  self,
+  edit stand: Stand,
+  row: Size,
+  aim: Point,
+  gap: F64,
+  edit rng: random.Rng,
+) -> Bool {
+  proved require every trunk in stand.trunks { @belongs(trunk) }
+  claim every trunk in stand.trunks { @belongs(trunk) }
+
+  var east = rng.between(-2 * @survey.step.0, 2 * @survey.step.0)
+  var north = rng.between(-2 * @survey.step.1, 2 * @survey.step.1)
+  loop {
+    if shifted(aim, east, north) is some(position) and @species_at(position) == row {
+      spacing = @species[row].spacing
+      local_gap = geometry.to_length(gap / @clumps.factor_at(position).sqrt())
+      trunk = Trunk { position, species: row, spacing, gap: max(local_gap, spacing) }
+
+      // The order is for speed, since the site's test visits every edge.
+      if stand.is_plainly_crowded(trunk) { return false }
+      if @site.allows(position) {
+        if not stand.has_room_for(trunk) { return false }
+        stand.add(trunk)
+        return true
+      }
+    }
+
+    if east == 0 and north == 0 { panic("a bed's points are open ground, in its own patches") }
+    east /= 2
+    north /= 2
+  }
+}
+
+fn shifted(point: Point, east: Int, north: Int) -> Point? {
+  Point { x: try Coordinate.of(point.x + east), y: try Coordinate.of(point.y + north) }
+}

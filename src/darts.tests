@@ -1,0 +1,71 @@
+import colors
+import ./schedule
+import ./tiles
+
+fn at(x: Int, y: Int) -> Point { Point { x: x * 1000, y: y * 1000 } }
+
+fn square(side: Int) -> Site {
+  Site { outline: [at(0, 0), at(side, 0), at(side, side), at(0, side)] }
+}
+
+fn tree(spacing: Length) -> Species {
+  Species { name: "Tree", spacing, density: 100.0, crown: spacing, color: colors.rgb(0, 0, 0) }
+}
+
+fn distance(a: Point, b: Point) -> F64 { F64(a.x - b.x).hypot(F64(a.y - b.y)) }
+
+// Gives each species an equal share of the ground.
+fn planted(site: Site, all: [Species], numbers: [Int], clumps: Clumps) -> (List<Trunk>, Patches) {
+  var rng = random.new(1)
+  survey = Survey(site, tiles.cover(site), 10_000)
+  (layout, _) = patches.by_shares(survey, all.map(_ => 1.0 / F64(all.size)), 20_000, edit rng)
+  trunks = Field { site, species: all, survey, patches: layout, clumps }.plant(numbers, edit rng)
+  (trunks, layout)
+}
+
+fn even() -> Clumps { Clumps(0.0, 25_000, 1) }
+
+test "each species gets its number if there's room, and the rules are kept if there isn't" {
+  pond = site.Exclusion(:pond, :circle(at(30, 30), 12_000))
+  all = [tree(700), tree(9000), tree(2500)]
+  oaks = each(5, 1_000_000_000)
+  (trunks, layout) =
+    planted(Site { ..square(80), exclusions: [pond] }, all, [300, oaks, 40], Clumps(1.0, 25_000, 1))
+  [shrubs, placed, pines] = schedule.counts(3, trunks) else panic("three species")
+  expect shrubs == 300 and pines == 40 and if oaks == 5 { placed == 5 } else { 15 < placed < 50 }
+  for i, a in trunks {
+    expect 0 < a.position.x < 80_000 and 0 < a.position.y < 80_000
+    expect distance(a.position, at(30, 30)) > 12_000.0
+    expect a.species == layout.species_of(layout.patch_at(a.position))
+    for b in trunks[..i] {
+      expect distance(a.position, b.position)
+        >= F64(max(all[a.species].spacing, all[b.species].spacing))
+    }
+  }
+}
+
+test "any number is spread over the whole site, with no bare place and no huddle" {
+  number = each(25, 400)
+  (trunks, _) = planted(square(200), [tree(100)], [number], even())
+  mean = 200_000.0 / F64(number).sqrt()
+  for i, a in trunks {
+    expect trunks[..i].all(b => distance(a.position, b.position) > 0.6 * mean)
+  }
+
+  for x in 10..200 by 10 {
+    for y in 10..200 by 10 {
+      expect trunks.any(trunk => distance(trunk.position, at(x, y)) < 1.4 * mean)
+    }
+  }
+}
+
+test "thin planting and thick both keep their thickets and glades" {
+  clumps = Clumps(0.8, 40_000, 1)
+  (trunks, _) = planted(square(300), [tree(1000)], [each(500, 8000)], clumps)
+  factors = trunks.map(trunk => clumps.factor_at(trunk.position))
+  expect factors.count(factor => factor > 1.4) > 3 * factors.count(factor => factor < 0.6)
+}
+
+test "glades are filled before the number gives way" {
+  expect planted(square(100), [tree(2000)], [1450], Clumps(1.0, 25_000, 1)).0.size == 1450
+}
