@@ -49,6 +49,9 @@ pub fn most_that_fit(species: Species) -> F64 {
   packing * square_millimetres_per_hectare / F64(species.spacing * species.spacing)
 }
 
+// The preferred density, cut down to what the spacing allows.
+pub fn allowed(species: Species) -> F64 { min(species.density, most_that_fit(species)) }
+
 // About how many trunks a hectare gets, if the spacing leaves no room for the preferred density.
 // That can happen where uniform planting would fit, since the spacing holds the thickets down and
 // the glades don't make up for it. A loss of under 5% in that way doesn't count.

@@ -7,6 +7,6 @@ import ./tiles
 // Each species is taken to get an equal share of the open ground, and to be planted evenly.
 pub fn trunks(site: Site, all: SpeciesTable) -> Int {
   hectares = tiles.open_area(site) / density.square_millimetres_per_hectare
-  per_hectare = all.sum(row => min(row.density, density.most_that_fit(row))) / F64(all.size)
+  per_hectare = all.sum(row => density.allowed(row)) / F64(all.size)
   (hectares * per_hectare).round().to_int() else panic("a site and a Density allow under 1e17")
 }

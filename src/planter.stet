@@ -20,6 +20,14 @@ const least_starts = 20_000
 // A size that's none is fitted to the site.
 pub data Style { seed: Int, clumping: Clumping, patch_size: Length?, clump_size: Length? }
 
+// The thickets and glades that a Design has, so that an order can have the same. A Design's patches
+// take its first three random numbers.
+pub fn Style.clumps(self, fitted_size: Length) -> Clumps {
+  var rng = random.new(@seed)
+  for _ in 0..3 { _ = rng.next() }
+  Clumps(@clumping, @clump_size else fitted_size, rng.next())
+}
+
 // All that decides what may grow where. `ground` is the tiles that cover the site's open ground.
 pub data Design {
   site: Site,

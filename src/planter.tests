@@ -110,6 +110,12 @@ test "a seed always gives the same plan, and another seed doesn't" {
   expect plans[0] == plans[1] and plans[0] != plans[2]
 }
 
+test "a style's thickets are its design's" {
+  fitted = Style { ..style(each(1, 2), 0.5), clump_size: each(none, 9000) }
+  design = Design(yard(), [tree(2000, 400.0)], fitted)
+  expect design.clumps == fitted.clumps(patches.default_size(yard(), 1))
+}
+
 test "tiers go from the widest spacing to the narrowest" {
   expect tiers([tree(800, 1.0), tree(8000, 1.0), tree(3999, 1.0), tree(4000, 1.0)])
     == [4000, 3999, 800]

@@ -1,0 +1,108 @@
+// Plants exactly the numbers that were ordered, or says which species there's no room for.
+import random
+import ./allotment { Sizes }
+import ./darts { Field }
+import ./density { Clumps }
+import ./geometry { Bounds, Length }
+import ./order { Mix, Total }
+import ./patches { Patches }
+import ./planter { Style }
+import ./schedule
+import ./site { Site }
+import ./species { SpeciesTable }
+import ./stand { Trunk }
+import ./survey { Survey }
+import ./tiles
+
+// A species gets enough ground that its squared spacings add up to no more than this much of it.
+const easy_packing = 0.5
+
+const least_samples = 10_000
+
+pub data Planting { patches: Patches, trunks: List<Trunk> }
+
+// Each of these has a number for each species.
+pub data Shortfall { wanted: List<Int>, placed: List<Int> }
+
+data Job { site: read Site, species: read SpeciesTable, style: Style, survey: Survey }
+
+pub fn plant(site: Site, all: SpeciesTable, style: Style, mix: Mix, total: Total) -> Planting {
+  require mix.size == all.size and total >= 1
+
+  numbers = order.share_out(total, mix)
+  survey = Survey(site, tiles.cover(site), samples_for(site, all, numbers))
+  if survey.points.is_empty() {
+    fail Shortfall { wanted: numbers, placed: numbers.map(_ => 0) }
+  }
+
+  Job { site, species: all, style, survey }.fill(numbers)
+}
+
+// For each species, the sum of its trunks' squared spacings.
+fn squared_spacings(all: SpeciesTable, numbers: [Int]) -> List<F64> {
+  List.filled_by(all.size, row => F64(numbers[row]) * F64(all[row].spacing).powi(2))
+}
+
+// About one for each trunk, or for each that could fit if that's fewer.
+fn samples_for(site: Site, all: SpeciesTable, numbers: [Int]) -> Int {
+  room = min(1.0, tiles.open_area(site) / squared_spacings(all, numbers).sum())
+  max(least_samples, (room * F64(numbers.sum())).to_int() else panic("a site has under 5e18 mm²"))
+}
+
+fn Job.fill(self, numbers: [Int]) -> Planting {
+  preferred =
+    List.filled_by(numbers.size, row => F64(numbers[row]) / density.allowed(@species[row]))
+  least = squared_spacings(@species, numbers).map(area => area / easy_packing / @survey.area())
+  var rng = random.stream(@style.seed, 1)
+  planting = @attempt(numbers, allotment.shares(preferred, least), edit rng)
+  placed = schedule.counts(numbers.size, planting.trunks)
+  if placed != numbers { fail Shortfall { wanted: numbers, placed } }
+  planting
+}
+
+fn Job.attempt(self, numbers: [Int], shares: [F64], edit rng: random.Rng) -> Planting {
+  sizes = @patch_sizes(numbers, shares)
+  layout = allotment.choose_patches(@survey, shares, numbers.sum(), sizes, edit rng)
+  clumps = @clumps(numbers.sum())
+  field = Field { site: @site, species: @species, survey: @survey, patches: layout, clumps }
+  trunks = field.plant(numbers, edit rng)
+  Planting { patches: layout, trunks }
+}
+
+// How far apart that many trunks would be in rows, on that share of the ground.
+fn Job.distance(self, trunks: Int, share: F64 = 1.0) -> F64 {
+  (share * @survey.area() / F64(trunks)).sqrt()
+}
+
+// The default size of a patch or a thicket. It grows to `wanted` if the site is large enough, since
+// neither would show if it were smaller than the distance between trunks.
+fn Job.fitted_size(self, species_count: Int, wanted: F64) -> Length {
+  bounds = Bounds.around(@site.outline)
+  most = F64(max(bounds.width(), bounds.height())) / (2.5 * F64(species_count).sqrt())
+  max(patches.default_size(@site, species_count), geometry.to_length(min(wanted, most)))
+}
+
+// By default, the thinnest species' patches are six trunks wide if there's room. They may shrink to
+// suit a rare species, while an average one is four trunks wide or the species have few each.
+fn Job.patch_sizes(self, numbers: [Int], shares: [F64]) -> Sizes {
+  if @style.patch_size is some(size) { return Sizes { least: size, most: size } }
+
+  var widest = 0.0, species_count = 0
+  for row, number in numbers {
+    if number == 0 { continue }
+    widest = max(widest, @distance(number, shares[row]))
+    species_count += 1
+  }
+
+  most = @fitted_size(species_count, 6.0 * widest)
+  least = min(4.0 * @distance(numbers.sum()), @distance(4 * species_count))
+  Sizes { least: min(geometry.to_length(least), most), most }
+}
+
+// The thickets stay where they are for any total, until the trunks are too few to show them.
+fn Job.clumps(self, total: Int) -> Clumps {
+  usual = patches.default_size(@site, @species.size)
+  distance = @distance(total)
+  is_too_fine = F64(usual) < 2.0 * distance
+  @style.clumps(if is_too_fine { @fitted_size(@species.size, 5.0 * distance) } else { usual })
+}

@@ -1,0 +1,78 @@
+import colors
+import ./geometry { Point }
+import ./species { Species }
+
+fn at(x: Int, y: Int) -> Point { Point { x: x * 1000, y: y * 1000 } }
+
+fn rectangle(width: Int, height: Int) -> Site {
+  Site { outline: [at(0, 0), at(width, 0), at(width, height), at(0, height)] }
+}
+
+fn tree(spacing: Length, density: species.Density) -> Species {
+  Species { name: "Tree", spacing, density, crown: spacing, color: colors.rgb(0, 0, 0) }
+}
+
+fn style(seed: Int) -> Style {
+  Style { seed, clumping: 0.7, patch_size: none, clump_size: none }
+}
+
+fn distance(a: Point, b: Point) -> F64 { F64(a.x - b.x).hypot(F64(a.y - b.y)) }
+
+fn Planting.counts(self) -> List<Int> { schedule.counts(@patches.species_count, @trunks) }
+
+// Of 10,000 random points on a square site, how many are in each species' patches.
+fn Planting.ground(self, side: Int) -> List<F64> {
+  var rng = random.new(0), ground = List.filled(@patches.species_count, 0.0)
+  for _ in 0..10_000 {
+    point = Point { x: rng.below(1000 * side), y: rng.below(1000 * side) }
+    ground[@patches.species_of(@patches.patch_at(point))] += 1.0
+  }
+
+  ground
+}
+
+test "each species' ground follows its number over its density, and a part of 0 gets none" {
+  all: SpeciesTable = [tree(6000, 90.0), tree(2500, 380.0), tree(3500, 240.0), tree(1800, 600.0)]
+  planting = plant(rectangle(200, 200), all, style(each(1..=6)), [45, 38, 0, 12], 475)
+  expect planting.counts() == [225, 190, 0, 60]
+
+  // They'd take 2.5, 0.5 and 0.1 hectares.
+  ground = planting.ground(200)
+  for row, hectares in [2.5, 0.5, 0.0, 0.1] {
+    expect (3.1 * ground[row] / 10_000.0 - hectares).abs() <= 0.35 * hectares
+  }
+}
+
+test "species stand in patches, however thinly they're planted" {
+  all: SpeciesTable = List.filled(3, tree(2000, 400.0))
+  trunks =
+    plant(rectangle(each(150, 40_000), each(150, 25_000)), all, style(1), [1, 1, 1], 600).trunks
+  alike = trunks.count(a => {
+    others = trunks.filter(b => b != a)
+    others.min_by(b => distance(a.position, b.position))?.species == a.species
+  })
+
+  // Speckle would give a third.
+  expect alike > 450
+}
+
+test "a patch size that's given is kept, even if it's too large for the order" {
+  all: SpeciesTable = List.filled(2, tree(1000, 400.0))
+  huge = Style { ..style(1), patch_size: 1_000_000_000 }
+  expect plant(rectangle(40, 25), all, huge, [1, 1], 10) fails Shortfall { .. }
+  expect plant(rectangle(40, 25), all, huge, [0, 1], 10).counts() == [0, 10]
+}
+
+test "a smaller or larger total has the thickets of a plan with no order" {
+  (site, oak) = (rectangle(300, 300), tree(2000, 300.0))
+  clumps = planter.Design(site, [oak], style(1)).clumps
+  trunks = plant(site, [oak], style(1), [1], each(300, 5000)).trunks
+  factors = trunks.map(trunk => clumps.factor_at(trunk.position))
+  expect factors.count(factor => factor > 1.3) > 2 * factors.count(factor => factor < 0.7)
+}
+
+test "a shortfall gives the numbers wanted and placed" {
+  oak: SpeciesTable = [tree(6000, 90.0)]
+  expect plant(rectangle(3, 3), oak, style(1), [1], 2) fails Shortfall { wanted: [2], placed: [1] }
+  expect plant(rectangle(3, 0), oak, style(1), [1], 2) fails Shortfall { wanted: [2], placed: [0] }
+}
