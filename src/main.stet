@@ -5,23 +5,24 @@ import cli
 import file_changes
 import file_details
 import io
+import ./brief { Brief }
 import ./density { Clumping, Clumps }
 import ./drawing
-import ./estimate
 import ./geometry { Bounds }
 import ./metres { Metres }
-import ./planter { Design, Style }
+import ./order_planter { Shortfall }
+import ./patches
+import ./planter { Style }
 import ./saving { Backup, Output }
 import ./schedule
-import ./site { Site }
 import ./site_file
-import ./species { Species, SpeciesTable }
+import ./species { Species }
 import ./stand { Trunk }
 
 // Rule 7. `run` says what may be saved and where, and this leaves no other way to change a file.
 claim never uses files except [run]
 
-type TrunkLimit = Int where it >= 1, "must be at least 1"
+type TrunkCount = Int where it >= 1, "must be at least 1"
 
 // Plans a woodland with natural clumps and patches of species.
 data Options {
@@ -33,7 +34,8 @@ data Options {
   clumping: Clumping = 0.7,  // from 0 for even planting to 1 for thickets and glades
   patch_size: Metres?,  // the width of a species patch, fitted to the site by default
   clump_size: Metres?,  // the distance between thickets, fitted to the site by default
-  max_trunks: TrunkLimit = 2_000_000,  // refuse a plan that's estimated to have more trunks
+  trunks: TrunkCount?,  // plant exactly this many trunks
+  max_trunks: TrunkCount = 2_000_000,  // refuse a plan that's estimated to have more trunks
 }
 
 Options is cli.Cli {
@@ -41,6 +43,7 @@ Options is cli.Cli {
   species as "SPECIES"
   patch_size as "--patch-size METRES"
   clump_size as "--clump-size METRES"
+  trunks as "--trunks N"
   max_trunks as "--max-trunks N"
 }
 
@@ -63,13 +66,19 @@ fn read_input(path: Path) -> Text {
   io.read_text(path) catch e { fail Failure.bad_input(e.unquoted()) }
 }
 
-fn refuse_if_too_large(site: Site, all: SpeciesTable, limit: TrunkLimit) {
-  claim succeeds == (estimate.trunks(site, all) <= limit)
+fn refuse_if_too_large(brief: Brief, limit: TrunkCount) {
+  claim succeeds == (brief.expected_trunks() <= limit)
 
-  trunks = estimate.trunks(site, all)
+  trunks = brief.expected_trunks()
   if trunks <= limit { return }
+  if brief.order is not none {
+    fail Failure.bad_input(
+      "--trunks asks for {trunks.with_commas()} trunks, and the limit is {limit.with_commas()}. "
+        + "If that's right, raise the limit with --max-trunks N"
+    )
+  }
 
-  bounds = Bounds.around(site.outline)
+  bounds = Bounds.around(brief.site.outline)
   (width, height) = (metres.short(bounds.width()), metres.short(bounds.height()))
   fail Failure.bad_input(
     "this plan would have about {trunks.with_commas()} trunks, and the limit is {limit.with_commas()}. "
@@ -78,9 +87,7 @@ fn refuse_if_too_large(site: Site, all: SpeciesTable, limit: TrunkLimit) {
   )
 }
 
-fn read_design(site_path: Path, species_path: Path, style: Style, limit: TrunkLimit) -> Design {
-  claim if succeeds { estimate.trunks(result.site, result.species) <= limit }
-
+fn read_brief(site_path: Path, species_path: Path, style: Style, total: TrunkCount?) -> Brief {
   // Rule 6. A claim can only call code whose result depends on its arguments alone.
   claim if succeeds {
     any io.read_text(first, _) returned site_text {
@@ -89,7 +96,7 @@ fn read_design(site_path: Path, species_path: Path, style: Style, limit: TrunkLi
           and second == species_path
           and site_file.parse(site_text) returns site
           and species.parse(species_text) returns all
-          and identical(result, Design(site, all, style))
+          and identical(result, Brief(site, all, style, total))
       }
     }
   }
@@ -107,9 +114,7 @@ fn read_design(site_path: Path, species_path: Path, style: Style, limit: TrunkLi
     print_message("{species_path}: the column \"{header}\" is ignored")
   }
 
-  // This comes first, since making a design surveys the site, which can take seconds.
-  refuse_if_too_large(site, all, limit)
-  Design(site, all, style)
+  Brief(site, all, style, total)
 }
 
 fn refuse_to_overwrite(output: Path, input: Path) {
@@ -152,6 +157,19 @@ fn warn_if_too_dense(row: Species, clumps: Clumps) {
   print_message(
     "{row.name}: at {spacing} m apart, only about {reduced.to_fixed(1)} fit on a hectare, not {row.density}"
   )
+}
+
+fn shortfall_message(all: [Species], shortfall: Shortfall) -> Text {
+  var message = "the order doesn't fit. "
+  for row, wanted in shortfall.wanted {
+    placed = shortfall.placed[row]
+    if placed < wanted {
+      message.add("{all[row].name}: {wanted.with_commas()} wanted, {placed.with_commas()} placed. ")
+    }
+  }
+
+  message
+    + "Try a lower --trunks, closer spacings, more open ground, or another --patch-size or --seed"
 }
 
 fn warn_of_unplanted(all: [Species], trunks: [Trunk]) {
@@ -197,64 +215,70 @@ fn run(options: Options) {
   }
 
   // Nothing over the limit is planted.
-  claim before Design.plant(design) {
-    estimate.trunks(design.site, design.species) <= options.max_trunks
-  }
+  claim before Brief.plant(brief) { brief.expected_trunks() <= options.max_trunks }
 
   // Rules 5, 6 and 8. What's saved is the whole planting of the user's files.
   claim if succeeds { save_plan returned _ }
   claim save_plan.calls.size <= 1
   claim never uses files except [files.read, save_plan]
-  claim before save_plan(design, trunks, svg_path, csv_path) {
+  claim before save_plan(brief, trunks, svg_path, csv_path) {
     svg_path == options.svg.path()
       and csv_path == options.csv.path()
-      and trunks == design.plant()
-      and last read_design(site_path, species_path, style, _) returned read
-      and identical(design, read)
+      and brief.plant() returns planted
+      and trunks == planted
+      and last read_brief(site_path, species_path, style, total) returned read
+      and identical(brief, read)
       and site_path == options.site.path()
       and species_path == options.species.path()
       and identical(style, options.style())
+      and total == options.trunks
   }
 
   site_path = options.site.path()
   species_path = options.species.path()
   svg_path = options.svg.path()
   csv_path = options.csv.path()
-  design = read_design(site_path, species_path, options.style(), options.max_trunks)
+  brief = read_brief(site_path, species_path, options.style(), options.trunks)
+  refuse_if_too_large(brief, options.max_trunks)
   for input in [site_path, species_path] {
     refuse_to_overwrite(svg_path, input)
     refuse_to_overwrite(csv_path, input)
   }
 
   refuse_to_overwrite(csv_path, svg_path)
-  for row in design.species { warn_if_too_dense(row, design.clumps) }
+  if options.trunks is none {
+    clumps = brief.style.clumps(patches.default_size(brief.site, brief.species.size))
+    for row in brief.species { warn_if_too_dense(row, clumps) }
+  }
 
-  trunks = design.plant()
-  save_plan(design, trunks, svg_path, csv_path)
-  warn_of_unplanted(design.species, trunks)
+  trunks = brief.plant() catch shortfall {
+    fail Failure.bad_input(shortfall_message(brief.species, shortfall))
+  }
+
+  save_plan(brief, trunks, svg_path, csv_path)
+  warn_of_unplanted(brief.species, trunks)
 }
 
-fn save_plan(design: Design, trunks: [Trunk], svg_path: Path, csv_path: Path) {
+fn save_plan(brief: Brief, trunks: [Trunk], svg_path: Path, csv_path: Path) {
   // Rule 5.
   claim save_both.calls.size <= 1
   claim before save_both(svg, csv) {
     svg.path == svg_path
-      and svg.text == drawing.svg(design.site, design.species, trunks)
+      and svg.text == drawing.svg(brief.site, brief.species, trunks)
       and csv.path == csv_path
-      and csv.text == schedule.trunk_csv(design.site, design.species, trunks)
+      and csv.text == schedule.trunk_csv(brief.site, brief.species, trunks)
   }
 
   claim if succeeds {
-    save_both returned _
-      and io.write_stdout(schedule.count_table(design.species, trunks)) returned _
+    save_both returned _ and io.write_stdout(schedule.count_table(brief.species, trunks)) returned _
   }
 
   save_both(
-    Output { path: svg_path, text: drawing.svg(design.site, design.species, trunks) },
-    Output { path: csv_path, text: schedule.trunk_csv(design.site, design.species, trunks) },
+    Output { path: svg_path, text: drawing.svg(brief.site, brief.species, trunks) },
+    Output { path: csv_path, text: schedule.trunk_csv(brief.site, brief.species, trunks) },
   )
 
-  io.write_stdout(schedule.count_table(design.species, trunks)) catch e {
+  io.write_stdout(schedule.count_table(brief.species, trunks)) catch e {
     fail Failure.write_failed("the counts weren't printed: {e}")
   }
 }

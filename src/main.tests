@@ -255,6 +255,77 @@ test "the limit is a whole number of at least 1" with scenarios {
   })
 }
 
+const garden_json = `{"outline": [[0, 0], [40, 0], [40, 25], [0, 25]]}`
+const hectare_json = `{"outline": [[0, 0], [100, 0], [100, 100], [0, 100]]}`
+
+// Checks the printed counts, the CSV and the drawing.
+fn expect_numbers(outcome: CommandResult, numbers: [(Str, Int)]) {
+  expect outcome.exit_code == 0
+  total = numbers.sum(((_, number)) => number)
+  printed = numbers.map(((name, number)) => "{name} {number}").join(" ")
+  expect outcome.stdout.words().list().join(" ") == "Species Trunks {printed} Total {total}"
+
+  rows = csv.rows(saved("trunks.csv"), ',')[1..]
+  crowns =
+    saved("plan.svg").lines().filter(line => line.contains(" x=") and line.contains("#crown-"))
+  expect rows.size == total and crowns.size == total
+  for index, (name, number) in numbers {
+    expect rows.count(row => row[2] == name) == number
+    expect crowns.count(line => line.contains("#crown-{index}-")) == number
+  }
+}
+
+test "--trunks shares its total by the densities, however much the site could hold" with scenarios {
+  with_tool(() => {
+    write_file("site.json", `{"outline": [[0, 0], [40000, 0], [40000, 25000], [0, 25000]]}`)
+    write_file("species.csv", "name,spacing,density\nOak,6,90\nHazel,1.8,600\n")
+    outcome = plan("--trunks 1000")
+    expect outcome.stdout == "Species  Trunks\nOak         130\nHazel       870\nTotal      1000\n"
+    expect_numbers(outcome, [("Oak", 130), ("Hazel", 870)])
+  })
+}
+
+test "the densities are rounded as they're written, and get no warning with --trunks"
+    with scenarios {
+  with_tool(() => {
+    write_file("species.csv", "name,spacing,density\nOak,6,1000.0005\nAsh,6,1000.0014\n")
+    outcome = plan("--trunks 3")
+    expect_numbers(outcome, [("Oak", 2), ("Ash", 1)])
+    expect outcome.stderr == ""
+  })
+}
+
+test "--trunks is a whole number of at least 1, and within the limit" with scenarios {
+  with_tool(() => {
+    write_file("site.json", hectare_json)
+    for total in ["0", "-1", "1.5", "many"] { expect plan("--trunks {total}").exit_code == 2 }
+    expect plan("--trunks 501 --max-trunks 500") == failure(
+      2,
+      "--trunks asks for 501 trunks, and the limit is 500. "
+        + "If that's right, raise the limit with --max-trunks N",
+    )
+    expect read_file("trunks.csv") is none and read_file("plan.svg") is none
+
+    // The estimate would be 525.
+    expect_numbers(plan("--trunks 7 --max-trunks 7"), [("Oak", 1), ("Hazel", 6)])
+  })
+}
+
+const advice =
+  "Try a lower --trunks, closer spacings, more open ground, or another --patch-size or --seed"
+
+test "an order that doesn't fit is refused, and changes no file" with scenarios {
+  with_any_old_files(() => {
+    write_file("site.json", tiny_site_json)
+    write_file("species.csv", "name,spacing,density\nOak,6,90\n")
+    before = all_files()
+    total = each(2, Int.max_value())
+    expect plan("--trunks {total} --max-trunks {total}")
+      == failure(2, "the order doesn't fit. Oak: {total.with_commas()} wanted, 1 placed. {advice}")
+    expect all_files() == before
+  })
+}
+
 test "the columns Crown and colour reach the drawing" with scenarios {
   with_tool(() => {
     write_file("species.csv", "name,spacing,density,Crown,colour\nOak,6,90,11,red\n")

@@ -1,12 +1,19 @@
 // How many trunks of each species are ordered.
 
+pub type Thousandths = Decimal(3)
+
 // A species' part of the trunks, by number. Parts needn't add up to anything.
-pub type Part = Decimal(3) where 0 <= it <= 1_000_000_000
+pub type Part = Thousandths where 0 <= it <= 1_000_000_000
+
+// Rounds the number as it's written, so a half goes up.
+pub fn nearest_part(number: F64) -> Part? { Part.of(try Thousandths.from_float(number, :half_up)) }
 
 // A part for each row of the species table.
 pub type Mix = List<Part> where it.any(part => part > 0)
 
 pub type Total = Int where it >= 0
+
+pub data Order { mix: Mix, total: Total }
 
 type Whole = Decimal(0)
 
