@@ -46,3 +46,10 @@ test "the largest site and density don't overflow" {
   site = Site { outline: square(-1_000_000, 1_000_000) }
   expect is_about(trunks(site, [tree(1, 1.0e8)]), 40_000_000_000_000_000)
 }
+
+test "a mix's total is the ground over the mean that a trunk takes, at the densities allowed" {
+  hectare = Site { outline: square(0, 100) }
+  expect total_for(hectare, [tree(2500, 200.0), tree(1800, 600.0)], [0.5, 1.5]) == 400
+  expect total_for(hectare, [tree(10_000, 1.0e6), tree(1000, 100.0)], [1, 1]) == 77
+  expect total_for(hectare, [tree(1000, 0.001), tree(1000, 100.0)], [0, 1]) == 100
+}

@@ -27,7 +27,7 @@ type TrunkCount = Int where it >= 1, "must be at least 1"
 // Plans a woodland with natural clumps and patches of species.
 data Options {
   site: cli.File,  // a JSON file with the outline and the exclusion areas
-  species: cli.File,  // a CSV file with the columns name, spacing and density
+  species: cli.File,  // a CSV file with the columns name, spacing, density and perhaps mix
   svg: cli.File,  // where to save the drawing
   csv: cli.File,  // where to save the list of trunks
   seed: Int = 1,  // each seed gives a different plan
@@ -71,7 +71,7 @@ fn refuse_if_too_large(brief: Brief, limit: TrunkCount) {
 
   trunks = brief.expected_trunks()
   if trunks <= limit { return }
-  if brief.order is not none {
+  if brief.order is some(ordered) and ordered.is_given {
     fail Failure.bad_input(
       "--trunks asks for {trunks.with_commas()} trunks, and the limit is {limit.with_commas()}. "
         + "If that's right, raise the limit with --max-trunks N"
@@ -96,7 +96,8 @@ fn read_brief(site_path: Path, species_path: Path, style: Style, total: TrunkCou
           and second == species_path
           and site_file.parse(site_text) returns site
           and species.parse(species_text) returns all
-          and identical(result, Brief(site, all, style, total))
+          and species.parse_mix(species_text) returns mix
+          and identical(result, Brief(site, all, style, mix, total))
       }
     }
   }
@@ -106,7 +107,11 @@ fn read_brief(site_path: Path, species_path: Path, style: Style, total: TrunkCou
   }
 
   text = read_input(species_path)
-  (all, ignored) = (species.parse(text), species.ignored_headers(text)) catch e {
+  (all, mix, ignored) = (
+    species.parse(text),
+    species.parse_mix(text),
+    species.ignored_headers(text),
+  ) catch e {
     fail Failure.bad_input("{species_path}: {e.message}")
   }
 
@@ -114,7 +119,7 @@ fn read_brief(site_path: Path, species_path: Path, style: Style, total: TrunkCou
     print_message("{species_path}: the column \"{header}\" is ignored")
   }
 
-  Brief(site, all, style, total)
+  Brief(site, all, style, mix, total)
 }
 
 fn refuse_to_overwrite(output: Path, input: Path) {

@@ -311,6 +311,88 @@ test "--trunks is a whole number of at least 1, and within the limit" with scena
   })
 }
 
+const park_json: Str = embed "../examples/park.json"
+
+test "a mix and a total give each species its number" with scenarios {
+  with_tool(() => {
+    write_file("site.json", park_json)
+    write_file(
+      "species.csv",
+      "name,spacing,density,mix\nEnglish oak,6,90,40\nSilver birch,2.5,380,25\n"
+        + "Scots pine,3.5,240,15\nBeech,5,130,10\nHazel,1.8,600,10\n",
+    )
+    outcome = plan("--trunks 550")
+    expect outcome.stderr == ""
+    expect_numbers(outcome, [
+      ("English oak", 220),
+      ("Silver birch", 138),
+      ("Scots pine", 82),
+      ("Beech", 55),
+      ("Hazel", 55),
+    ])
+  })
+}
+
+test "a part of 0 is listed, with the usual warning" with scenarios {
+  with_tool(() => {
+    write_file("site.json", garden_json)
+    write_file(
+      "species.csv",
+      "name,spacing,density, Mix \nHazel,1.8,600,60%\nBirch,2.5,380,30%\nPine,3.5,240,0%\nOak,6,90,10%\n",
+    )
+    outcome = plan("--trunks 24")
+    expect_numbers(outcome, [("Hazel", 15), ("Birch", 7), ("Pine", 0), ("Oak", 2)])
+    expect outcome.stderr == no_trunks("Pine")
+  })
+}
+
+test "a few large trees are planted among many small ones, in map coordinates" with scenarios {
+  with_tool(() => {
+    write_file(
+      "site.json",
+      `{"outline": [[512000, 5432000], [512120, 5432000], [512120, 5432080], [512000, 5432080]], `
+        + `"exclusions": [{"kind": "pond", "circle": {"centre": [512030, 5432050], "radius": 10}}, `
+        + `{"path": {"points": [[512000, 5432020], [512060, 5432030], [512120, 5432060]], "width": 3}}]}`,
+    )
+    write_file(
+      "species.csv",
+      "name,spacing,density,mix\nOak,6,90,3\nHazel,1.8,600,120\nBirch,2.5,380,77\n",
+    )
+    expect_numbers(plan("--trunks 200 --seed 7"), [("Oak", 3), ("Hazel", 120), ("Birch", 77)])
+  })
+}
+
+test "a mix alone fills the site, and its total is held to the limit" with scenarios {
+  with_tool(() => {
+    write_file("site.json", hectare_json)
+    write_file("species.csv", "name,spacing,density,mix\nBirch,2.5,200,0.5\nHazel,1.8,600,1.5\n")
+    expect plan("--max-trunks 399") == failure(2, too_many("400", "399", "100", "100"))
+    outcome = plan("--max-trunks 400")
+    expect_numbers(outcome, [("Birch", 100), ("Hazel", 300)])
+    expect outcome.stderr == ""
+  })
+}
+
+test "a mix on no open ground gives an empty plan, unless a total is given" with scenarios {
+  with_tool(() => {
+    write_file("site.json", `{"outline": [[0, 0], [5, 5], [9, 9]]}`)
+    write_file("species.csv", "name,spacing,density,mix\nOak,6,90,1\n")
+    expect_numbers(plan(), [("Oak", 0)])
+    expect plan("--trunks 1")
+      == failure(2, "the order doesn't fit. Oak: 1 wanted, 0 placed. {advice}")
+  })
+}
+
+test "a blank part is refused" with scenarios {
+  with_tool(() => {
+    write_file("species.csv", "name,spacing,density,mix\nBirch,2.5,200,40\nHazel,1.8,600,\n")
+    expect plan() == failure(
+      2,
+      "species.csv: mix: Hazel needs a part from 0 to 1000000000, with at most 3 decimal places",
+    )
+  })
+}
+
 const advice =
   "Try a lower --trunks, closer spacings, more open ground, or another --patch-size or --seed"
 

@@ -5,6 +5,9 @@ pub type Thousandths = Decimal(3)
 // A species' part of the trunks, by number. Parts needn't add up to anything.
 pub type Part = Thousandths where 0 <= it <= 1_000_000_000
 
+// A % after the number is ignored.
+pub fn read_part(text: Str) -> Part? { Part.of(try Thousandths.read(text.trim_suffix("%").trim())) }
+
 // Rounds the number as it's written, so a half goes up.
 pub fn nearest_part(number: F64) -> Part? { Part.of(try Thousandths.from_float(number, :half_up)) }
 
@@ -13,7 +16,8 @@ pub type Mix = List<Part> where it.any(part => part > 0)
 
 pub type Total = Int where it >= 0
 
-pub data Order { mix: Mix, total: Total }
+// `is_given` is false if the total was worked out from the site.
+pub data Order { mix: Mix, total: Total, is_given: Bool }
 
 type Whole = Decimal(0)
 

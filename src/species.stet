@@ -4,6 +4,7 @@ import csv
 import unicode
 import ./geometry { Length }
 import ./metres { Metres }
+import ./order { Mix }
 
 // Trunks per hectare.
 pub type Density = F64 where 0.001 <= it <= 1.0e8, "must be 0.001 to 100000000"
@@ -16,7 +17,16 @@ pub type SpeciesTable = List<Species> where it.size >= 1
 pub data Invalid { message: Text }
 
 type Name = Text where not unicode.trim(it).is_empty(), "can't be blank"
-data Row { name: Name, spacing: Metres, density: Density, crown: Metres?, color: Color? }
+
+data Row {
+  name: Name,
+  spacing: Metres,
+  density: Density,
+  crown: Metres?,
+  color: Color?,
+  mix: Text?,
+}
+
 Row is csv.Csv
 
 // Foliage colors, in an order that keeps the first few far apart.
@@ -80,10 +90,44 @@ pub fn parse(text: Str) -> SpeciesTable {
   all
 }
 
+// A part for each of `parse`'s rows, or none if the table has no mix column.
+pub fn parse_mix(text: Str) -> Mix? {
+  claim if succeeds and result is some(mix) {
+    read_rows(text) returns rows
+      and mix.size == rows.size
+      and every i, row in rows { order.read_part(row.mix else "") == mix[i] }
+  }
+
+  if not has_mix(text) { return none }
+
+  var parts = List<order.Part>()
+  for row in read_rows(text) {
+    part = order.read_part(row.mix else "") else fail Invalid {
+      message: "mix: {row.name} needs a part from 0 to 1000000000, with at most 3 decimal places",
+    }
+
+    parts.push(part)
+  }
+
+  if not parts.any(part => part > 0) { fail Invalid { message: "mix: every part is 0" } }
+  parts
+}
+
 fn read_rows(text: Str) -> List<Row> {
-  options = csv.RecordOptions { allow_missing: ["crown", "color"], trim_cells: true }
+  options = csv.RecordOptions { allow_missing: ["crown", "color", "mix"], trim_cells: true }
   standard = with_standard_headers(text)
-  csv.decode<Row>(standard, ',', options) catch e { fail Invalid { message: "{e}" } }
+  csv.decode<Row>(standard, ',', options) catch e {
+    // A row that leaves off its part is one cell short.
+    if e is csv.ParseError { kind: :wrong_cell_count, .. } and has_mix(text) {
+      fail Invalid { message: "{e}. Each needs one cell for each column, including mix" }
+    }
+
+    fail Invalid { message: "{e}" }
+  }
+}
+
+fn has_mix(text: Str) -> Bool {
+  read_header(text).row.any(header => column_for(header) == "mix")
 }
 
 // The headers that `parse` makes no use of. Each is listed once, and a blank one isn't listed.

@@ -50,3 +50,26 @@ test "a mistake is named" {
   expect problem_with("Oak,6,NaN,,") == `density: must be 0.001 to 100000000, on line 2`
   expect problem_with("Oak,6,80,,leafy") == `color: must be a color, such as #3366cc, on line 2`
 }
+
+fn mix_problem(rows: Str) -> Text {
+  _ = parse_mix("name,spacing,density,mix\n{rows}") catch e { return e.message }
+  "no problem"
+}
+
+test "a mix has a part for each species" {
+  rows = "A,1,1,40%\n,,,\nB,1,1, 0.001 % \nC,1,1,0\nD,1,1,1000000000\n"
+  expect parse_mix("name,spacing,density, MIX \n{rows}") == some([40, 0.001, 0, 1_000_000_000])
+  expect parse_mix("name,spacing,density\nA,1,1\n") is none
+}
+
+test "a mistake in the mix is named" {
+  cell = each("", " ", "%", "-1", "0.0005", "1000000000.001", "40%%", "%40", "half", "NaN")
+  expect mix_problem("Ash,6,80,1\nOak,6,80,{cell}")
+    == "mix: Oak needs a part from 0 to 1000000000, with at most 3 decimal places"
+  expect mix_problem("Oak,6,80,0\nAsh,6,80,0%") == "mix: every part is 0"
+  expect problem("name,spacing,density,mix,Mix\nOak,6,80,1,1") == "the column mix is given twice"
+}
+
+test "a row that stops before its part, or has a comma in it, names the mix too" {
+  expect mix_problem(each("Oak,6,80", "Oak,6,80,1,5")).contains("mix")
+}
