@@ -19,6 +19,10 @@ const easy_packing = 0.5
 
 const least_samples = 10_000
 
+// Work is counted in trunks placed. These allow 60 tries for a small order, in about a second.
+const work_per_try = 2500
+const work_limit = 150_000
+
 pub data Planting { patches: Patches, trunks: List<Trunk> }
 
 // Each of these has a number for each species.
@@ -49,16 +53,55 @@ fn samples_for(site: Site, all: SpeciesTable, numbers: [Int]) -> Int {
   max(least_samples, (room * F64(numbers.sum())).to_int() else panic("a site has under 5e18 mm²"))
 }
 
+// Tries one layout after another. A species that was short gets more ground in the next.
 fn Job.fill(self, numbers: [Int]) -> Planting {
   preferred =
     List.filled_by(numbers.size, row => F64(numbers[row]) / density.allowed(@species[row]))
-  least = squared_spacings(@species, numbers).map(area => area / easy_packing / @survey.area())
-  var rng = random.stream(@style.seed, 1)
-  planting = @attempt(numbers, allotment.shares(preferred, least), edit rng)
-  placed = schedule.counts(numbers.size, planting.trunks)
-  if placed != numbers { fail Shortfall { wanted: numbers, placed } }
-  planting
+  fullness = squared_spacings(@species, numbers).map(area => area / @survey.area())
+  var least = fullness.map(part => part / easy_packing)
+  var rng = random.stream(@style.seed, 1), best = numbers.map(_ => 0), tries = 0, work = 0
+  while @is_worth_trying(tries, work, fullness.sum()) {
+    shares = allotment.shares(preferred, least)
+    planting = @attempt(numbers, shares, edit rng)
+    placed = schedule.counts(numbers.size, planting.trunks)
+    if placed == numbers { return planting }
+
+    for row, number in numbers {
+      least[row] = if placed[row] < number {
+        shares[row] * growth(number, placed[row])
+      } else {
+        min(least[row], shares[row])
+      }
+    }
+
+    if progress(numbers, placed) > progress(numbers, best) { best = placed }
+    tries += 1
+    work += work_per_try + placed.sum()
+  }
+
+  fail Shortfall { wanted: numbers, placed: best }
 }
+
+// A small order depends most on luck, and is the cheapest to try again. `fullness` is its squared
+// spacings over the open ground. README.md promises a third, with the default patch size.
+fn Job.is_worth_trying(self, tries: Int, work: Int, fullness: F64) -> Bool {
+  is_promised = fullness <= 0.35 and @style.patch_size is none
+  least_tries = if is_promised { 16 } else if fullness <= easy_packing { 3 } else { 1 }
+  tries < least_tries or work < work_limit
+}
+
+// How near a try came to the order. Each species counts alike, however few it has.
+fn progress(wanted: [Int], placed: [Int]) -> F64 {
+  var sum = 0.0
+  for row, number in wanted {
+    if number > 0 { sum += F64(placed[row]) / F64(number) }
+  }
+
+  sum
+}
+
+// What to multiply a short species' ground by.
+fn growth(wanted: Int, placed: Int) -> F64 { min(1.1 * F64(wanted) / F64(placed), 3.0) }
 
 fn Job.attempt(self, numbers: [Int], shares: [F64], edit rng: random.Rng) -> Planting {
   sizes = @patch_sizes(numbers, shares)

@@ -76,3 +76,31 @@ test "a shortfall gives the numbers wanted and placed" {
   expect plant(rectangle(3, 3), oak, style(1), [1], 2) fails Shortfall { wanted: [2], placed: [1] }
   expect plant(rectangle(3, 0), oak, style(1), [1], 2) fails Shortfall { wanted: [2], placed: [0] }
 }
+
+test "shrubs find room beside one tree whose spacing takes in most of the garden" {
+  all: SpeciesTable = [tree(17_000, 10.0)] + List.filled(4, tree(1000, 3000.0))
+  planting = plant(rectangle(40, 25), all, style(each(1..=6)), [1, 11, 11, 11, 11], 45)
+  expect planting.counts() == [1, 11, 11, 11, 11]
+}
+
+type GardenSpacing = Int where 500 <= it <= 18_000
+type Weight = Int where 1 <= it <= 100
+data Line { spacing: GardenSpacing, density: species.Density, weight: Weight }
+type Lines = List<Line> where 1 <= it.size <= 5
+
+test "any order that's a third full is planted in a garden" (lines: Lines, seed: Int) {
+  // Each line takes its part of what's left, or one trunk if that's more and there's still room.
+  var all = List<Species>(), numbers = List<Int>(), left = 1_000_000_000 / 3
+  widest_first = lines.sorted_by(line => -line.spacing)
+  for at, line in widest_first {
+    each_takes = line.spacing * line.spacing
+    its_part = left * line.weight / widest_first[at..].sum(later => later.weight)
+    number = min(max(its_part / each_takes, 1), left / each_takes)
+    all.push(tree(line.spacing, line.density))
+    numbers.push(number)
+    left -= number * each_takes
+  }
+
+  mix = numbers.map(number => order.Part(order.Thousandths.units(number)))
+  expect plant(rectangle(40, 25), all, style(seed), mix, numbers.sum()).counts() == numbers
+}
