@@ -45,5 +45,5 @@ pub fn Brief.expected_trunks(self) -> Int { @order?.total else estimate.trunks(@
 pub fn Brief.plant(self) -> List<Trunk> {
   ordered = @order else return Design(@site, @species, @style).plant()
   if ordered.total == 0 { return [] }
-  order_planter.plant(@site, @species, @style, ordered.mix, ordered.total).trunks
+  order_planter.plant(@site, @species, @style, ordered).trunks
 }

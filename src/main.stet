@@ -164,17 +164,28 @@ fn warn_if_too_dense(row: Species, clumps: Clumps) {
   )
 }
 
-fn shortfall_message(all: [Species], shortfall: Shortfall) -> Text {
-  var message = "the order doesn't fit. "
+fn shortfall_message(brief: Brief, shortfall: Shortfall) -> Text {
+  var message = "the order doesn't fit"
+  if lowering(brief, shortfall.wanted.sum()) is some(change) { message.add(", even with {change}") }
+  message.add(". ")
   for row, wanted in shortfall.wanted {
     placed = shortfall.placed[row]
     if placed < wanted {
-      message.add("{all[row].name}: {wanted.with_commas()} wanted, {placed.with_commas()} placed. ")
+      message.add(
+        "{brief.species[row].name}: {wanted.with_commas()} wanted, {placed.with_commas()} placed. "
+      )
     }
   }
 
   message
     + "Try a lower --trunks, closer spacings, more open ground, or another --patch-size or --seed"
+}
+
+// Describes the change, if `total` is under the order's.
+fn lowering(brief: Brief, total: Int) -> Text? {
+  ordered = try brief.order
+  if total == ordered.total { return none }
+  "the total lowered from {ordered.total.with_commas()} to {total.with_commas()}"
 }
 
 fn warn_of_unplanted(all: [Species], trunks: [Trunk]) {
@@ -257,10 +268,14 @@ fn run(options: Options) {
   }
 
   trunks = brief.plant() catch shortfall {
-    fail Failure.bad_input(shortfall_message(brief.species, shortfall))
+    fail Failure.bad_input(shortfall_message(brief, shortfall))
   }
 
   save_plan(brief, trunks, svg_path, csv_path)
+  if lowering(brief, trunks.size) is some(change) {
+    print_message("the mix only fits with {change}")
+  }
+
   warn_of_unplanted(brief.species, trunks)
 }
 

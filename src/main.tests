@@ -383,6 +383,40 @@ test "a mix on no open ground gives an empty plan, unless a total is given" with
   })
 }
 
+test "a mix that can't fill the site is lowered, shared by the same rule and warned of"
+    with scenarios {
+  with_tool(() => {
+    // In patches this small, the oaks keep the hazels off most of their ground.
+    write_file("site.json", garden_json)
+    write_file("species.csv", "name,spacing,density,mix\nOak,4,387,1\nHazel,1,6200,9\n")
+    outcome = plan("--patch-size 0.5 --clumping 0")
+    total = saved("trunks.csv").lines().size - 1
+    expect 124 <= total < 248
+    oaks = (total + 5) / 10
+    expect_numbers(outcome, [("Oak", oaks), ("Hazel", total - oaks)])
+    expect outcome.stderr
+      == "forest-stand: the mix only fits with the total lowered from 248 to {total}\n"
+  })
+}
+
+test "a mix that doesn't fit at half its total is refused, and names only what's short"
+    with scenarios {
+  set_time_limit(120s)
+  with_tool(() => {
+    write_file("plan.svg", "an old plan")
+    write_file("site.json", `{"outline": [[0, 0], [20, 0], [20, 20], [0, 20]]}`)
+
+    // There's only one patch.
+    write_file("species.csv", "name,spacing,density,mix\nOak,2,500,1\nHazel,2,500,4\n")
+    before = all_files()
+    expect plan("--patch-size 1000000") == failure(
+      2,
+      "the order doesn't fit, even with the total lowered from 20 to 10. Oak: 2 wanted, 0 placed. {advice}",
+    )
+    expect all_files() == before
+  })
+}
+
 test "a blank part is refused" with scenarios {
   with_tool(() => {
     write_file("species.csv", "name,spacing,density,mix\nBirch,2.5,200,40\nHazel,1.8,600,\n")

@@ -19,6 +19,11 @@ pub type Total = Int where it >= 0
 // `is_given` is false if the total was worked out from the site.
 pub data Order { mix: Mix, total: Total, is_given: Bool }
 
+// A total that was worked out may be lowered, down to half.
+pub fn Order.least_total(self) -> Total {
+  if @is_given { @total } else { @total - @total / 2 }
+}
+
 type Whole = Decimal(0)
 
 // Whether `number` is the row's exact share, rounded one way or the other.

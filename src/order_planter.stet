@@ -4,7 +4,7 @@ import ./allotment { Sizes }
 import ./darts { Field }
 import ./density { Clumps }
 import ./geometry { Bounds, Length }
-import ./order { Mix, Total }
+import ./order { Order }
 import ./patches { Patches }
 import ./planter { Style }
 import ./schedule
@@ -19,6 +19,9 @@ const easy_packing = 0.5
 
 const least_samples = 10_000
 
+// A part of the total, for when it's lowered.
+const first_margin = 0.02
+
 // Work is counted in trunks placed. These allow 60 tries for a small order, in about a second.
 const work_per_try = 2500
 const work_limit = 150_000
@@ -30,16 +33,32 @@ pub data Shortfall { wanted: List<Int>, placed: List<Int> }
 
 data Job { site: read Site, species: read SpeciesTable, style: Style, survey: Survey }
 
-pub fn plant(site: Site, all: SpeciesTable, style: Style, mix: Mix, total: Total) -> Planting {
-  require mix.size == all.size and total >= 1
+// If no total that the order allows will fit, the shortfall is that of the lowest.
+pub fn plant(site: Site, all: SpeciesTable, style: Style, ordered: Order) -> Planting {
+  require ordered.mix.size == all.size and ordered.total >= 1
 
-  numbers = order.share_out(total, mix)
-  survey = Survey(site, tiles.cover(site), samples_for(site, all, numbers))
-  if survey.points.is_empty() {
-    fail Shortfall { wanted: numbers, placed: numbers.map(_ => 0) }
+  samples = samples_for(site, all, order.share_out(ordered.total, ordered.mix))
+  job = Job { site, species: all, style, survey: Survey(site, tiles.cover(site), samples) }
+  var total = ordered.total, margin = first_margin
+  loop {
+    planting = job.fill(order.share_out(total, ordered.mix)) catch shortfall {
+      if total == ordered.least_total() { fail shortfall }
+
+      // The next total is a margin under what was placed. The margin grows, so that an order that
+      // can't fit at all is soon refused.
+      kept = shortfall.part_placed(all) - margin
+      total = (kept * F64(total)).to_int_clamped(ordered.least_total(), total - 1)
+      margin *= 2.0
+      continue
+    }
+
+    return planting
   }
+}
 
-  Job { site, species: all, style, survey }.fill(numbers)
+// Each trunk counts for its squared spacing.
+fn Shortfall.part_placed(self, all: SpeciesTable) -> F64 {
+  squared_spacings(all, @placed).sum() / squared_spacings(all, @wanted).sum()
 }
 
 // For each species, the sum of its trunks' squared spacings.
@@ -55,6 +74,10 @@ fn samples_for(site: Site, all: SpeciesTable, numbers: [Int]) -> Int {
 
 // Tries one layout after another. A species that was short gets more ground in the next.
 fn Job.fill(self, numbers: [Int]) -> Planting {
+  if @survey.points.is_empty() {
+    fail Shortfall { wanted: numbers, placed: numbers.map(_ => 0) }
+  }
+
   preferred =
     List.filled_by(numbers.size, row => F64(numbers[row]) / density.allowed(@species[row]))
   fullness = squared_spacings(@species, numbers).map(area => area / @survey.area())

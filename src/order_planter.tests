@@ -16,6 +16,16 @@ fn style(seed: Int) -> Style {
   Style { seed, clumping: 0.7, patch_size: none, clump_size: none }
 }
 
+fn plant_exactly(
+  site: Site,
+  all: SpeciesTable,
+  chosen: Style,
+  mix: order.Mix,
+  total: Int,
+) -> Planting {
+  plant(site, all, chosen, Order { mix, total, is_given: true })
+}
+
 fn distance(a: Point, b: Point) -> F64 { F64(a.x - b.x).hypot(F64(a.y - b.y)) }
 
 fn Planting.counts(self) -> List<Int> { schedule.counts(@patches.species_count, @trunks) }
@@ -33,7 +43,7 @@ fn Planting.ground(self, side: Int) -> List<F64> {
 
 test "each species' ground follows its number over its density, and a part of 0 gets none" {
   all: SpeciesTable = [tree(6000, 90.0), tree(2500, 380.0), tree(3500, 240.0), tree(1800, 600.0)]
-  planting = plant(rectangle(200, 200), all, style(each(1..=6)), [45, 38, 0, 12], 475)
+  planting = plant_exactly(rectangle(200, 200), all, style(each(1..=6)), [45, 38, 0, 12], 475)
   expect planting.counts() == [225, 190, 0, 60]
 
   // They'd take 2.5, 0.5 and 0.1 hectares.
@@ -45,8 +55,13 @@ test "each species' ground follows its number over its density, and a part of 0 
 
 test "species stand in patches, however thinly they're planted" {
   all: SpeciesTable = List.filled(3, tree(2000, 400.0))
-  trunks =
-    plant(rectangle(each(150, 40_000), each(150, 25_000)), all, style(1), [1, 1, 1], 600).trunks
+  trunks = plant_exactly(
+    rectangle(each(150, 40_000), each(150, 25_000)),
+    all,
+    style(1),
+    [1, 1, 1],
+    600,
+  ).trunks
   alike = trunks.count(a => {
     others = trunks.filter(b => b != a)
     others.min_by(b => distance(a.position, b.position))?.species == a.species
@@ -59,27 +74,34 @@ test "species stand in patches, however thinly they're planted" {
 test "a patch size that's given is kept, even if it's too large for the order" {
   all: SpeciesTable = List.filled(2, tree(1000, 400.0))
   huge = Style { ..style(1), patch_size: 1_000_000_000 }
-  expect plant(rectangle(40, 25), all, huge, [1, 1], 10) fails Shortfall { .. }
-  expect plant(rectangle(40, 25), all, huge, [0, 1], 10).counts() == [0, 10]
+  expect plant_exactly(rectangle(40, 25), all, huge, [1, 1], 10) fails Shortfall { .. }
+  expect plant_exactly(rectangle(40, 25), all, huge, [0, 1], 10).counts() == [0, 10]
 }
 
 test "a smaller or larger total has the thickets of a plan with no order" {
   (site, oak) = (rectangle(300, 300), tree(2000, 300.0))
   clumps = planter.Design(site, [oak], style(1)).clumps
-  trunks = plant(site, [oak], style(1), [1], each(300, 5000)).trunks
+  trunks = plant_exactly(site, [oak], style(1), [1], each(300, 5000)).trunks
   factors = trunks.map(trunk => clumps.factor_at(trunk.position))
   expect factors.count(factor => factor > 1.3) > 2 * factors.count(factor => factor < 0.7)
 }
 
 test "a shortfall gives the numbers wanted and placed" {
   oak: SpeciesTable = [tree(6000, 90.0)]
-  expect plant(rectangle(3, 3), oak, style(1), [1], 2) fails Shortfall { wanted: [2], placed: [1] }
-  expect plant(rectangle(3, 0), oak, style(1), [1], 2) fails Shortfall { wanted: [2], placed: [0] }
+  expect plant_exactly(rectangle(3, 3), oak, style(1), [1], 2) fails Shortfall {
+    wanted: [2],
+    placed: [1],
+  }
+
+  expect plant_exactly(rectangle(3, 0), oak, style(1), [1], 2) fails Shortfall {
+    wanted: [2],
+    placed: [0],
+  }
 }
 
 test "shrubs find room beside one tree whose spacing takes in most of the garden" {
   all: SpeciesTable = [tree(17_000, 10.0)] + List.filled(4, tree(1000, 3000.0))
-  planting = plant(rectangle(40, 25), all, style(each(1..=6)), [1, 11, 11, 11, 11], 45)
+  planting = plant_exactly(rectangle(40, 25), all, style(each(1..=6)), [1, 11, 11, 11, 11], 45)
   expect planting.counts() == [1, 11, 11, 11, 11]
 }
 
@@ -102,5 +124,18 @@ test "any order that's a third full is planted in a garden" (lines: Lines, seed:
   }
 
   mix = numbers.map(number => order.Part(order.Thousandths.units(number)))
-  expect plant(rectangle(40, 25), all, style(seed), mix, numbers.sum()).counts() == numbers
+  expect plant_exactly(rectangle(40, 25), all, style(seed), mix, numbers.sum()).counts() == numbers
+}
+
+test "a total that was worked out is lowered as far as half, and no further" {
+  // No more than two trunks fit.
+  (strip, oak) = (rectangle(8, 1), tree(6000, 90.0))
+  expect plant(strip, [oak], style(1), Order { mix: [1], total: each(2, 3, 4), is_given: false })
+      .counts()
+    == [2]
+  expect plant(strip, [oak], style(1), Order {
+    mix: [1],
+    total: 5,
+    is_given: false,
+  }) fails Shortfall { wanted: [3], placed: [2] }
 }
