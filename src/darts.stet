@@ -43,13 +43,14 @@ spec fn Field.belongs(self, trunk: Trunk) -> Bool {
 }
 
 // One species' number, and the survey's points that are in its patches.
-data Bed { row: Size, number: Int, points: List<Point> }
+data Bed { row: Size, number: Int, points: List<Point> = [], first_gap: F64 = 0.0 }
 
 // Plants each row's number, or as many as there's room for.
 pub fn Field.plant(self, numbers: [Int], edit rng: random.Rng) -> List<Trunk> {
-  var beds = List.filled_by(numbers.size, row => Bed { row, number: numbers[row], points: [] })
+  var beds = List.filled_by(numbers.size, row => Bed { row, number: numbers[row] })
   for point in @survey.points { beds[@species_at(point)].points.push(point) }
   beds.retain(bed => bed.number > 0 and not bed.points.is_empty())
+  for edit bed in beds { bed.first_gap = @first_gap(bed) }
 
   // Large trees are planted first, or the shrubs around a small patch could leave them no room.
   beds.sort_by(bed => -@species[bed.row].spacing)
@@ -64,14 +65,14 @@ fn Field.species_at(self, position: Point) -> Size {
 
 // In millimetres, where the clumping's factor is 1.
 fn Field.first_gap(self, bed: Bed) -> F64 {
-  factors = bed.points.sum(point => @clumps.factor_at(point))
-  (first_packing * factors * @survey.area_per_point / F64(bed.number)).sqrt()
+  mean_factor = bed.points.sum(point => @clumps.factor_at(point)) / F64(bed.points.size)
+  @survey.distance(bed.points, bed.number) * (first_packing * mean_factor).sqrt()
 }
 
 // A grid with about one trunk to a cell, for the densest species. It's coarser if that would take
 // far more cells than there are trunks.
 fn Field.grid_for(self, beds: [Bed]) -> Grid {
-  gaps = beds.map(bed => max(@first_gap(bed), F64(@species[bed.row].spacing)))
+  gaps = beds.map(bed => max(bed.first_gap, F64(@species[bed.row].spacing)))
   mean_distance = (@survey.area() / beds.sum(bed => F64(bed.number))).sqrt()
   cell_size =
     max(gaps.min_by(gap => gap) else panic("some species has ground"), mean_distance / 8.0)
@@ -83,7 +84,7 @@ fn Field.scatter(self, edit stand: Stand, bed: Bed, edit rng: random.Rng) {
   claim every trunk in stand.trunks { @belongs(trunk) }
 
   tightest = F64(@species[bed.row].spacing) * @clumps.least_factor().sqrt()
-  var gap = @first_gap(bed), placed = 0, darts = 0, hits = 0
+  var gap = bed.first_gap, placed = 0, darts = 0, hits = 0
   while placed < bed.number {
     // Thickets get more darts. Otherwise glades, which have fewer places, would fill up first.
     aim = bed.points[rng.below(bed.points.size)]

@@ -66,10 +66,13 @@ fn squared_spacings(all: SpeciesTable, numbers: [Int]) -> List<F64> {
   List.filled_by(all.size, row => F64(numbers[row]) * F64(all[row].spacing).powi(2))
 }
 
-// About one for each trunk, or for each that could fit if that's fewer.
+// Two for each trunk, or for each that could fit if that's fewer, since some miss the open ground.
 fn samples_for(site: Site, all: SpeciesTable, numbers: [Int]) -> Int {
   room = min(1.0, tiles.open_area(site) / squared_spacings(all, numbers).sum())
-  max(least_samples, (room * F64(numbers.sum())).to_int() else panic("a site has under 5e18 mm²"))
+  max(
+    least_samples,
+    (2.0 * room * F64(numbers.sum())).to_int() else panic("a site has at most 4e18 mm²"),
+  )
 }
 
 // Tries one layout after another. A species that was short gets more ground in the next.
@@ -81,11 +84,12 @@ fn Job.fill(self, numbers: [Int]) -> Planting {
   preferred =
     List.filled_by(numbers.size, row => F64(numbers[row]) / density.allowed(@species[row]))
   fullness = squared_spacings(@species, numbers).map(area => area / @survey.area())
+  distance = @survey.distance(@survey.points, numbers.sum())
   var least = fullness.map(part => part / easy_packing)
   var rng = random.stream(@style.seed, 1), best = numbers.map(_ => 0), tries = 0, work = 0
   while @is_worth_trying(tries, work, fullness.sum()) {
     shares = allotment.shares(preferred, least)
-    planting = @attempt(numbers, shares, edit rng)
+    planting = @attempt(numbers, shares, distance, edit rng)
     placed = schedule.counts(numbers.size, planting.trunks)
     if placed == numbers { return planting }
 
@@ -126,18 +130,20 @@ fn progress(wanted: [Int], placed: [Int]) -> F64 {
 // What to multiply a short species' ground by.
 fn growth(wanted: Int, placed: Int) -> F64 { min(1.1 * F64(wanted) / F64(placed), 3.0) }
 
-fn Job.attempt(self, numbers: [Int], shares: [F64], edit rng: random.Rng) -> Planting {
-  sizes = @patch_sizes(numbers, shares)
+// `distance` is the mean distance between trunks.
+fn Job.attempt(
+  self,
+  numbers: [Int],
+  shares: [F64],
+  distance: F64,
+  edit rng: random.Rng,
+) -> Planting {
+  sizes = @patch_sizes(numbers, shares, distance)
   layout = allotment.choose_patches(@survey, shares, numbers.sum(), sizes, edit rng)
-  clumps = @clumps(numbers.sum())
+  clumps = @clumps(distance)
   field = Field { site: @site, species: @species, survey: @survey, patches: layout, clumps }
   trunks = field.plant(numbers, edit rng)
   Planting { patches: layout, trunks }
-}
-
-// How far apart that many trunks would be in rows, on that share of the ground.
-fn Job.distance(self, trunks: Int, share: F64 = 1.0) -> F64 {
-  (share * @survey.area() / F64(trunks)).sqrt()
 }
 
 // The default size of a patch or a thicket. It grows to `wanted` if the site is large enough, since
@@ -150,25 +156,25 @@ fn Job.fitted_size(self, species_count: Int, wanted: F64) -> Length {
 
 // By default, the thinnest species' patches are six trunks wide if there's room. They may shrink to
 // suit a rare species, while an average one is four trunks wide or the species have few each.
-fn Job.patch_sizes(self, numbers: [Int], shares: [F64]) -> Sizes {
+fn Job.patch_sizes(self, numbers: [Int], shares: [F64], distance: F64) -> Sizes {
   if @style.patch_size is some(size) { return Sizes { least: size, most: size } }
 
+  total = F64(numbers.sum())
   var widest = 0.0, species_count = 0
   for row, number in numbers {
     if number == 0 { continue }
-    widest = max(widest, @distance(number, shares[row]))
+    widest = max(widest, distance * (shares[row] * total / F64(number)).sqrt())
     species_count += 1
   }
 
   most = @fitted_size(species_count, 6.0 * widest)
-  least = min(4.0 * @distance(numbers.sum()), @distance(4 * species_count))
+  least = min(4.0 * distance, (@survey.area() / F64(4 * species_count)).sqrt())
   Sizes { least: min(geometry.to_length(least), most), most }
 }
 
 // The thickets stay where they are for any total, until the trunks are too few to show them.
-fn Job.clumps(self, total: Int) -> Clumps {
+fn Job.clumps(self, distance: F64) -> Clumps {
   usual = patches.default_size(@site, @species.size)
-  distance = @distance(total)
   is_too_fine = F64(usual) < 2.0 * distance
   @style.clumps(if is_too_fine { @fitted_size(@species.size, 5.0 * distance) } else { usual })
 }

@@ -139,3 +139,18 @@ test "a total that was worked out is lowered as far as half, and no further" {
     is_given: false,
   }) fails Shortfall { wanted: [3], placed: [2] }
 }
+
+test "a few trunks are spread evenly along a hedge, and still stand in patches" {
+  all: SpeciesTable = List.filled(2, tree(2000, 400.0))
+  even = Style { ..style(each(1..=3)), clumping: 0.0 }
+  trunks = plant_exactly(rectangle(20_000, 2), all, even, [1, 1], 100).trunks
+    .sorted_by(trunk => trunk.position.x)
+  var changes = 0
+  for i in 1..trunks.size {
+    // They'd be 200 m apart in a row.
+    expect 70_000 < trunks[i].position.x - trunks[i - 1].position.x < 450_000
+    if trunks[i].species != trunks[i - 1].species { changes += 1 }
+  }
+
+  expect changes < 30
+}

@@ -1,5 +1,5 @@
 // Evenly spaced points on the open ground, each of which stands for an equal piece of it.
-import ./geometry { Bounds, Point }
+import ./geometry { Bounds, Length, Point }
 import ./site { Site }
 
 // `step` is how far apart the points are, eastward and northward. `area_per_point` is in square
@@ -42,3 +42,24 @@ pub fn Survey.new(site: Site, ground: [Bounds], samples: Int) -> Survey {
 }
 
 pub fn Survey.area(self) -> F64 { F64(@points.size) * @area_per_point }
+
+// About how far apart that many trunks would be, if they were spread evenly over the ground that
+// some of the survey's points stand for. On narrow ground, that's much further than its area says.
+pub fn Survey.distance(self, points: [Point], trunks: Int) -> F64 {
+  var distance = (F64(points.size) * @area_per_point / F64(trunks)).sqrt()
+  while squares_with(points, geometry.to_length(1.5 * distance)) > max(trunks, 4) {
+    distance *= 1.5
+  }
+
+  distance
+}
+
+// How many squares of that size have a point in them. At the largest Length, it's at most four.
+fn squares_with(points: [Point], size: Length) -> Int {
+  var squares = Set<(Int, Int)>()
+  for point in points {
+    squares.add((point.x.floor_div(size), point.y.floor_div(size)))
+  }
+
+  squares.size
+}
