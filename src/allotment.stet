@@ -24,7 +24,7 @@ fn scaled(preferred: [F64], scale: F64, least: [F64]) -> List<F64> {
 }
 
 // The patch sizes to choose from.
-pub data Sizes { least: Length, most: Length }
+pub data Sizes { least: Length, most: Length } where least <= most
 
 const layouts_to_try = 8
 
@@ -44,11 +44,12 @@ pub fn choose_patches(
   claim if sizes.least == sizes.most { result.patch_size() == sizes.most }
 
   var size = sizes.most
+  shrinking = (F64(sizes.least) / F64(sizes.most)).pow(1.0 / F64(layouts_to_try - 1))
   (first, first_shares) = patches.by_shares(found, wanted, size, edit rng)
   var best = first, best_error = unfairness(first_shares, wanted, total)
   for _ in 1..layouts_to_try {
     if best_error <= fair_enough { break }
-    size = max(size - size / 7, sizes.least)
+    size = geometry.to_length(shrinking * F64(size)).clamp(sizes.least, sizes.most)
     (layout, got) = patches.by_shares(found, wanted, size, edit rng)
     error = unfairness(got, wanted, total)
     if error < best_error {

@@ -154,3 +154,10 @@ test "a few trunks are spread evenly along a hedge, and still stand in patches" 
 
   expect changes < 30
 }
+
+test "five species each get a patch on two small plots that are far apart" {
+  between = site.Exclusion(:other, :polygon([at(20, -1), at(5000, -1), at(5000, 21), at(20, 21)]))
+  plots = Site { ..rectangle(5020, 20), exclusions: [between] }
+  all: SpeciesTable = List.filled(5, tree(2000, 400.0))
+  expect plant_exactly(plots, all, style(each(1..=4)), [1, 1, 1, 1, 1], 5).trunks.size == 5
+}
