@@ -22,8 +22,9 @@ const least_samples = 10_000
 // A part of the total, for when it's lowered.
 const first_margin = 0.02
 
-// Work is counted in trunks placed. These allow 60 tries for a small order, in about a second.
-const work_per_try = 2500
+// Work is counted in trunks placed. These allow some 60 tries for a small order, in about a second.
+const work_per_try = 2000
+const work_per_short_species = 400
 const work_limit = 150_000
 
 pub data Planting { patches: Patches, trunks: List<Trunk> }
@@ -94,10 +95,11 @@ fn Job.fill(self, numbers: [Int]) -> Planting {
     if placed == numbers { return planting }
 
     for row, number in numbers {
-      least[row] = if placed[row] < number {
-        shares[row] * growth(number, placed[row])
+      if placed[row] < number {
+        least[row] = shares[row] * growth(number, placed[row])
+        work += work_per_short_species
       } else {
-        min(least[row], shares[row])
+        least[row] = min(least[row], shares[row])
       }
     }
 
