@@ -18,6 +18,14 @@ pub fn Brief.new(
   mix: Mix?,
   total: Total?,
 ) -> Brief {
+  claim result.site == old site and identical(result.species, old species)
+  claim identical(result.style, style)
+  claim (result.order is none) == (mix is none and total is none)
+  claim if result.order is some(ordered) {
+    (if mix is some(parts) { ordered.mix == parts })
+      and if total is some(given) { ordered.is_given and ordered.total == given }
+  }
+
   ordered = order_for(site, species, mix, total)
   Brief { site, species, style, order: ordered }
 }
@@ -43,6 +51,22 @@ fn part_for(density: species.Density) -> Part {
 pub fn Brief.expected_trunks(self) -> Int { @order?.total else estimate.trunks(@site, @species) }
 
 pub fn Brief.plant(self) -> List<Trunk> {
+  claim if @order is none {
+    succeeds and result == Design(@site, @species, @style).plant()
+  }
+
+  // Rules 10 and 11.
+  claim if succeeds and @order is some(ordered) {
+    if ordered.total == 0 {
+      result.is_empty()
+    } else {
+      order_planter.plant(@site, @species, @style, ordered) returns planting
+        and result == planting.trunks
+        and ordered.is_met_by(result)
+        and planting.is_sound(@site, @species, @style)
+    }
+  }
+
   ordered = @order else return Design(@site, @species, @style).plant()
   if ordered.total == 0 { return [] }
   order_planter.plant(@site, @species, @style, ordered).trunks

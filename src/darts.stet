@@ -42,11 +42,33 @@ spec fn Field.belongs(self, trunk: Trunk) -> Bool {
     and @site.is_open_at(trunk.position)
 }
 
+// Rules 1, 2 and 3.
+pub spec fn keeps_the_rules(trunks: [Trunk], site: Site, all: [Species], layout: Patches) -> Bool {
+  (every trunk in trunks {
+    trunk.species < all.size
+      and site.is_open_at(trunk.position)
+      and trunk.species == layout.species_of(layout.patch_at(trunk.position))
+  })
+    and every i, a in trunks {
+      every j, b in trunks {
+        if i != j {
+          geometry.are_apart(
+            a.position,
+            b.position,
+            max(all[a.species].spacing, all[b.species].spacing),
+          )
+        }
+      }
+    }
+}
+
 // One species' number, and the survey's points that are in its patches.
 data Bed { row: Size, number: Int, points: List<Point> = [], first_gap: F64 = 0.0 }
 
 // Plants each row's number, or as many as there's room for.
 pub fn Field.plant(self, numbers: [Int], edit rng: random.Rng) -> List<Trunk> {
+  claim keeps_the_rules(result, @site, @species, @patches)
+
   var beds = List.filled_by(numbers.size, row => Bed { row, number: numbers[row] })
   for point in @survey.points { beds[@species_at(point)].points.push(point) }
   beds.retain(bed => bed.number > 0 and not bed.points.is_empty())

@@ -1,4 +1,5 @@
 // How many trunks of each species are ordered.
+import ./stand { Trunk }
 
 pub type Thousandths = Decimal(3)
 
@@ -41,4 +42,13 @@ pub fn share_out(total: Total, mix: Mix) -> List<Int> {
   shares = Whole.units(total).split_by_weights(mix.map(part => part.units))
     else panic("a mix has a part above 0")
   shares.map(share => share.units)
+}
+
+// Rule 10. The total is the one that was given, or at least half of the one that was worked out,
+// and each species has its number of that.
+pub spec fn Order.is_met_by(self, trunks: [Trunk]) -> Bool {
+  (if @is_given { trunks.size == @total } else { trunks.size <= @total <= 2 * trunks.size })
+    and every row, number in share_out(trunks.size, @mix) {
+      trunks.count(trunk => trunk.species == row) == number
+    }
 }

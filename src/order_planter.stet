@@ -29,6 +29,12 @@ const work_limit = 150_000
 
 pub data Planting { patches: Patches, trunks: List<Trunk> }
 
+// Rules 1, 2 and 3 hold, in patches of any size that was given.
+pub spec fn Planting.is_sound(self, site: Site, all: SpeciesTable, style: Style) -> Bool {
+  darts.keeps_the_rules(@trunks, site, all, @patches)
+    and if style.patch_size is some(size) { @patches.patch_size() == size }
+}
+
 // Each of these has a number for each species.
 pub data Shortfall { wanted: List<Int>, placed: List<Int> }
 
@@ -38,10 +44,17 @@ data Job { site: read Site, species: read SpeciesTable, style: Style, survey: Su
 pub fn plant(site: Site, all: SpeciesTable, style: Style, ordered: Order) -> Planting {
   require ordered.mix.size == all.size and ordered.total >= 1
 
+  // Rules 10 and 11.
+  claim if succeeds {
+    ordered.is_met_by(result.trunks) and result.is_sound(site, all, style)
+  }
+
   samples = samples_for(site, all, order.share_out(ordered.total, ordered.mix))
   job = Job { site, species: all, style, survey: Survey(site, tiles.cover(site), samples) }
   var total = ordered.total, margin = first_margin
   loop {
+    invariant ordered.least_total() <= total <= ordered.total
+
     planting = job.fill(order.share_out(total, ordered.mix)) catch shortfall {
       if total == ordered.least_total() { fail shortfall }
 
@@ -78,6 +91,14 @@ fn samples_for(site: Site, all: SpeciesTable, numbers: [Int]) -> Int {
 
 // Tries one layout after another. A species that was short gets more ground in the next.
 fn Job.fill(self, numbers: [Int]) -> Planting {
+  claim if succeeds {
+    result.is_sound(@site, @species, @style)
+      and result.trunks.size == numbers.sum()
+      and every row, number in numbers {
+        result.trunks.count(trunk => trunk.species == row) == number
+      }
+  }
+
   if @survey.points.is_empty() {
     fail Shortfall { wanted: numbers, placed: numbers.map(_ => 0) }
   }
@@ -140,6 +161,8 @@ fn Job.attempt(
   distance: F64,
   edit rng: random.Rng,
 ) -> Planting {
+  claim result.is_sound(@site, @species, @style)
+
   sizes = @patch_sizes(numbers, shares, distance)
   layout = allotment.choose_patches(@survey, shares, numbers.sum(), sizes, edit rng)
   clumps = @clumps(distance)
@@ -159,6 +182,8 @@ fn Job.fitted_size(self, species_count: Int, wanted: F64) -> Length {
 // By default, the thinnest species' patches are six trunks wide if there's room. They may shrink to
 // suit a rare species, while an average one is four trunks wide or the species have few each.
 fn Job.patch_sizes(self, numbers: [Int], shares: [F64], distance: F64) -> Sizes {
+  claim if @style.patch_size is some(size) { result.least == size and result.most == size }
+
   if @style.patch_size is some(size) { return Sizes { least: size, most: size } }
 
   total = F64(numbers.sum())

@@ -68,7 +68,7 @@ fn write_row(edit sheet: csv.Writer, row: List<Text>, written: ProofOnly<List<Li
 }
 
 pub fn counts(species_count: Size, trunks: [Trunk]) -> List<Int> {
-  claim result.size == species_count
+  claim result.size == species_count and result.sum() == trunks.size
   claim every row, count in result { count == trunks.count(trunk => trunk.species == row) }
 
   var totals = List.filled(species_count, 0)
