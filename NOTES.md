@@ -1,7 +1,7 @@
 # Notes
 
 ## Open questions
-There are none.
+- With a mix and no `--trunks`, should the warning about density go too? The ticket only drops it for `--trunks`, so it's given as before. But such a plan fills its glades and gives a crowded species more ground, so the warning's figure can be wrong for it.
 
 ## Rules that must always hold
 1. No two trunks are closer than the larger of their two species' spacings.
@@ -29,6 +29,7 @@ There are none.
 - Each trunk is tested against every corner of the outline, so one with 50,000 corners plants about ten times as slowly as a simple one.
 - The estimate of trunks is the same for every seed and option, and a plan whose estimate equals the limit is made. An order's total takes the estimate's place. There's no other check on units, so a site in degrees of latitude and longitude gets about one trunk.
 - A site with no open ground gives an empty plan, and isn't an error, unless `--trunks` is given.
-- A total that the command worked out may be lowered, down to half. One that I gave never is.
+- A total that the command worked out may be lowered, down to half. One that I gave never is. Half is rounded up, and the lower total isn't always the highest that would fit. If half doesn't fit either, the refusal gives the numbers for half.
+- In sharing out an order's ground, a density counts only as far as its spacing allows. As parts, with no mix, the densities count in full.
 - Species names have to differ by more than case. Unknown columns with the same header share one warning. An unknown name in the site is refused.
 - In the CSV, a name that a spreadsheet would run as a formula gets a `'` before it.
