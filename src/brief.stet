@@ -3,7 +3,6 @@ import ./estimate
 import ./order { Mix, Order, Part, Total }
 import ./order_planter
 import ./planter { Design, Style }
-import ./schedule
 import ./site { Site }
 import ./species { SpeciesTable }
 import ./stand { Trunk }
@@ -48,7 +47,15 @@ fn part_for(density: species.Density) -> Part {
 }
 
 // What the limit on trunks is compared with.
-pub fn Brief.expected_trunks(self) -> Int { @order?.total else estimate.trunks(@site, @species) }
+pub fn Brief.expected_trunks(self) -> Int {
+  claim if @order is some(ordered) {
+    result == ordered.total
+  } else {
+    result == estimate.trunks(@site, @species)
+  }
+
+  @order?.total else estimate.trunks(@site, @species)
+}
 
 pub fn Brief.plant(self) -> List<Trunk> {
   claim if @order is none {

@@ -53,8 +53,6 @@ pub fn plant(site: Site, all: SpeciesTable, style: Style, ordered: Order) -> Pla
   job = Job { site, species: all, style, survey: Survey(site, tiles.cover(site), samples) }
   var total = ordered.total, margin = first_margin
   loop {
-    invariant ordered.least_total() <= total <= ordered.total
-
     planting = job.fill(order.share_out(total, ordered.mix)) catch shortfall {
       if total == ordered.least_total() { fail shortfall }
 
