@@ -1,7 +1,7 @@
 # Notes
 
 ## Open questions
-- With a mix and no `--trunks`, should the warning about density go too? The ticket only drops it for `--trunks`, so it's given as before. But such a plan fills its glades and gives a crowded species more ground, so the warning's figure can be wrong for it.
+- Should a coarse `--round` get a warning? A step of 2 m leaves room for 2,500 trunks on a hectare, whatever the table asks for. The ticket asks for no warning, so the one about density ignores the step, and its figure can be wrong for such a plan.
 
 ## Rules that must always hold
 1. No two trunks are closer than the larger of their two species' spacings.
@@ -15,6 +15,8 @@
 9. A run that can't write one of its two files, or is refused, changes neither and leaves no stray file. README.md gives the limits to this.
 10. With a mix or `--trunks`, either each species has exactly its number in the CSV, the drawing and the counts, or the run is refused and changes no file.
 11. No number is ever met by breaking a spacing, leaving open ground, or planting in another species' patch.
+12. Every trunk's x and y in the CSV is a whole multiple of the `--round` step, counted from zero in my own coordinates. Rules 1 to 3 hold for those rounded positions.
+13. A run without `--round` saves and prints just what one with `--round 0.001` does, which is what it did before there was such an option. Only the warning about density has changed, for a mix with no `--trunks`.
 
 ## Other rules
 - Points are rounded to the millimetre, and trunks stay 1 mm clear of every border to make up for it. Spacings, widths and radii may have at most three decimal places.
@@ -25,11 +27,12 @@
 - The spacing wins over the density. It holds thickets down too, and only an order fills glades to make up for that.
 - Density is a preference, and not a count to meet. It only sets the distance between trunks.
 - Widely spaced species are planted first. Without an order, where patches are only a tree or two wide, they get more than their preferred density, and their smaller neighbours get less.
-- The warning about density is given if even planting wouldn't fit, or if the spacing and the clumping together cost over 5% of it. Its figure is for a large area with that clumping. It isn't given with `--trunks`.
+- The warning about density is given if even planting wouldn't fit, or if the spacing and the clumping together cost over 5% of it. Its figure is for a large area with that clumping. It isn't given with `--trunks`. With a mix and no `--trunks`, it's given as at `--clumping 0`.
 - Each trunk is tested against every corner of the outline, so one with 50,000 corners plants about ten times as slowly as a simple one.
 - The estimate of trunks is the same for every seed and option, and a plan whose estimate equals the limit is made. An order's total takes the estimate's place. There's no other check on units, so a site in degrees of latitude and longitude gets about one trunk.
 - A site with no open ground gives an empty plan, and isn't an error, unless `--trunks` is given.
 - A total that the command worked out may be lowered, down to half. One that I gave never is. Half is rounded up, and the lower total isn't always the highest that would fit. If half doesn't fit either, the refusal gives the numbers for half.
 - In sharing out an order's ground, a density counts only as far as its spacing allows. As parts, with no mix, the densities count in full.
+- The estimate and a worked-out total don't depend on the step. So a step that leaves too few places lowers a mix's total, or has it refused, even if there's no place at all. With no order, that gives an empty plan.
 - Species names have to differ by more than case. Unknown columns with the same header share one warning. An unknown name in the site is refused.
 - In the CSV, a name that a spreadsheet would run as a formula gets a `'` before it.
