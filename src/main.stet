@@ -263,7 +263,9 @@ fn run(options: Options) {
 
   refuse_to_overwrite(csv_path, svg_path)
   if options.trunks is none {
-    clumps = brief.style.clumps(patches.default_size(brief.site, brief.species.size))
+    // A mix's total is worked out from the densities of even planting.
+    style = if brief.order is none { brief.style } else { Style { ..brief.style, clumping: 0.0 } }
+    clumps = style.clumps(patches.default_size(brief.site, brief.species.size))
     for row in brief.species { warn_if_too_dense(row, clumps) }
   }
 

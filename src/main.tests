@@ -373,6 +373,23 @@ test "a mix alone fills the site, and its total is held to the limit" with scena
   })
 }
 
+test "a mix alone is warned of the density that it's planted at, whatever the clumping"
+    with scenarios {
+  with_tool(() => {
+    clumping = each("", "--clumping 0", "--clumping 1")
+    write_file("site.json", `{"outline": [[0, 0], [50, 0], [50, 40], [0, 40]]}`)
+    write_file("species.csv", "name,spacing,density,mix\nOak,2,1600,1\n")
+    expect plan(clumping) == CommandResult {
+      stdout: "Species  Trunks\nOak         310\nTotal       310\n",
+      stderr: "forest-stand: Oak: at 2 m apart, only about 1550.0 fit on a hectare, not 1600\n",
+    }
+
+    write_file("species.csv", "name,spacing,density,mix\nOak,2,1500,1\n")
+    expect plan(clumping)
+      == CommandResult { stdout: "Species  Trunks\nOak         300\nTotal       300\n" }
+  })
+}
+
 test "a mix on no open ground gives an empty plan, unless a total is given" with scenarios {
   with_tool(() => {
     write_file("site.json", `{"outline": [[0, 0], [5, 5], [9, 9]]}`)
