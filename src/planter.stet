@@ -17,8 +17,14 @@ const tries_per_trunk = 20
 const starts_per_cell = 3
 const least_starts = 20_000
 
-// A size that's none is fitted to the site.
-pub data Style { seed: Int, clumping: Clumping, patch_size: Length?, clump_size: Length? }
+// A size that's none is fitted to the site. Trunks stand on whole multiples of `rounding`.
+pub data Style {
+  seed: Int,
+  clumping: Clumping,
+  patch_size: Length?,
+  clump_size: Length?,
+  rounding: Length = 1,
+}
 
 // The thickets and glades that a Design has, so that an order can have the same. A Design's patches
 // take its first three random numbers.
@@ -35,12 +41,13 @@ pub data Design {
   species: SpeciesTable,
   patches: Patches,
   clumps: Clumps,
+  rounding: Length,
   seed: u64,
 }
 
 pub fn Design.new(take site: Site, take species: SpeciesTable, style: Style) -> Design {
   claim result.site == old site and identical(result.species, old species)
-  claim result.ground == tiles.cover(result.site)
+  claim result.ground == tiles.cover(result.site) and result.rounding == style.rounding
   claim result.patches.species_count == result.species.size
   claim result.patches.patch_size()
     == (style.patch_size else patches.default_size(result.site, result.species.size))
@@ -50,7 +57,15 @@ pub fn Design.new(take site: Site, take species: SpeciesTable, style: Style) -> 
   ground = tiles.cover(site)
   layout = Patches(site, ground, species.size, style.patch_size else fitted_size, edit rng)
   clumps = Clumps(style.clumping, style.clump_size else fitted_size, rng.next())
-  Design { site, ground, species, patches: layout, clumps, seed: rng.next() }
+  Design {
+    site,
+    ground,
+    species,
+    patches: layout,
+    clumps,
+    rounding: style.rounding,
+    seed: rng.next(),
+  }
 }
 
 spec fn Design.belongs(self, trunk: Trunk) -> Bool {
@@ -126,7 +141,7 @@ fn Design.scatter(self, edit stand: Stand, least_spacing: Length, edit rng: rand
     @try_planting(edit stand, tiles.random_point(tile, edit rng), least_spacing)
     while grown < stand.trunks.size {
       for _ in 0..tries_per_trunk {
-        position = point_in_ring(stand.trunks[grown], edit rng) else continue
+        position = point_in_ring(stand.trunks[grown], @rounding, edit rng) else continue
         @try_planting(edit stand, position, least_spacing)
       }
 
@@ -135,10 +150,12 @@ fn Design.scatter(self, edit stand: Stand, least_spacing: Length, edit rng: rand
   }
 }
 
-fn Design.try_planting(self, edit stand: Stand, position: Point, least_spacing: Length) {
+// The place is rounded before anything is tested, since rounding a trunk could break any rule.
+fn Design.try_planting(self, edit stand: Stand, place: Point, least_spacing: Length) {
   proved require every trunk in stand.trunks { @belongs(trunk) }
   claim every trunk in stand.trunks { @belongs(trunk) }
 
+  position = @site.round(place, @rounding) else return
   row = @patches.species_of(@patches.patch_at(position))
   if @species[row].spacing < least_spacing { return }
 
@@ -151,9 +168,10 @@ fn Design.try_planting(self, edit stand: Stand, position: Point, least_spacing: 
   if stand.has_room_for(candidate) { stand.add(candidate) }
 }
 
-// A point from one to two gaps away, or none if that's beyond any site.
-fn point_in_ring(parent: Trunk, edit rng: random.Rng) -> Point? {
-  distance = F64(parent.gap) * (1.0 + rng.float())
+// A point from one to two gaps away, or none if that's beyond any site. The ring is wider if it
+// would otherwise be rounded back to its centre.
+fn point_in_ring(parent: Trunk, rounding: Length, edit rng: random.Rng) -> Point? {
+  distance = F64(max(parent.gap, rounding)) * (1.0 + rng.float())
   angle = tau * rng.float()
   Point {
     x: try step(parent.position.x, distance * angle.cos()),

@@ -44,11 +44,16 @@ fn is_open_ground_in_yard(point: Point) -> Bool {
 
 test "a mixed planting keeps the rules" {
   table_of_species: SpeciesTable = [tree(9000, 500.0), tree(700, 4000.0), tree(2500, 300.0)]
-  design = Design(yard(), table_of_species, style(each(0..4), each(0.0, 1.0)))
+  rounding = each(1, 300, 2000)
+  site = Site { ..yard(), origin: (-20_123, 777) }
+  design = Design(site, table_of_species, Style { ..style(each(0..4), each(0.0, 1.0)), rounding })
   trunks = design.plant()
-  expect trunks.size > 100
+
+  // A 2 m step has only about a tenth as many places as the shrubs' spacing.
+  expect trunks.size > if rounding == 2000 { 50 } else { 100 }
   for i, a in trunks {
     expect is_open_ground_in_yard(a.position)
+    expect (a.position.x - 20_123) % rounding == 0 and (a.position.y + 777) % rounding == 0
     expect a.species == design.patches.species_of(design.patches.patch_at(a.position))
     for b in trunks[..i] {
       least = max(table_of_species[a.species].spacing, table_of_species[b.species].spacing)
@@ -69,7 +74,8 @@ test "the number of trunks follows the preferred density" {
 }
 
 test "thickets have several times as many trunks as glades" {
-  design = Design(Site { outline: rectangle(200, 200) }, [tree(1000, 600.0)], style(1, 0.8))
+  chosen = Style { ..style(1, 0.8), rounding: each(1, 500, 2000) }
+  design = Design(Site { outline: rectangle(200, 200) }, [tree(1000, 600.0)], chosen)
   factors = design.plant().map(trunk => design.clumps.factor_at(trunk.position))
   expect factors.count(factor => factor > 1.4) > 3 * factors.count(factor => factor < 0.6)
 }
@@ -84,6 +90,12 @@ test "ground that's cut off by a wide road is planted too, with no bare places" 
       expect trunks.any(trunk => distance(trunk.position, at(x, y)) < 3000.0)
     }
   }
+}
+
+test "a step that's wider than the gap gets a trunk at each multiple that's off the border" {
+  chosen = Style { ..style(1, 0.7), rounding: each(2000, 10_000, 100_000) }
+  trunks = Design(Site { outline: rectangle(100, 100) }, [tree(200, 1.0e5)], chosen).plant()
+  expect trunks.size == (100_000 / chosen.rounding - 1).pow(2)
 }
 
 test "a site that's smaller than the spacing gets one trunk" {
@@ -103,6 +115,9 @@ test "the largest site and spacing don't overflow" {
   site = Site { outline: [at(-far, -far), at(far, -far), at(far, far), at(-far, far)] }
   trunks = Design(site, [tree(geometry.max_length, 0.001)], style(1, 1.0)).plant()
   expect 2 <= trunks.size <= 9
+
+  coarsest = Style { ..style(1, 1.0), rounding: geometry.max_length }
+  expect Design(site, [tree(geometry.max_length, 0.001)], coarsest).plant().size == 1
 }
 
 test "a seed always gives the same plan, and another seed doesn't" {

@@ -1,5 +1,5 @@
 // The ground that may be planted.
-import ./geometry { Bounds, Length, Point, Polygon }
+import ./geometry { Bounds, Coordinate, Length, Point, Polygon }
 
 pub type Route = List<Point> where it.size >= 2
 
@@ -33,6 +33,28 @@ fn Exclusion.may_cover(self, point: Point) -> Bool { not @bounds.is_far_from(poi
 
 // Points are measured from `origin`, which is in the user's own coordinates, in millimetres.
 pub data Site { origin: (Int, Int) = (0, 0), outline: Polygon, exclusions: List<Exclusion> = [] }
+
+// Rule 12.
+pub spec fn Site.is_round(self, point: Point, step: Length) -> Bool {
+  (@origin.0 + point.x) % step == 0 and (@origin.1 + point.y) % step == 0
+}
+
+// The nearest point whose coordinates, as the user counts them, are whole multiples of `step`. It's
+// none if that's beyond any site.
+pub fn Site.round(self, point: Point, step: Length) -> Point? {
+  claim if result is some(rounded) { @is_round(rounded, step) }
+
+  Point {
+    x: try Coordinate.of(nearest_multiple(@origin.0 + point.x, step) - @origin.0),
+    y: try Coordinate.of(nearest_multiple(@origin.1 + point.y, step) - @origin.1),
+  }
+}
+
+fn nearest_multiple(number: Int, step: Length) -> Int {
+  claim result % step == 0 and 2 * (result - number).abs() <= step
+
+  (number - step / 2).round_up(step)
+}
 
 // Reading a point rounds it by up to 0.71 mm. Staying this far from every border keeps a trunk on
 // the right side of the border that the user gave, and not just of the rounded one.
