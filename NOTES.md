@@ -2,6 +2,7 @@
 
 ## Open questions
 - Should a coarse `--round` get a warning? A step of 2 m leaves room for 2,500 trunks on a hectare, whatever the table asks for. The ticket asks for no warning, so the one about density ignores the step, and its figure can be wrong for such a plan.
+- Should a row with a negative coordinate lose its quotes? The ticket on rounding shows `5.000,-3.000,Oak`, and the file has `"5.000","-3.000","Oak"`, which any CSV reader takes as the same. Such rows have always been quoted, and rule 13 keeps that without `--round`, so it's kept with it too.
 
 ## Rules that must always hold
 1. No two trunks are closer than the larger of their two species' spacings.

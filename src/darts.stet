@@ -26,13 +26,14 @@ const least_round = 200
 const patience = 60
 const least_patience = 2000
 
-// All that decides what may grow where.
+// All that decides what may grow where. The survey has to have the same `rounding`.
 pub data Field {
   site: read Site,
   species: [Species],
   survey: read Survey,
   patches: read Patches,
   clumps: Clumps,
+  rounding: Length = 1,
 }
 
 spec fn Field.belongs(self, trunk: Trunk) -> Bool {
@@ -154,7 +155,7 @@ fn Field.throw(
   var east = rng.between(-2 * @survey.step.0, 2 * @survey.step.0)
   var north = rng.between(-2 * @survey.step.1, 2 * @survey.step.1)
   loop {
-    if shifted(aim, east, north) is some(position) and @species_at(position) == row {
+    if @shifted(aim, east, north) is some(position) and @species_at(position) == row {
       spacing = @species[row].spacing
       local_gap = geometry.to_length(gap / @clumps.factor_at(position).sqrt())
       trunk = Trunk { position, species: row, spacing, gap: max(local_gap, spacing) }
@@ -168,12 +169,17 @@ fn Field.throw(
       }
     }
 
-    if east == 0 and north == 0 { panic("a bed's points are open ground, in its own patches") }
+    if east == 0 and north == 0 {
+      panic("a bed's points are round and open, in its own patches")
+    }
+
     east /= 2
     north /= 2
   }
 }
 
-fn shifted(point: Point, east: Int, north: Int) -> Point? {
-  Point { x: try Coordinate.of(point.x + east), y: try Coordinate.of(point.y + north) }
+// A dart is rounded before anything is tested, since rounding a trunk could break any rule.
+fn Field.shifted(self, point: Point, east: Int, north: Int) -> Point? {
+  place = Point { x: try Coordinate.of(point.x + east), y: try Coordinate.of(point.y + north) }
+  @site.round(place, @rounding)
 }

@@ -34,6 +34,7 @@ data Options {
   clumping: Clumping = 0.7,  // from 0 for even planting to 1 for thickets and glades
   patch_size: Metres?,  // the width of a species patch, fitted to the site by default
   clump_size: Metres?,  // the distance between thickets, fitted to the site by default
+  round: Metres = 0.001,  // make each trunk's x and y a whole multiple of this step
   trunks: TrunkCount?,  // plant exactly this many trunks
   max_trunks: TrunkCount = 2_000_000,  // refuse a plan that's estimated to have more trunks
 }
@@ -43,6 +44,7 @@ Options is cli.Cli {
   species as "SPECIES"
   patch_size as "--patch-size METRES"
   clump_size as "--clump-size METRES"
+  round as "--round METRES"
   trunks as "--trunks N"
   max_trunks as "--max-trunks N"
 }
@@ -56,6 +58,7 @@ fn Options.style(self) -> Style {
     clumping: @clumping,
     patch_size: @patch_size.map(size => metres.to_length(size)),
     clump_size: @clump_size.map(size => metres.to_length(size)),
+    rounding: metres.to_length(@round),
   }
 }
 
@@ -177,8 +180,9 @@ fn shortfall_message(brief: Brief, shortfall: Shortfall) -> Text {
     }
   }
 
+  finer = if brief.style.rounding > 1 { "a finer --round, " } else { "" }
   message
-    + "Try a lower --trunks, closer spacings, more open ground, or another --patch-size or --seed"
+    + "Try {finer}a lower --trunks, closer spacings, more open ground, or another --patch-size or --seed"
 }
 
 // Describes the change, if `total` is under the order's.

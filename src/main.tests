@@ -41,7 +41,9 @@ test "a plan repeats exactly, and each option changes it" with scenarios {
   with_tool(() => {
     first = (plan(), saved("trunks.csv"), saved("plan.svg"))
     expect (plan(), saved("trunks.csv"), saved("plan.svg")) == first
-    for option in ["--seed 2", "--clumping 0", "--patch-size 8.5", "--clump-size 50"] {
+    for option in [
+      "--seed 2", "--clumping 0", "--patch-size 8.5", "--clump-size 50", "--round 0.5",
+    ] {
       expect plan(option).exit_code == 0 and saved("trunks.csv") != first.1
     }
   })
@@ -70,7 +72,7 @@ test "the saved trunks stand in patches of the size that was asked for" with sce
   with_tool(() => {
     write_file("species.csv", "name,spacing,density\nOak,0.5,3000\nYew,0.5,3000\nAsh,0.5,3000\n")
     size = each(8.0, 20.0)
-    expect plan("--patch-size {size} --clumping 0").exit_code == 0
+    expect plan("--patch-size {size} --clumping 0 {each("", "--round 0.5")}").exit_code == 0
 
     // A single patch would give 1 for both, and speckle would give a third.
     expect share_alike(0.0, size / 4.0) > 0.75
@@ -312,6 +314,7 @@ test "--trunks is a whole number of at least 1, and within the limit" with scena
 }
 
 const park_json: Str = embed "../examples/park.json"
+const park_species_csv: Str = embed "../examples/species.csv"
 
 test "a mix and a total give each species its number" with scenarios {
   with_tool(() => {
@@ -456,6 +459,138 @@ test "an order that doesn't fit is refused, and changes no file" with scenarios 
     expect plan("--trunks {total} --max-trunks {total}")
       == failure(2, "the order doesn't fit. Oak: {total.with_commas()} wanted, 1 placed. {advice}")
     expect all_files() == before
+  })
+}
+
+// The saved trunks' positions, in millimetres.
+fn saved_positions() -> List<(Int, Int)> {
+  csv.rows(saved("trunks.csv"), ',')[1..].map(row => (millimetres(row[0]), millimetres(row[1])))
+}
+
+fn millimetres(cell: Str) -> Int {
+  expect cell.cut('.').1?.size == 3
+  cell.replace(".", "").to_int() else panic("{cell} isn't a number")
+}
+
+fn expect_multiples_of(step: Int) {
+  expect saved_positions().all(((x, y)) => x % step == 0 and y % step == 0)
+}
+
+test "the only round place on a site is found, with or without an order" with scenarios {
+  with_tool(() => {
+    write_file("site.json", `{"outline": [[4.6, -3.4], [5.4, -3.4], [5.4, -2.6], [4.6, -2.6]]}`)
+    write_file("species.csv", "name,spacing,density\nOak,6,90\n")
+    expect plan("--round 1 {each("--trunks 1", "")}") == CommandResult { stdout: one_oak }
+    expect csv.rows(saved("trunks.csv"), ',') == [["x", "y", "species"], ["5.000", "-3.000", "Oak"]]
+  })
+}
+
+test "an order is met on round positions, in map coordinates" with scenarios {
+  with_tool(() => {
+    write_file(
+      "site.json",
+      `{"outline": [[512000.3, 5432000.3], [512119.7, 5432000.3], [512119.7, 5432079.7], `
+        + "[512000.3, 5432079.7]]}",
+    )
+    write_file("species.csv", "name,spacing,density,mix\nBirch,1.5,380,35\nHazel,1,600,65\n")
+    expect_numbers(plan("--trunks 150 --seed 7 --round 0.5"), [("Birch", 53), ("Hazel", 97)])
+    expect_multiples_of(500)
+  })
+}
+
+test "a worked-out total and the estimate don't depend on the step" with scenarios {
+  with_tool(() => {
+    write_file(
+      "site.json",
+      `{"outline": [[-49.74, -49.74], [49.74, -49.74], [49.74, 49.74], [-49.74, 49.74]]}`,
+    )
+    write_file("species.csv", "name,spacing,density,mix\nBirch,1.5,200,1\nHazel,1,600,3\n")
+    step = each(100, 3000)
+    round = "--round {metres.short(step)}"
+    expect_numbers(plan(round), [("Birch", 99), ("Hazel", 297)])
+    expect_multiples_of(step)
+
+    write_file("species.csv", "name,spacing,density\nBirch,1.5,200\nHazel,1,600\n")
+    expect plan("{round} --max-trunks 9") == failure(2, too_many("396", "9", "99.48", "99.48"))
+  })
+}
+
+test "the park is as it always was by default, and has about as many trunks at 0.5" with scenarios {
+  with_tool(() => {
+    write_file("site.json", park_json)
+    write_file("species.csv", park_species_csv)
+    unrounded = (plan(), saved("trunks.csv"), saved("plan.svg"))
+    expect_numbers(unrounded.0, [
+      ("English oak", 90),
+      ("Silver birch", 283),
+      ("Scots pine", 221),
+      ("Beech", 118),
+      ("Hazel", 459),
+    ])
+    expect (plan("--round 0.001"), saved("trunks.csv"), saved("plan.svg")) == unrounded
+
+    expect plan("--round 0.5").exit_code == 0 and (saved_positions().size - 1171).abs() < 60
+    expect_multiples_of(500)
+  })
+}
+
+test "a step that leaves no place gives an empty plan, or refuses an order" with scenarios {
+  with_tool(() => {
+    // The only multiple is on the border.
+    write_file("site.json", garden_json)
+    write_file("species.csv", "name,spacing,density\nOak,6,90\n")
+    outcome = plan("--round 1000000")
+    expect_numbers(outcome, [("Oak", 0)])
+    expect outcome.stderr == no_trunks("Oak")
+
+    before = all_files()
+    expect plan("--round 1000000 --trunks 1") == failure(
+      2,
+      "the order doesn't fit. Oak: 1 wanted, 0 placed. "
+        + advice.replace("Try ", "Try a finer --round, "),
+    )
+    expect all_files() == before
+  })
+}
+
+test "a step is from 0.001 to 1,000,000, with at most three decimal places" with scenarios {
+  with_tool(() => {
+    outcome = plan("--round {each("0", "0.1234", "0.0005", "-0.5", "1000000.001", "half", "nan")}")
+    expect outcome.exit_code == 2 and outcome.stdout == "" and outcome.stderr.contains("--round")
+    expect read_file("trunks.csv") is none and read_file("plan.svg") is none
+  })
+}
+
+type Corner = Int where -1_000_000 <= it <= 1_000_000
+type Step = Int where 1 <= it <= 4000
+
+test "any step keeps the spacings and the open ground" (
+  west: Corner,
+  south: Corner,
+  step: Step,
+  is_ordered: Bool,
+) with scenarios {
+  with_tool(() => {
+    at = [(0, 0), (30_000, 0), (0, 30_000), (8000, 8000)].map(
+      ((x, y)) => "[{metres.short(west + x)}, {metres.short(south + y)}]"
+    )
+    pond = `{"circle": {"radius": 4, "centre": ` + at[3] + "}}"
+    write_file(
+      "site.json",
+      `{"outline": [` + at[..3].join(", ") + `], "exclusions": [` + pond + "]}",
+    )
+    write_file("species.csv", "name,spacing,density\nOak,2.3,900\nAsh,2.3,900\n")
+    total = if is_ordered { "--trunks 10" } else { "" }
+    expect plan("--round {metres.short(step)} {total}").exit_code == 0
+    expect_multiples_of(step)
+
+    trunks = saved_positions().map(((x, y)) => (x - west, y - south))
+    expect if is_ordered { trunks.size == 10 } else { trunks.size >= 10 }
+    for i, (x, y) in trunks {
+      expect x > 0 and y > 0 and x + y < 30_000
+      expect (x - 8000).pow(2) + (y - 8000).pow(2) > 4000 * 4000
+      expect trunks[..i].all(other => (x - other.0).pow(2) + (y - other.1).pow(2) >= 2300 * 2300)
+    }
   })
 }
 

@@ -49,8 +49,9 @@ pub fn plant(site: Site, all: SpeciesTable, style: Style, ordered: Order) -> Pla
     ordered.is_met_by(result.trunks) and result.is_sound(site, all, style)
   }
 
-  samples = samples_for(site, all, order.share_out(ordered.total, ordered.mix))
-  job = Job { site, species: all, style, survey: Survey(site, tiles.cover(site), samples) }
+  samples = samples_for(site, all, style.rounding, order.share_out(ordered.total, ordered.mix))
+  survey = Survey(site, tiles.cover(site), samples, style.rounding)
+  job = Job { site, species: all, style, survey }
   var total = ordered.total, margin = first_margin
   loop {
     planting = job.fill(order.share_out(total, ordered.mix)) catch shortfall {
@@ -58,7 +59,7 @@ pub fn plant(site: Site, all: SpeciesTable, style: Style, ordered: Order) -> Pla
 
       // The next total is a margin under what was placed. The margin grows, so that an order that
       // can't fit at all is soon refused.
-      kept = shortfall.part_placed(all) - margin
+      kept = shortfall.part_placed(all, style.rounding) - margin
       total = (kept * F64(total)).to_int_clamped(ordered.least_total(), total - 1)
       margin *= 2.0
       continue
@@ -69,18 +70,19 @@ pub fn plant(site: Site, all: SpeciesTable, style: Style, ordered: Order) -> Pla
 }
 
 // Each trunk counts for its squared spacing.
-fn Shortfall.part_placed(self, all: SpeciesTable) -> F64 {
-  squared_spacings(all, @placed).sum() / squared_spacings(all, @wanted).sum()
+fn Shortfall.part_placed(self, all: SpeciesTable, rounding: Length) -> F64 {
+  squared_spacings(all, rounding, @placed).sum() / squared_spacings(all, rounding, @wanted).sum()
 }
 
-// For each species, the sum of its trunks' squared spacings.
-fn squared_spacings(all: SpeciesTable, numbers: [Int]) -> List<F64> {
-  List.filled_by(all.size, row => F64(numbers[row]) * F64(all[row].spacing).powi(2))
+// For each species, the sum of its trunks' squared spacings. No trunks can be closer than
+// `rounding`, so that counts as the spacing if it's wider.
+fn squared_spacings(all: SpeciesTable, rounding: Length, numbers: [Int]) -> List<F64> {
+  List.filled_by(all.size, row => F64(numbers[row]) * F64(max(all[row].spacing, rounding)).powi(2))
 }
 
 // Two for each trunk, or for each that could fit if that's fewer, since some miss the open ground.
-fn samples_for(site: Site, all: SpeciesTable, numbers: [Int]) -> Int {
-  room = min(1.0, tiles.open_area(site) / squared_spacings(all, numbers).sum())
+fn samples_for(site: Site, all: SpeciesTable, rounding: Length, numbers: [Int]) -> Int {
+  room = min(1.0, tiles.open_area(site) / squared_spacings(all, rounding, numbers).sum())
   max(
     least_samples,
     (2.0 * room * F64(numbers.sum())).to_int() else panic("a site has at most 4e18 mm²"),
@@ -103,7 +105,7 @@ fn Job.fill(self, numbers: [Int]) -> Planting {
 
   preferred =
     List.filled_by(numbers.size, row => F64(numbers[row]) / density.allowed(@species[row]))
-  fullness = squared_spacings(@species, numbers).map(area => area / @survey.area())
+  fullness = squared_spacings(@species, @style.rounding, numbers).map(area => area / @survey.area())
   distance = @survey.distance(@survey.points, numbers.sum())
   var least = fullness.map(part => part / easy_packing)
   var rng = random.stream(@style.seed, 1), best = numbers.map(_ => 0), tries = 0, work = 0
@@ -164,7 +166,15 @@ fn Job.attempt(
   sizes = @patch_sizes(numbers, shares, distance)
   layout = allotment.choose_patches(@survey, shares, numbers.sum(), sizes, edit rng)
   clumps = @clumps(distance)
-  field = Field { site: @site, species: @species, survey: @survey, patches: layout, clumps }
+  field = Field {
+    site: @site,
+    species: @species,
+    survey: @survey,
+    patches: layout,
+    clumps,
+    rounding: @style.rounding,
+  }
+
   trunks = field.plant(numbers, edit rng)
   Planting { patches: layout, trunks }
 }

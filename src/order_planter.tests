@@ -81,7 +81,8 @@ test "a patch size that's given is kept, even if it's too large for the order" {
 test "a smaller or larger total has the thickets of a plan with no order" {
   (site, oak) = (rectangle(300, 300), tree(2000, 300.0))
   clumps = planter.Design(site, [oak], style(1)).clumps
-  trunks = plant_exactly(site, [oak], style(1), [1], each(300, 5000)).trunks
+  chosen = Style { ..style(1), rounding: each(1, 500, 2000) }
+  trunks = plant_exactly(site, [oak], chosen, [1], each(300, 5000)).trunks
   factors = trunks.map(trunk => clumps.factor_at(trunk.position))
   expect factors.count(factor => factor > 1.3) > 2 * factors.count(factor => factor < 0.7)
 }
@@ -96,6 +97,16 @@ test "a shortfall gives the numbers wanted and placed" {
   expect plant_exactly(rectangle(3, 0), oak, style(1), [1], 2) fails Shortfall {
     wanted: [2],
     placed: [0],
+  }
+}
+
+test "an order can take every place that a coarse step leaves, and no more" {
+  all: SpeciesTable = [tree(6000, 90.0), tree(300, 20_000.0)]
+  coarse = Style { ..style(each(1..=3)), rounding: 10_000 }
+  expect plant_exactly(rectangle(50, 40), all, coarse, [1, 2], 12).counts() == [4, 8]
+  expect plant_exactly(rectangle(50, 40), all, coarse, [0, 1], 13) fails Shortfall {
+    wanted: [0, 13],
+    placed: [0, 12],
   }
 }
 

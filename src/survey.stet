@@ -7,7 +7,9 @@ import ./site { Site }
 pub data Survey { points: List<Point>, step: (Int, Int), area_per_point: F64 }
 
 // Tries at least `samples` points, which are shared among the tiles that cover the open ground.
-pub fn Survey.new(site: Site, ground: [Bounds], samples: Int) -> Survey {
+// Each is moved to the nearest multiples of `rounding`, so a coarse one has several in the same
+// place.
+pub fn Survey.new(site: Site, ground: [Bounds], samples: Int, rounding: Length = 1) -> Survey {
   if ground.is_empty() {
     return Survey { points: [], step: (0, 0), area_per_point: 0.0 }
   }
@@ -29,7 +31,7 @@ pub fn Survey.new(site: Site, ground: [Bounds], samples: Int) -> Survey {
           y: tile.low.y + tile.height() * (1000 * row + north) / (1000 * steps),
         }
 
-        if site.allows(point) { points.push(point) }
+        if site.round(point, rounding) is some(place) and site.allows(place) { points.push(place) }
       }
     }
   }
