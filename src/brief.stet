@@ -74,6 +74,11 @@ pub fn Brief.plant(self) -> List<Trunk> {
     }
   }
 
+  // Rule 12.
+  claim if succeeds {
+    every trunk in result { @site.is_round(trunk.position, @style.rounding) }
+  }
+
   ordered = @order else return Design(@site, @species, @style).plant()
   if ordered.total == 0 { return [] }
   order_planter.plant(@site, @species, @style, ordered).trunks

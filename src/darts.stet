@@ -41,6 +41,7 @@ spec fn Field.belongs(self, trunk: Trunk) -> Bool {
     and trunk.spacing == @species[trunk.species].spacing
     and trunk.species == @patches.species_of(@patches.patch_at(trunk.position))
     and @site.is_open_at(trunk.position)
+    and @site.is_round(trunk.position, @rounding)
 }
 
 // Rules 1, 2 and 3.
@@ -69,6 +70,7 @@ data Bed { row: Size, number: Int, points: List<Point> = [], first_gap: F64 = 0.
 // Plants each row's number, or as many as there's room for.
 pub fn Field.plant(self, numbers: [Int], edit rng: random.Rng) -> List<Trunk> {
   claim keeps_the_rules(result, @site, @species, @patches)
+  claim every trunk in result { @site.is_round(trunk.position, @rounding) }
 
   var beds = List.filled_by(numbers.size, row => Bed { row, number: numbers[row] })
   for point in @survey.points { beds[@species_at(point)].points.push(point) }

@@ -52,6 +52,7 @@ Options is cli.Cli {
 fn Options.style(self) -> Style {
   claim result.patch_size == @patch_size.map(size => size.units)
   claim result.clump_size == @clump_size.map(size => size.units)
+  claim result.rounding == @round.units
 
   Style {
     seed: @seed,
@@ -252,6 +253,14 @@ fn run(options: Options) {
       and species_path == options.species.path()
       and identical(style, options.style())
       and total == options.trunks
+  }
+
+  // Rule 12. These are the numbers that the CSV gives, in millimetres.
+  claim before save_plan(brief, trunks, _, _) {
+    every trunk in trunks {
+      (brief.site.origin.0 + trunk.position.x) % options.round.units == 0
+        and (brief.site.origin.1 + trunk.position.y) % options.round.units == 0
+    }
   }
 
   site_path = options.site.path()

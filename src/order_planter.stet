@@ -29,9 +29,10 @@ const work_limit = 150_000
 
 pub data Planting { patches: Patches, trunks: List<Trunk> }
 
-// Rules 1, 2 and 3 hold, in patches of any size that was given.
+// Rules 1, 2, 3 and 12 hold, in patches of any size that was given.
 pub spec fn Planting.is_sound(self, site: Site, all: SpeciesTable, style: Style) -> Bool {
   darts.keeps_the_rules(@trunks, site, all, @patches)
+    and (every trunk in @trunks { site.is_round(trunk.position, style.rounding) })
     and if style.patch_size is some(size) { @patches.patch_size() == size }
 }
 

@@ -73,6 +73,7 @@ spec fn Design.belongs(self, trunk: Trunk) -> Bool {
     and trunk.spacing == @species[trunk.species].spacing
     and trunk.species == @patches.species_of(@patches.patch_at(trunk.position))
     and @site.is_open_at(trunk.position)
+    and @site.is_round(trunk.position, @rounding)
 }
 
 pub fn Design.plant(self) -> List<Trunk> {
@@ -98,6 +99,9 @@ pub fn Design.plant(self) -> List<Trunk> {
   claim every trunk in result {
     trunk.species == @patches.species_of(@patches.patch_at(trunk.position))
   }
+
+  // Rule 12.
+  claim every trunk in result { @site.is_round(trunk.position, @rounding) }
 
   if @ground.is_empty() { return [] }
 

@@ -14,7 +14,7 @@ spec fn reads_as(found: [Text], cells: [Text]) -> Bool {
   found.size == cells.size and every i, cell in cells { csv.reads_back_as(found[i], cell, true) }
 }
 
-// Positions are in the user's own coordinates, and aren't rounded.
+// Positions are in the user's own coordinates, exactly as they were planted.
 fn row_of(site: Site, all: [Species], trunk: Trunk) -> List<Text> {
   claim result.size == 3
   claim result[0] == fixed_point_text(site.origin.0 + trunk.position.x, 3)

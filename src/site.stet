@@ -44,6 +44,9 @@ pub spec fn Site.is_round(self, point: Point, step: Length) -> Bool {
 pub fn Site.round(self, point: Point, step: Length) -> Point? {
   claim if result is some(rounded) { @is_round(rounded, step) }
 
+  // A point that's already round stays put, as every point does at a step of 1 mm.
+  claim if @is_round(point, step) { result == point }
+
   Point {
     x: try Coordinate.of(nearest_multiple(@origin.0 + point.x, step) - @origin.0),
     y: try Coordinate.of(nearest_multiple(@origin.1 + point.y, step) - @origin.1),
