@@ -18,28 +18,35 @@ def between(rng, low, high):
     return round(math.exp(rng.uniform(math.log(low), math.log(high))), 2)
 
 
-def draw_order(rng, room, widest):
-    """Returns up to five spacings, and numbers whose squared spacings just about add up to `room`."""
+def draw_order(rng, room, widest, step):
+    """Returns up to five spacings, and numbers whose squared spacings just about add up to `room`.
+
+    With a step, a spacing counts as the next multiple of it.
+    """
     while True:
         spacings = sorted((between(rng, 0.8, widest) for _ in range(rng.choice([1, 2, 3, 4, 5, 5]))), reverse=True)
         weights = [rng.random() ** rng.choice([1, 4]) for _ in spacings]
         numbers, left = [], room
         for row, spacing in enumerate(spacings):
+            if step:
+                spacing = math.ceil(spacing / step) * step
             numbers.append(max(1, int(left * weights[row] / sum(weights[row:]) / spacing**2)))
             left -= numbers[-1] * spacing**2
         if left >= 0:
             return spacings, numbers
 
 
-def expect_planted(rng, site, room, widest):
-    spacings, numbers = draw_order(rng, room, widest)
+def expect_planted(rng, site, room, widest, step=None):
+    spacings, numbers = draw_order(rng, room, widest, step)
     with open("species.csv", "w") as file:
         file.write("name,spacing,density,mix\n")
         for row, (spacing, number) in enumerate(zip(spacings, numbers)):
             file.write(f"{row},{spacing},{between(rng, 1, 20_000)},{number}\n")
     command = [os.environ["PROGRAM"], site, "species.csv", "--svg", "plan.svg", "--csv", "trunks.csv"]
+    if step:
+        command += ["--round", str(step)]
     outcome = subprocess.run(command + ["--trunks", str(sum(numbers))], capture_output=True, text=True)
-    assert outcome.returncode == 0, (site, spacings, numbers, outcome.stderr)
+    assert outcome.returncode == 0, (site, step, spacings, numbers, outcome.stderr)
     with open("trunks.csv") as file:
         counts = collections.Counter(int(row["species"]) for row in csv.DictReader(file))
     assert counts == dict(enumerate(numbers)), (counts, numbers)
@@ -51,3 +58,8 @@ for site, area in OPEN_GROUND.items():
         expect_planted(rng, site, area / 3, widest=math.sqrt(area / 3))
     for _ in range(30):
         expect_planted(rng, site, area / 2, widest=8)
+
+for site, area in OPEN_GROUND.items():
+    for step in (0.5, 1, 2, 5):
+        for _ in range(10):
+            expect_planted(rng, site, area / 2, widest=8, step=step)

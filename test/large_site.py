@@ -1,7 +1,8 @@
 #!/usr/bin/env python3
 """Plants a large site in map coordinates, and checks the saved files against the input as written.
 
-Nothing here is shared with the program, and the site's points aren't whole millimetres.
+Nothing here is shared with the program, and the site's points aren't whole millimetres. An
+argument is a step for --round.
 """
 import collections
 import csv
@@ -10,6 +11,7 @@ import json
 import math
 import os
 import subprocess
+import sys
 import xml.etree.ElementTree as ElementTree
 
 EAST, NORTH = 512345.6789, 5432109.8765
@@ -54,6 +56,9 @@ with open("species.csv", "w") as file:
     file.writelines(f"{name},{SPACING[name]},{DENSITY[name]},{CROWN[name]}\n" for name in SPACING)
 
 command = [os.environ["PROGRAM"], "site.json", "species.csv", "--svg", "plan.svg", "--csv", "trunks.csv"]
+step = sys.argv[1] if sys.argv[1:] else None
+if step:
+    command += ["--round", step]
 printed = subprocess.run(command, check=True, stdout=subprocess.PIPE, text=True).stdout
 with open("trunks.csv") as file:
     rows = [((float(row["x"]), float(row["y"])), row["species"]) for row in csv.DictReader(file)]
@@ -77,6 +82,11 @@ for name, metres in SPACING.items():
         around = [other for i, j in steps for other in squares[x // spacing + i, y // spacing + j]]
         close = [(a, b) for a, b in around if (a - x) ** 2 + (b - y) ** 2 < spacing**2]
         assert close == [(x, y)], (name, close)
+
+# Every position is a whole multiple of the step.
+if step:
+    millimetres = round(float(step) * 1000)
+    assert all(x % millimetres == 0 and y % millimetres == 0 for x, y, _ in trunks)
 
 # The printed counts are the CSV's.
 counts = collections.Counter(name for _, name in rows)

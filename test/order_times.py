@@ -28,8 +28,10 @@ expect(0, 2, 900_000, WOODLAND, "--trunks 1000")
 expect(0, 2, 900_000, WOODLAND, "--trunks 1000 --patch-size 1")
 expect(0, 20, 8000, WOODLAND, "--trunks 200000")
 expect(0, 10, 8000, BULBS, "--trunks 20000")
+expect(0, 20, 8000, WOODLAND, "--trunks 200000 --round 0.5")
 
 expect(2, 10, 30, WOODLAND, "--trunks 2000000")
 expect(2, 15, 1000, WOODLAND, "--trunks 2000000")
 expect(2, 20, 200, WOODLAND, "--patch-size 1000000")
 expect(2, 20, 100, ARBORETUM, "--trunks 5000")
+expect(2, 15, 1000, BULBS, "--trunks 2000000 --round 100")
