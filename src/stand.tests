@@ -42,3 +42,27 @@ test "trunks keep the mean of their gaps, up to twice the smaller one" {
   expect not stand.has_room_for(trunk_at(least - 1, 0, 1, gap))
   expect stand.has_room_for(trunk_at(least, 0, 1, gap))
 }
+
+type Wide = Int where 1 <= it <= 300
+type Far = Int where -300 <= it <= 300
+
+// Among ground cover, a thin tree's gap is hundreds of cells wide, and there are millions of tries.
+// A search of all those cells runs into a test's limit on steps.
+test "a wide gap is searched both rightly and quickly" (
+  gap: Wide,
+  other_gap: Wide,
+  x: Far,
+  y: Far,
+  rule: GapRule,
+) {
+  bounds = geometry.Bounds { low: Point { x: -300, y: -300 }, high: Point { x: 300, y: 300 } }
+  other = Trunk { position: Point { x, y }, species: 0, spacing: 1, gap: other_gap }
+  var stand = Stand(Grid(bounds, 1), rule)
+  stand.add(other)
+  for east in -100..100 {
+    for north in -100..100 {
+      trunk = Trunk { position: Point { x: east, y: north }, species: 0, spacing: 1, gap }
+      expect stand.has_room_for(trunk) == not trunk.crowds(other, rule)
+    }
+  }
+}
