@@ -80,12 +80,34 @@ pub fn Stand.is_plainly_crowded(self, trunk: Trunk) -> Bool {
   @is_crowded_in(@grid.cell_at(trunk.position), trunk)
 }
 
+// Finds any trunk that's too close for their two gaps, without a search of all the cells in
+// between. Such a trunk is less than twice its own gap away, so it's listed in a square that's
+// wider than that distance. Nine places at each doubling of the reach can't all miss that square.
+fn Stand.is_crowded_by_gap(self, trunk: Trunk) -> Bool {
+  var reach: Int = min(trunk.gap, @grid.cell_size)
+  while reach <= trunk.gap {
+    for north in [0, -reach, reach] {
+      row = @grid.row_at(trunk.position.y + north)
+      for east in [0, -reach, reach] {
+        column = @grid.column_at(trunk.position.x + east)
+        if @is_crowded_in(@grid.index(column, row), trunk) { return true }
+      }
+    }
+
+    reach *= 2
+  }
+
+  false
+}
+
 pub fn Stand.has_room_for(self, trunk: Trunk) -> Bool {
   claim if result {
     every other in @trunks { are_spaced(trunk, other) }
   }
 
-  span = @grid.span(trunk.position, trunk.gap)
+  if @is_crowded_by_gap(trunk) { return false }
+
+  span = @grid.span(trunk.position, trunk.spacing)
   for row in span.first_row..span.last_row + 1 {
     invariant every r in span.first_row..row {
       every c in span.first_column..span.last_column + 1 { @is_clear(@grid.index(c, r), trunk) }
@@ -105,11 +127,11 @@ pub fn Stand.has_room_for(self, trunk: Trunk) -> Bool {
   true
 }
 
-// If two trunks are too close, one of them is within the other's gap, and they share its cell.
+// If two trunks are too close, one of them is within the other's spacing, and they share its cell.
 proof fn search_is_enough(stand: Stand, trunk: Trunk, id: Int) {
   require 0 <= id < stand.trunks.size
 
-  spec span = stand.grid.span(trunk.position, trunk.gap)
+  spec span = stand.grid.span(trunk.position, trunk.spacing)
 
   require every r in span.first_row..span.last_row + 1 {
     every c in span.first_column..span.last_column + 1 {
@@ -123,7 +145,7 @@ proof fn search_is_enough(stand: Stand, trunk: Trunk, id: Int) {
   prove is_listed(stand.grid, stand.cells, id, other)
   if not geometry.are_apart(trunk.position, other.position, trunk.spacing) {
     geometry.close_on_each_axis(trunk.position, other.position, trunk.spacing)
-    span_has_nearby_cell(stand.grid, trunk.position, trunk.gap, other.position)
+    span_has_nearby_cell(stand.grid, trunk.position, trunk.spacing, other.position)
     span_has_nearby_cell(stand.grid, other.position, other.gap, other.position)
     prove lists(stand.cells, stand.grid.cell_at(other.position), id)
     prove stand.is_clear(stand.grid.cell_at(other.position), trunk)
@@ -132,7 +154,7 @@ proof fn search_is_enough(stand: Stand, trunk: Trunk, id: Int) {
 
     // The other trunk's gap reaches this one's cell, so it's listed there.
     span_has_nearby_cell(stand.grid, other.position, other.gap, trunk.position)
-    span_has_nearby_cell(stand.grid, trunk.position, trunk.gap, trunk.position)
+    span_has_nearby_cell(stand.grid, trunk.position, trunk.spacing, trunk.position)
     prove lists(stand.cells, stand.grid.cell_at(trunk.position), id)
   }
 }
