@@ -534,6 +534,33 @@ test "the park is as it always was by default, and has about as many trunks at 0
   })
 }
 
+fn too_few_places(name: Str, step: Str, places: Str, wanted: Int) -> Text {
+  "forest-stand: {name}: at --round {step}, only about {places} fit on a hectare, not {wanted}\n"
+}
+
+test "a step that has too few places for a density gets a warning" with scenarios {
+  with_tool(() => {
+    (wanted, clumping) = each((5000, ""), (3000, "--clumping 0"))
+    write_file("site.json", garden_json)
+    write_file("species.csv", "name,spacing,density\nHazel,1,{wanted}\n")
+    expect plan("--round 2 {clumping}") == CommandResult {
+      stdout: "Species  Trunks\nHazel       228\nTotal       228\n",
+      stderr: too_few_places("Hazel", "2", "2500.0", wanted),
+    }
+  })
+}
+
+test "each species of the park that a 10 m step thins gets a warning" with scenarios {
+  with_tool(() => {
+    write_file("site.json", park_json)
+    write_file("species.csv", park_species_csv)
+    warnings = [("Silver birch", 380), ("Scots pine", 240), ("Beech", 130), ("Hazel", 600)].map(
+      ((name, wanted)) => too_few_places(name, "10", "100.0", wanted)
+    )
+    expect plan("--round 10").stderr == warnings.join("")
+  })
+}
+
 test "a step that leaves no place gives an empty plan, or refuses an order" with scenarios {
   with_tool(() => {
     // The only multiple is on the border.
