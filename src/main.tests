@@ -561,6 +561,51 @@ test "each species of the park that a 10 m step thins gets a warning" with scena
   })
 }
 
+// The lines of a run's warnings about density.
+fn density_warnings(options: Str) -> List<Text> {
+  plan(options).stderr.lines().filter(line => line.contains("a hectare")).map(line => "{line}\n")
+}
+
+fn figure_in(warning: Str) -> F64 {
+  (_, some(rest)) = warning.cut_text("only about ") else panic("a warning has a figure")
+  number(rest.cut(' ').0)
+}
+
+type Coarse = Int where 500 <= it <= 2900  // In millimetres.
+type Dense = Int where 500 <= it <= 8000
+
+test "no step leaves a species promised more trunks than there are places" (
+  step: Coarse,
+  spacing: Coarse,
+  wanted: Dense,
+  clumping: Percent,
+) with scenarios {
+  with_tool(() => {
+    write_file("site.json", tiny_site_json)
+    write_file("species.csv", "name,spacing,density\nBox,{metres.short(spacing)},{wanted}\n")
+    unrounded = "--clumping {F64(clumping) / 100.0}"
+    rounded = "{unrounded} --round {metres.short(step)}"
+    (usual, warnings) = (density_warnings(unrounded), density_warnings(rounded))
+    expect warnings.size <= 1 and density_warnings("{rounded} --trunks 1").is_empty()
+
+    // With no warning, a species is promised its density. A figure has one decimal place.
+    places = 10_000.0 / (F64(step) / 1000.0).powi(2)
+    promised = warnings.first().map(line => figure_in(line)) else F64(wanted)
+    usually = usual.first().map(line => figure_in(line)) else F64(wanted)
+    expect (promised - min(places, usually)).abs() <= 0.051
+    if usually < places - 0.1 { expect warnings == usual }
+    if usually > places + 0.1 { expect warnings[0].contains("--round") }
+  })
+}
+
+test "a mix is warned of its step too, but not if it has just enough places" with scenarios {
+  with_tool(() => {
+    write_file("site.json", tiny_site_json)
+    write_file("species.csv", "name,spacing,density,mix\nBox,0.1,62500,1\nYew,0.1,62501,1\n")
+    expect density_warnings("--round 0.4") == [too_few_places("Yew", "0.4", "62500.0", 62_501)]
+  })
+}
+
 test "a step that leaves no place gives an empty plan, or refuses an order" with scenarios {
   with_tool(() => {
     // The only multiple is on the border.
