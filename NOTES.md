@@ -1,8 +1,7 @@
 # Notes
 
 ## Open questions
-- Should a coarse `--round` get a warning? A step of 2 m leaves room for 2,500 trunks on a hectare, whatever the table asks for. The ticket asks for no warning, so the one about density ignores the step, and its figure can be wrong for such a plan.
-- Should a row with a negative coordinate lose its quotes? The ticket on rounding shows `5.000,-3.000,Oak`, and the file has `"5.000","-3.000","Oak"`, which any CSV reader takes as the same. Such rows have always been quoted, and rule 13 keeps that without `--round`, so it's kept with it too.
+None.
 
 ## Rules that must always hold
 1. No two trunks are closer than the larger of their two species' spacings.
@@ -17,7 +16,7 @@
 10. With a mix or `--trunks`, either each species has exactly its number in the CSV, the drawing and the counts, or the run is refused and changes no file.
 11. No number is ever met by breaking a spacing, leaving open ground, or planting in another species' patch.
 12. Every trunk's x and y in the CSV is a whole multiple of the `--round` step, counted from zero in my own coordinates. Rules 1 to 3 hold for those rounded positions.
-13. A run without `--round` saves and prints just what one with `--round 0.001` does, which is what it did before there was such an option. Only the warning about density has changed, for a mix with no `--trunks`.
+13. A run without `--round` saves and prints just what one with `--round 0.001` does. With no order, it saves what it did before there was such an option.
 
 ## Other rules
 - Points are rounded to the millimetre, and trunks stay 1 mm clear of every border to make up for it. Spacings, widths and radii may have at most three decimal places.
@@ -28,7 +27,7 @@
 - The spacing wins over the density. It holds thickets down too, and only an order fills glades to make up for that.
 - Density is a preference, and not a count to meet. It only sets the distance between trunks.
 - Widely spaced species are planted first. Without an order, where patches are only a tree or two wide, they get more than their preferred density, and their smaller neighbours get less.
-- The warning about density is given if even planting wouldn't fit, or if the spacing and the clumping together cost over 5% of it. Its figure is for a large area with that clumping. It isn't given with `--trunks`. With a mix and no `--trunks`, it's given as at `--clumping 0`.
+- The warning about density names the spacing if even planting wouldn't fit, or if the spacing and the clumping together cost over 5% of it. Its figure is for a large area with that clumping. It isn't given with `--trunks`. With a mix and no `--trunks`, it's given as at `--clumping 0`. If the step's figure is no higher, that warning takes its place.
 - Each trunk is tested against every corner of the outline, so one with 50,000 corners plants about ten times as slowly as a simple one.
 - The estimate of trunks is the same for every seed and option, and a plan whose estimate equals the limit is made. An order's total takes the estimate's place. There's no other check on units, so a site in degrees of latitude and longitude gets about one trunk.
 - A site with no open ground gives an empty plan, and isn't an error, unless `--trunks` is given.
@@ -36,4 +35,4 @@
 - In sharing out an order's ground, a density counts only as far as its spacing allows. As parts, with no mix, the densities count in full.
 - The estimate and a worked-out total don't depend on the step. So a step that leaves too few places lowers a mix's total, or has it refused, even if there's no place at all. With no order, that gives an empty plan.
 - Species names have to differ by more than case. Unknown columns with the same header share one warning. An unknown name in the site is refused.
-- In the CSV, a name that a spreadsheet would run as a formula gets a `'` before it.
+- In the CSV, a name that a spreadsheet would run as a formula gets a `'` before it. A row with a negative coordinate has its cells in quotes.

@@ -67,3 +67,6 @@ pub fn Clumps.reduced_density(self, species: Species) -> F64? {
   mean = factors.sum(factor => min(species.density * factor, most)) / F64(factors.size)
   if species.density > most or mean < 0.95 * species.density { mean } else { none }
 }
+
+// How many places a hectare has for trunks that stand on whole multiples of `step`.
+pub fn places(step: Length) -> F64 { square_millimetres_per_hectare / F64(step * step) }

@@ -8,7 +8,7 @@ import io
 import ./brief { Brief }
 import ./density { Clumping, Clumps }
 import ./drawing
-import ./geometry { Bounds }
+import ./geometry { Bounds, Length }
 import ./metres { Metres }
 import ./order_planter { Shortfall }
 import ./patches
@@ -160,11 +160,19 @@ fn put_back(backup: Backup, output: Output) {
   backup.put_back(output) catch e { print_message("a file may have changed: {e.unquoted()}") }
 }
 
-fn warn_if_too_dense(row: Species, clumps: Clumps) {
-  reduced = clumps.reduced_density(row) else return
-  spacing = metres.short(row.spacing)
+// Names the spacing or the step, whichever leaves room for fewer trunks.
+fn warn_if_too_dense(row: Species, clumps: Clumps, step: Length) {
+  (reduced, places) = (clumps.reduced_density(row), density.places(step))
+  (cause, most) = if reduced is some(figure) and figure < places {
+    ("{metres.short(row.spacing)} m apart", figure)
+  } else if row.density > places {
+    ("--round {metres.short(step)}", places)
+  } else {
+    return
+  }
+
   print_message(
-    "{row.name}: at {spacing} m apart, only about {reduced.to_fixed(1)} fit on a hectare, not {row.density}"
+    "{row.name}: at {cause}, only about {most.to_fixed(1)} fit on a hectare, not {row.density}"
   )
 }
 
@@ -279,7 +287,7 @@ fn run(options: Options) {
     // A mix's total is worked out from the densities of even planting.
     style = if brief.order is none { brief.style } else { Style { ..brief.style, clumping: 0.0 } }
     clumps = style.clumps(patches.default_size(brief.site, brief.species.size))
-    for row in brief.species { warn_if_too_dense(row, clumps) }
+    for row in brief.species { warn_if_too_dense(row, clumps, style.rounding) }
   }
 
   trunks = brief.plant() catch shortfall {

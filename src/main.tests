@@ -613,7 +613,7 @@ test "a step that leaves no place gives an empty plan, or refuses an order" with
     write_file("species.csv", "name,spacing,density\nOak,6,90\n")
     outcome = plan("--round 1000000")
     expect_numbers(outcome, [("Oak", 0)])
-    expect outcome.stderr == no_trunks("Oak")
+    expect outcome.stderr == too_few_places("Oak", "1000000", "0.0", 90) + no_trunks("Oak")
 
     before = all_files()
     expect plan("--round 1000000 --trunks 1") == failure(
