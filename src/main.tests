@@ -437,6 +437,46 @@ test "a mix that doesn't fit at half its total is refused, and names only what's
   })
 }
 
+const park_mix_csv =
+  "name,spacing,density,mix\nEnglish oak,6,90,40\nSilver birch,2.5,380,25\nHazel,1.8,600,35\n"
+
+test "an order plants the hedge round a field, as well as the wood" with scenarios {
+  with_tool(() => {
+    write_file(
+      "site.json",
+      `{"outline": [[0, 0], [500, 0], [500, 500], [0, 500]], `
+        + `"exclusions": [{"polygon": [[2, 2], [498, 2], [498, 350], [2, 350]]}]}`,
+    )
+    (table_csv, options) = each(
+      (park_species_csv, "--trunks 2000"),
+      (park_species_csv, "--trunks 2000 --round 0.5"),
+      (park_mix_csv, ""),
+    )
+    write_file("species.csv", table_csv)
+    expect plan("--seed {each(1..=5)} {options}").exit_code == 0
+    expect saved_positions().count(((_, y)) => y < 335_000) >= 30
+  })
+}
+
+test "an order plants a belt that runs out from a wood" with scenarios {
+  with_tool(() => {
+    write_file(
+      "site.json",
+      `{"outline": [[0, 0], [500, 0], [500, 248], [1000, 248], [1000, 252], [500, 252], `
+        + "[500, 500], [0, 500]]}",
+    )
+    write_file("species.csv", park_species_csv)
+    expect_numbers(plan("--trunks 6250"), [
+      ("English oak", 391),
+      ("Silver birch", 1649),
+      ("Scots pine", 1042),
+      ("Beech", 564),
+      ("Hazel", 2604),
+    ])
+    expect saved_positions().count(((x, _)) => x > 515_000) >= 20
+  })
+}
+
 test "a blank part is refused" with scenarios {
   with_tool(() => {
     write_file("species.csv", "name,spacing,density,mix\nBirch,2.5,200,40\nHazel,1.8,600,\n")
