@@ -477,6 +477,40 @@ test "an order plants a belt that runs out from a wood" with scenarios {
   })
 }
 
+// A square with a hundred paths from south to north, which take a fifth of it.
+fn site_with_paths(side: Int) -> Text {
+  paths = List.filled_by(100, i => {
+    x = metres.short(10 * side * i + 5 * side)
+    `{"path": {"points": ` + "[[{x}, 0], [{x}, {side}]], " + `"width": ` + "{side / 500}}}"
+  })
+
+  `{"outline": `
+    + "[[0, 0], [{side}, 0], [{side}, {side}], [0, {side}]], "
+    + `"exclusions": [`
+    + paths.join(", ")
+    + "]}"
+}
+
+test "an order is planted between paths that are evenly spaced" with scenarios {
+  with_tool(() => {
+    write_file("site.json", site_with_paths(each(500, 1000, 2000)))
+    write_file("species.csv", park_species_csv)
+    total = each(1, 1000, 5000)
+    expect plan("--trunks {total}").exit_code == 0 and saved_positions().size == total
+  })
+}
+
+test "a mix alone is planted in full between paths that are evenly spaced" with scenarios {
+  with_tool(() => {
+    write_file("site.json", site_with_paths(500))
+    write_file("species.csv", park_mix_csv)
+    outcome = plan()
+
+    // There are 20 ha of open ground, and this mix has 176 trunks to the hectare.
+    expect outcome.exit_code == 0 and outcome.stderr == "" and 3400 < saved_positions().size < 3640
+  })
+}
+
 test "a blank part is refused" with scenarios {
   with_tool(() => {
     write_file("species.csv", "name,spacing,density,mix\nBirch,2.5,200,40\nHazel,1.8,600,\n")
