@@ -172,3 +172,85 @@ test "five species each get a patch on two small plots that are far apart" {
   all: SpeciesTable = List.filled(5, tree(2000, 400.0))
   expect plant_exactly(plots, all, style(each(1..=4)), [1, 1, 1, 1, 1], 5).trunks.size == 5
 }
+
+// Rows of samples are likeliest to miss ground that runs due east or north.
+table Bearing | degrees: F64 {
+  east        | 0.0
+  north       | 90.0
+  askew       | 1.0
+  diagonal    | 45.0
+}
+
+// The point that's so many millimetres along the bearing, and so many to the left of it.
+fn Bearing.point(self, along: Int, across: Int) -> Point {
+  angle = @degrees.to_radians()
+  (x, y) = (
+    F64(along) * angle.cos() - F64(across) * angle.sin(),
+    F64(along) * angle.sin() + F64(across) * angle.cos(),
+  )
+  Point {
+    x: x.round().to_int() else panic("a site is small"),
+    y: y.round().to_int() else panic("a site is small"),
+  }
+}
+
+fn Bearing.along(self, point: Point) -> F64 {
+  F64(point.x) * @degrees.to_radians().cos() + F64(point.y) * @degrees.to_radians().sin()
+}
+
+type BeltWidth = Int where 500 <= it <= 4000  // These are in millimetres.
+type BeltSide = Int where 1000 <= it <= 290_000
+
+test "any belt beside a wood gets at least half its share of an order" (
+  bearing: Bearing,
+  width: BeltWidth,
+  side: BeltSide,
+  is_rounded: Bool,
+  seed: Int,
+) {
+  // The wood is 100 by 300 m, and the belt runs on for 200 m. Its share is 40 trunks.
+  corners: List<(Int, Int)> = [
+    (0, 0),
+    (100_000, 0),
+    (100_000, side),
+    (300_000, side),
+    (300_000, side + width),
+    (100_000, side + width),
+    (100_000, 300_000),
+    (0, 300_000),
+  ]
+  site = Site { outline: corners.map(((along, across)) => bearing.point(along, across)) }
+  total = 40 * (150_000 + width) / width
+  even = Style { ..style(seed), clumping: 0.0, rounding: if is_rounded { 100 } else { 1 } }
+  trunks = plant_exactly(site, List.filled(2, tree(500, 400.0)), even, [1, 1], total).trunks
+  expect trunks.count(trunk => bearing.along(trunk.position) > 100_000.0) >= 20
+}
+
+type PathsPerQuarter = Int where 1 <= it <= 50
+type PathPercent = Int where 10 <= it <= 90
+
+test "an order is spread over any pattern of paths" (
+  bearing: Bearing,
+  per_quarter: PathsPerQuarter,
+  width: PathPercent,
+  first: PathPercent,
+  seed: Int,
+) {
+  // A path's width and the first one's place are percentages of the pitch.
+  (side, pitch) = (400_000, 100_000 / per_quarter)
+  paths = List.filled_by(4 * per_quarter, i => {
+    along = pitch * i + pitch * first / 100
+    route: site.Route = [bearing.point(along, 0), bearing.point(along, side)]
+    site.Exclusion(:path, :path(route, pitch * width / 200))
+  })
+
+  corners: List<(Int, Int)> = [(0, 0), (side, 0), (side, side), (0, side)]
+  outline = corners.map(((along, across)) => bearing.point(along, across))
+  field = Site { outline, exclusions: paths }
+  even = Style { ..style(seed), clumping: 0.0 }
+  trunks = plant_exactly(field, [tree(500, 400.0)], even, [1], 200).trunks
+  for quarter in 0..4 {
+    start = 100_000.0 * F64(quarter)
+    expect trunks.count(trunk => start <= bearing.along(trunk.position) < start + 100_000.0) >= 25
+  }
+}
