@@ -17,7 +17,10 @@ import ./tiles
 // A species gets enough ground that its squared spacings add up to no more than this much of it.
 const easy_packing = 0.5
 
-const least_samples = 10_000
+const least_points = 10_000.0
+
+// This bounds the survey's time, where hardly any of the tiles' area is open.
+const least_open_part = 1.0 / 16.0
 
 // A part of the total, for when it's lowered.
 const first_margin = 0.02
@@ -50,8 +53,7 @@ pub fn plant(site: Site, all: SpeciesTable, style: Style, ordered: Order) -> Pla
     ordered.is_met_by(result.trunks) and result.is_sound(site, all, style)
   }
 
-  samples = samples_for(site, all, style.rounding, order.share_out(ordered.total, ordered.mix))
-  survey = Survey(site, tiles.cover(site), samples, style.rounding)
+  survey = survey_for(site, all, style, order.share_out(ordered.total, ordered.mix))
   job = Job { site, species: all, style, survey }
   var total = ordered.total, margin = first_margin
   loop {
@@ -81,13 +83,17 @@ fn squared_spacings(all: SpeciesTable, rounding: Length, numbers: [Int]) -> List
   List.filled_by(all.size, row => F64(numbers[row]) * F64(max(all[row].spacing, rounding)).powi(2))
 }
 
-// Two for each trunk, or for each that could fit if that's fewer, since some miss the open ground.
-fn samples_for(site: Site, all: SpeciesTable, rounding: Length, numbers: [Int]) -> Int {
-  room = min(1.0, tiles.open_area(site) / squared_spacings(all, rounding, numbers).sum())
-  max(
-    least_samples,
-    (2.0 * room * F64(numbers.sum())).to_int() else panic("a site has at most 4e18 mm²"),
-  )
+// Trunks are only planted near the survey's points. So it has two on the open ground for each
+// trunk, or for each that could fit if that's fewer.
+fn survey_for(site: Site, all: SpeciesTable, style: Style, numbers: [Int]) -> Survey {
+  (ground, open_area) = (tiles.cover(site), tiles.open_area(site))
+  room = min(1.0, open_area / squared_spacings(all, style.rounding, numbers).sum())
+  points = max(least_points, 2.0 * room * F64(numbers.sum()))
+  open_part = if open_area > 0.0 { open_area / tiles.area(ground) } else { 0.0 }
+  samples =
+    (points / max(open_part, least_open_part)).to_int() else panic("a site has at most 4e18 mm²")
+  var rng = random.stream(style.seed, 2)
+  Survey.scattered(site, ground, samples, style.rounding, edit rng)
 }
 
 // Tries one layout after another. A species that was short gets more ground in the next.

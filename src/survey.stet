@@ -1,15 +1,52 @@
-// Evenly spaced points on the open ground, each of which stands for an equal piece of it.
+// Points all over the open ground, each of which stands for an equal piece of it.
+import random
 import ./geometry { Bounds, Length, Point }
 import ./site { Site }
 
-// `step` is how far apart the points are, eastward and northward. `area_per_point` is in square
-// millimetres.
+// `step` is about how far apart the points are, eastward and northward. `area_per_point` is in
+// square millimetres.
 pub data Survey { points: List<Point>, step: (Int, Int), area_per_point: F64 }
 
-// Tries at least `samples` points, which are shared among the tiles that cover the open ground.
-// Each is moved to the nearest multiples of `rounding`, so a coarse one has several in the same
-// place.
-pub fn Survey.new(site: Site, ground: [Bounds], samples: Int, rounding: Length = 1) -> Survey {
+// Tries at least `samples` points in rows, which are shared among the tiles that cover the open
+// ground. It misses any strip that lies between two rows, so it can't say where to plant.
+pub fn Survey.new(site: Site, ground: [Bounds], samples: Int) -> Survey {
+  by_cells(site, ground, samples, cell => {
+    // Each tile's points are shifted by their own thousandths of a step. Otherwise their rows could
+    // line up with a straight strip, and count some stretches of it twice as much as others.
+    (east, north) = ((500 + 757 * cell.index) % 1000, (500 + 571 * cell.index) % 1000)
+    tile = ground[cell.index]
+    Point {
+      x: tile.low.x + tile.width() * (1000 * cell.column + east) / (1000 * cell.steps),
+      y: tile.low.y + tile.height() * (1000 * cell.row + north) / (1000 * cell.steps),
+    }
+  })
+}
+
+// Tries a random point in each cell, so that ground of any shape gets points by its area. Each is
+// moved to the nearest multiples of `rounding`, so a coarse one has several in the same place.
+pub fn Survey.scattered(
+  site: Site,
+  ground: [Bounds],
+  samples: Int,
+  rounding: Length,
+  edit rng: random.Rng,
+) -> Survey {
+  by_cells(site, ground, samples, cell => {
+    tile = ground[cell.index]
+    (width, height) = (tile.width() + 1, tile.height() + 1)
+    point = Point {
+      x: tile.low.x + (width * cell.column + rng.below(width)) / cell.steps,
+      y: tile.low.y + (height * cell.row + rng.below(height)) / cell.steps,
+    }
+
+    site.round(point, rounding)
+  })
+}
+
+// The tile at `index` is divided into `steps` columns and as many rows.
+data Cell { index: Int, steps: Int, column: Int, row: Int }
+
+fn by_cells(site: Site, ground: [Bounds], samples: Int, point_in: fn(Cell) -> Point?) -> Survey {
   if ground.is_empty() {
     return Survey { points: [], step: (0, 0), area_per_point: 0.0 }
   }
@@ -20,18 +57,10 @@ pub fn Survey.new(site: Site, ground: [Bounds], samples: Int, rounding: Length =
     width = max(width, tile.width())
     height = max(height, tile.height())
     area += F64(tile.width() + 1) * F64(tile.height() + 1)
-
-    // Each tile's points are shifted by their own thousandths of a step. Otherwise their rows could
-    // line up with a straight strip, and count some stretches of it twice as much as others.
-    (east, north) = ((500 + 757 * index) % 1000, (500 + 571 * index) % 1000)
     for row in 0..steps {
       for column in 0..steps {
-        point = Point {
-          x: tile.low.x + tile.width() * (1000 * column + east) / (1000 * steps),
-          y: tile.low.y + tile.height() * (1000 * row + north) / (1000 * steps),
-        }
-
-        if site.round(point, rounding) is some(place) and site.allows(place) { points.push(place) }
+        point = point_in(Cell { index, steps, column, row }) else continue
+        if site.allows(point) { points.push(point) }
       }
     }
   }

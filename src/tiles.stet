@@ -47,8 +47,10 @@ pub fn open_area(site: Site) -> F64 {
     if is_sample_open(tiles, site, edit rng) { open += 1 }
   }
 
-  tiles.sum(tile => F64(tile.width() * tile.height())) * F64(open) / F64(samples)
+  area(tiles) * F64(open) / F64(samples)
 }
+
+pub fn area(tiles: [Bounds]) -> F64 { tiles.sum(tile => F64(tile.width() * tile.height())) }
 
 fn is_sample_open(tiles: [Bounds], site: Site, edit rng: random.Rng) -> Bool {
   tile = tiles[rng.below(tiles.size)]
