@@ -1,0 +1,56 @@
+#!/usr/bin/env python3
+"""Checks where each species of a mix stands, over many seeds, since one may have a single patch."""
+import collections
+import csv
+import json
+import math
+import os
+import subprocess
+
+with open(os.path.join(os.path.dirname(__file__), "../examples/park.json")) as file:
+    PARK = json.load(file)
+
+
+def rectangle(width, height):
+    return {"outline": [(0, 0), (width, 0), (width, height), (0, height)]}
+
+
+def plant(site, rows, seeds, options=""):
+    """Returns each species' positions, from all of the seeds."""
+    with open("site.json", "w") as file:
+        json.dump(site, file)
+    with open("species.csv", "w") as file:
+        file.write("name,spacing,density,mix\n" + rows)
+    command = [os.environ["PROGRAM"], "site.json", "species.csv", "--svg", "plan.svg", "--csv", "trunks.csv"]
+    positions = collections.defaultdict(list)
+    for seed in range(1, seeds + 1):
+        subprocess.run(command + ["--seed", str(seed)] + options.split(), check=True, capture_output=True)
+        with open("trunks.csv") as file:
+            for row in csv.DictReader(file):
+                positions[row["species"]].append(complex(float(row["x"]), float(row["y"])))
+    return positions
+
+
+def depth(site, position):
+    """How far it is to the outline."""
+    corners = [complex(*corner) for corner in site["outline"]]
+    return min(
+        abs(start + (end - start) * min(max(((position - start) / (end - start)).real, 0), 1) - position)
+        for start, end in zip(corners, corners[1:] + corners[:1])
+    )
+
+
+def part(positions, is_counted):
+    return sum(map(is_counted, positions)) / len(positions)
+
+
+TWO = "Oak,6,90,90\nHazel,1.8,600,10\n"
+THREE = "Oak,6,90,70\nBirch,2.5,380,20\nHazel,1.8,600,10\n"
+for site, near in ((PARK, 20), (rectangle(300, 300), 30)):
+    for rows in (TWO, THREE):
+        for name, positions in plant(site, rows, seeds=50).items():
+            at_the_edge = part(positions, lambda position: depth(site, position) < near)
+            assert 0.2 <= at_the_edge <= 0.55, (near, rows, name, at_the_edge)
+
+positions = plant(rectangle(300, 300), TWO, seeds=1)
+assert (len(positions["Oak"]), len(positions["Hazel"])) == (797, 88)
