@@ -3,8 +3,8 @@
 import collections
 import csv
 import json
-import math
 import os
+import random
 import subprocess
 
 with open(os.path.join(os.path.dirname(__file__), "../examples/park.json")) as file:
@@ -54,3 +54,19 @@ for site, near in ((PARK, 20), (rectangle(300, 300), 30)):
 
 positions = plant(rectangle(300, 300), TWO, seeds=1)
 assert (len(positions["Oak"]), len(positions["Hazel"])) == (797, 88)
+
+# Whatever its part, a species has about a third of its trunks in the site's outer, middle and inner
+# thirds. Over 80 seeds, one that has a single patch may be out by 0.05 or so.
+rng = random.Random(1)
+for _ in range(8):
+    width, height = rng.randrange(80, 350), rng.randrange(80, 250)
+    site = rectangle(width, height)
+    parts = [100] + [round(100 ** rng.random(), 1) for _ in range(rng.randrange(1, 4))]
+    rng.shuffle(parts)
+    rows = "".join(f"{row},{rng.randrange(1, 5)},{rng.randrange(80, 400)},{mix}\n" for row, mix in enumerate(parts))
+    options = rng.choice(["", "--round 0.5", f"--patch-size {min(width, height) // 4}", "--trunks 250"])
+    depths = sorted(depth(site, complex(rng.uniform(0, width), rng.uniform(0, height))) for _ in range(9000))
+    for name, positions in plant(site, rows, 80, options).items():
+        outer = part(positions, lambda position: depth(site, position) < depths[3000])
+        inner = part(positions, lambda position: depth(site, position) > depths[6000])
+        assert 0.18 < outer < 0.52 and 0.18 < inner < 0.52, (width, height, rows, options, name, outer, inner)
