@@ -186,6 +186,82 @@ pub fn by_shares(
   (patches, ground.map(area => area / points))
 }
 
+// A patch as the survey found it, with the number of its points and one of them.
+data Piece { id: u64, area: Int, place: Point }
+
+fn Layout.pieces(self, found: Survey) -> List<Piece> {
+  var pieces = Map<u64, Piece>()
+  for place in found.points {
+    id = @patch_at(place)
+    pieces.get_or_insert(id, Piece { id, area: 0, place }).area += 1
+  }
+
+  pieces.values()
+}
+
+fn area_of(group: [Piece]) -> Int { group.sum(piece => piece.area) }
+
+// Takes about `target` of ground out of the groups, from anywhere on the site: whole groups while
+// they fit, and then the part of one that's around a random piece. Looking for a group that fits
+// would find only those that the border cuts short. The last group is left.
+fn take_anywhere(edit groups: List<List<Piece>>, target: F64, edit rng: random.Rng) -> List<Piece> {
+  var taken = List<Piece>(), area = 0
+  while groups.size > 1 {
+    // Only part of a large group is taken, so it's drawn more often, to give all ground one chance.
+    at = rng.weighted(groups.map(group => max(F64(area_of(group)), target - F64(area))))
+      else panic("a group has a piece, and a piece has a point")
+    edit group = groups[at]
+    centre = group[rng.below(group.size)].place
+    group.sort_by(piece => -F64(piece.place.x - centre.x).hypot(F64(piece.place.y - centre.y)))
+    while group.last() is some(piece) {
+      if area > 0 and F64(area) + F64(piece.area) / 2.0 > target { return taken }
+      area += piece.area
+      taken.push(piece)
+      _ = group.pop()
+    }
+
+    _ = groups.swap_remove(at)
+  }
+
+  taken
+}
+
+// Like `by_shares`, but the patches are dealt in groups that are `group_size` wide, and the
+// `minors` take theirs first. So they can have part of a group, and stand anywhere.
+pub fn by_groups(
+  found: Survey,
+  shares: [F64],
+  minors: [Size],
+  patch_size: Length,
+  group_size: Length,
+  edit rng: random.Rng,
+) -> (Patches, List<F64>) {
+  require not found.points.is_empty() and every row in minors { row < shares.size }
+  claim result.0.species_count == shares.size and result.0.patch_size() == patch_size
+
+  layout = Layout(patch_size, edit rng)
+  coarse = if group_size == patch_size { layout } else { Layout(group_size, edit rng) }
+  points = F64(found.points.size)
+  var groups = layout.pieces(found).group_by(piece => coarse.patch_at(piece.place)).values()
+  var targets = shares.map(share => share * points), got = shares.map(_ => 0.0)
+  var dealt = Map<u64, Size>()
+  for row in minors {
+    for piece in take_anywhere(edit groups, replace(edit targets[row], 0.0), edit rng) {
+      dealt[piece.id] = row
+      got[row] += F64(piece.area) / points
+    }
+  }
+
+  (owners, _) = deal_towards(Map.of(groups, group => (group[0].id, area_of(group))), targets)
+  for group in groups {
+    row = owners.get(group[0].id) else panic("every group is dealt")
+    for piece in group { dealt[piece.id] = row }
+    got[row] += F64(area_of(group)) / points
+  }
+
+  (Patches { layout, species_count: shares.size, dealt, spares: dealt.values() }, got)
+}
+
 pub spec fn Patches.patch_size(self) -> Int { @layout.patch_size }
 
 pub spec fn Patches.is_cell_near(self, patch: u64, position: Point) -> Bool {

@@ -118,3 +118,54 @@ test "the ground follows the shares, even where the survey missed most patches" 
     expect (F64(counts[row]) / 10_000.0 - share).abs() <= 0.25 * share
   }
 }
+
+fn scattered(site: Site, edit rng: random.Rng) -> Survey {
+  Survey.scattered(site, tiles.cover(site), 10_000, 1, edit rng)
+}
+
+test "a minor species gets its share, though that's only part of a group" {
+  var rng = random.new(each(1..=3)), counts = [0; 4]
+  shares = [0.6, 0.0, 0.38, 0.02]
+  (patches, got) =
+    by_groups(scattered(square(200_000), edit rng), shares, [3], 8000, 50_000, edit rng)
+  for _ in 0..20_000 {
+    point = at(rng.below(200_000), rng.below(200_000))
+    counts[patches.species_of(patches.patch_at(point))] += 1
+  }
+
+  for row, share in shares {
+    expect (got[row] - share).abs() <= 0.1 * share
+    expect (F64(counts[row]) / 20_000.0 - share).abs() <= 0.2 * share
+  }
+}
+
+test "patches that are dealt in groups look as large as the groups" {
+  var rng = random.new(each(1..=3)), changes = 0
+  found = scattered(square(200_000), edit rng)
+  (patches, _) = by_groups(found, [0.45, 0.45, 0.1], [2], 8000, 50_000, edit rng)
+  for x in 0..200 {
+    for y in 0..20 {
+      here = patches.species_of(patches.patch_at(at(1000 * x, 10_000 * y)))
+      if here != patches.species_of(patches.patch_at(at(1000 * x + 1000, 10_000 * y))) {
+        changes += 1
+      }
+    }
+  }
+
+  // Dealing them one by one would give over 400.
+  expect changes < 120
+}
+
+test "all ground is as likely to be taken, whatever the size of its group" {
+  var rng = random.new(1), times = [0; 4]
+  sizes = [20, 12, 6, 2]
+  for _ in 0..4000 {
+    var groups = List.filled_by(4, id => {
+      List.filled_by(sizes[id], x => Piece { id: u64(id), area: 1, place: at(x, 0) })
+    })
+
+    for piece in take_anywhere(edit groups, 4.0, edit rng) { times[Int(piece.id)] += 1 }
+  }
+
+  for id, size in sizes { expect 320 < times[id] / size < 480 }
+}
