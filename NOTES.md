@@ -17,7 +17,7 @@ None.
 11. No number is ever met by breaking a spacing, leaving open ground, or planting in another species' patch.
 12. Every trunk's x and y in the CSV is a whole multiple of the `--round` step, counted from zero in my own coordinates. Rules 1 to 3 hold for those rounded positions.
 13. A run without `--round` saves and prints just what one with `--round 0.001` does. With no order, it saves what it did before there was such an option.
-14. An order spreads over the whole site. Narrow ground gets about its share by area, or more.
+14. An order spreads over the whole site. Narrow ground gets about its share by area, or more. Any species may stand anywhere, unless the numbers of rule 10 only fit with minor species at the border.
 
 ## Other rules
 - Points are rounded to the millimetre, and trunks stay 1 mm clear of every border to make up for it. Spacings, widths and radii may have at most three decimal places.

@@ -23,8 +23,18 @@ fn scaled(preferred: [F64], scale: F64, least: [F64]) -> List<F64> {
   List.filled_by(preferred.size, row => max(scale * preferred[row], least[row]))
 }
 
-// The patch sizes to choose from.
-pub data Sizes { least: Length, most: Length } where least <= most
+// The patch sizes to choose from. Where there are minor species, a patch is put together from
+// smaller ones, which are a `piece` wide.
+pub data Sizes { piece: Length, least: Length, most: Length } where piece <= least <= most
+
+// A species is minor if its ground is under this many patches, and under half of another's.
+const few_patches = 8.0
+
+pub fn minors(found: Survey, wanted: [F64], patch_size: Length) -> List<Size> {
+  largest = wanted.max_by(share => share) else panic("an order has a species")
+  limit = min(few_patches * F64(patch_size).powi(2) / found.area(), largest / 2.0)
+  List.filled_by(wanted.size, row => Size(row)).filter(row => 0.0 < wanted[row] < limit)
+}
 
 const layouts_to_try = 8
 
@@ -32,26 +42,28 @@ const layouts_to_try = 8
 const fair_enough = 1.25
 
 // Patches are dealt whole, so this tries smaller and smaller ones until they can be dealt fairly,
-// and otherwise returns the fairest. `total` is the number of trunks.
+// and otherwise returns the fairest. `total` is the number of trunks. The species in `minor_rows`
+// may stand anywhere. Any other minor one gets the patches that fit, which are at the border.
 pub fn choose_patches(
   found: Survey,
   wanted: [F64],
   total: Int,
   sizes: Sizes,
+  minor_rows: [Size],
   edit rng: random.Rng,
 ) -> Patches {
   claim result.species_count == wanted.size
-  claim if sizes.least == sizes.most { result.patch_size() == sizes.most }
+  claim if sizes.piece == sizes.most { result.patch_size() == sizes.most }
 
   var size = sizes.most
   shrinking = (F64(sizes.least) / F64(sizes.most)).pow(1.0 / F64(layouts_to_try - 1))
-  (first, first_shares) = patches.by_shares(found, wanted, size, edit rng)
-  var best = first, best_error = unfairness(first_shares, wanted, total)
+  (first, first_shares) = lay_out(found, wanted, minor_rows, sizes.piece, size, edit rng)
+  var best = first, best_error = unfairness(first_shares, wanted, total, minor_rows)
   for _ in 1..layouts_to_try {
     if best_error <= fair_enough { break }
     size = geometry.to_length(shrinking * F64(size)).clamp(sizes.least, sizes.most)
-    (layout, got) = patches.by_shares(found, wanted, size, edit rng)
-    error = unfairness(got, wanted, total)
+    (layout, got) = lay_out(found, wanted, minor_rows, sizes.piece, size, edit rng)
+    error = unfairness(got, wanted, total, minor_rows)
     if error < best_error {
       best = layout
       best_error = error
@@ -61,14 +73,26 @@ pub fn choose_patches(
   best
 }
 
+fn lay_out(
+  found: Survey,
+  wanted: [F64],
+  minor_rows: [Size],
+  piece_size: Length,
+  size: Length,
+  edit rng: random.Rng,
+) -> (Patches, List<F64>) {
+  if minor_rows.is_empty() { return patches.by_shares(found, wanted, size, edit rng) }
+  patches.by_groups(found, wanted, minor_rows, piece_size, size, edit rng)
+}
+
 // The largest factor by which any species' ground is out. Spare ground for one more trunk doesn't
-// count, since it wouldn't look bare.
-fn unfairness(got: [F64], wanted: [F64], total: Int) -> F64 {
+// count, since it wouldn't look bare. Nor does any of a minor species', or the fairest layout would
+// be one that happened to give it a scrap at the border.
+fn unfairness(got: [F64], wanted: [F64], total: Int, minor_rows: [Size]) -> F64 {
   var worst = 1.0
   for row, share in wanted {
-    if share > 0.0 {
-      worst = max(worst, max(share / got[row], got[row] / (share + 1.0 / F64(total))))
-    }
+    if share > 0.0 { worst = max(worst, share / got[row]) }
+    if not minor_rows.has(row) { worst = max(worst, got[row] / (share + 1.0 / F64(total))) }
   }
 
   worst

@@ -18,7 +18,9 @@ test "patches shrink until a rare species has about its share" {
   found = Survey(field, tiles.cover(field), 10_000)
   var rng = random.new(each(1..=6)), ground = [0.0; 3]
   wanted = [0.9, 0.09, 0.01]
-  chosen = choose_patches(found, wanted, 2000, Sizes { least: 15_000, most: 80_000 }, edit rng)
+  sizes = Sizes { piece: 8000, least: 15_000, most: 80_000 }
+  minor_rows = if each(true, false) { minors(found, wanted, sizes.most) } else { [] }
+  chosen = choose_patches(found, wanted, 2000, sizes, minor_rows, edit rng)
   for _ in 0..40_000 {
     point = Point { x: rng.below(200_000), y: rng.below(200_000) }
     ground[chosen.species_of(chosen.patch_at(point))] += 1.0 / 40_000.0

@@ -17,6 +17,9 @@ import ./tiles
 // A species gets enough ground that its squared spacings add up to no more than this much of it.
 const easy_packing = 0.5
 
+// Only narrow ground holds this much.
+const hopeless_packing = 0.7
+
 const least_points = 10_000.0
 
 // This bounds the survey's time, where hardly any of the tiles' area is open.
@@ -114,37 +117,67 @@ fn Job.fill(self, numbers: [Int]) -> Planting {
     List.filled_by(numbers.size, row => F64(numbers[row]) / density.allowed(@species[row]))
   fullness = squared_spacings(@species, @style.rounding, numbers).map(area => area / @survey.area())
   distance = @survey.distance(@survey.points, numbers.sum())
-  var least = fullness.map(part => part / easy_packing)
-  var rng = random.stream(@style.seed, 1), best = numbers.map(_ => 0), tries = 0, work = 0
-  while @is_worth_trying(tries, work, fullness.sum()) {
-    shares = allotment.shares(preferred, least)
-    planting = @attempt(numbers, shares, distance, edit rng)
-    placed = schedule.counts(numbers.size, planting.trunks)
-    if placed == numbers { return planting }
+  easy = fullness.map(part => part / easy_packing)
+  first_shares = allotment.shares(preferred, easy)
+  patch_size = @patch_sizes(numbers, first_shares, distance).most
 
-    for row, number in numbers {
-      if placed[row] < number {
-        least[row] = shares[row] * growth(number, placed[row])
-        work += work_per_short_species
-      } else {
-        least[row] = min(least[row], shares[row])
+  // In the first round, minor species may stand anywhere. They need less room at the border, where
+  // they have fewer neighbours, so a second round lets them go there.
+  var rounds: List<List<Size>> = [allotment.minors(@survey, first_shares, patch_size)]
+  rounds.push_unique([])
+  var rng = random.stream(@style.seed, 1), best = numbers.map(_ => 0)
+  for minors in rounds {
+    var least = copy easy, tries = 0, work = 0
+    for row in minors { least[row] = max(least[row], least_minor_share(numbers)) }
+    effort = @effort(minors, numbers.sum(), fullness.sum())
+    while tries < effort.tries or work < effort.work {
+      shares = allotment.shares(preferred, least)
+      planting = @attempt(numbers, shares, minors, distance, edit rng)
+      placed = schedule.counts(numbers.size, planting.trunks)
+      if placed == numbers { return planting }
+
+      for row, number in numbers {
+        if placed[row] < number {
+          least[row] = shares[row] * growth(number, placed[row])
+          work += work_per_short_species
+        } else {
+          least[row] = min(least[row], shares[row])
+        }
       }
-    }
 
-    if progress(numbers, placed) > progress(numbers, best) { best = placed }
-    tries += 1
-    work += work_per_try + placed.sum()
+      if progress(numbers, placed) > progress(numbers, best) { best = placed }
+      tries += 1
+      work += work_per_try + placed.sum()
+    }
   }
 
   fail Shortfall { wanted: numbers, placed: best }
 }
 
+// The ground of six average trunks, if that's not too much, since its neighbours' spacings keep a
+// species off its borders.
+fn least_minor_share(numbers: [Int]) -> F64 {
+  1.0 / max(F64(numbers.sum()) / 6.0, 10.0 * F64(numbers.count(number => number > 0)))
+}
+
+// A round goes on until it has had both the tries and the work.
+data Effort { tries: Int, work: Int }
+
 // A small order depends most on luck, and is the cheapest to try again. `fullness` is its squared
 // spacings over the open ground. README.md promises a third, with the default patch size.
-fn Job.is_worth_trying(self, tries: Int, work: Int, fullness: F64) -> Bool {
+fn Job.effort(self, minors: [Size], total: Int, fullness: F64) -> Effort {
+  tries = if fullness <= easy_packing { 3 } else { 1 }
+  if not minors.is_empty() {
+    // Another round follows, so this one is kept short, and a large order skips it if it's
+    // hopeless.
+    return Effort {
+      tries: if fullness < hopeless_packing { tries } else { 0 },
+      work: work_limit / 4 - total,
+    }
+  }
+
   is_promised = fullness <= 0.35 and @style.patch_size is none
-  least_tries = if is_promised { 16 } else if fullness <= easy_packing { 3 } else { 1 }
-  tries < least_tries or work < work_limit
+  Effort { tries: if is_promised { 16 } else { tries }, work: work_limit }
 }
 
 // How near a try came to the order. Each species counts alike, however few it has.
@@ -165,13 +198,14 @@ fn Job.attempt(
   self,
   numbers: [Int],
   shares: [F64],
+  minors: [Size],
   distance: F64,
   edit rng: random.Rng,
 ) -> Planting {
   claim result.is_sound(@site, @species, @style)
 
   sizes = @patch_sizes(numbers, shares, distance)
-  layout = allotment.choose_patches(@survey, shares, numbers.sum(), sizes, edit rng)
+  layout = allotment.choose_patches(@survey, shares, numbers.sum(), sizes, minors, edit rng)
   clumps = @clumps(distance)
   field = Field {
     site: @site,
@@ -197,9 +231,9 @@ fn Job.fitted_size(self, species_count: Int, wanted: F64) -> Length {
 // By default, the thinnest species' patches are six trunks wide if there's room. They may shrink to
 // suit a rare species, while an average one is four trunks wide or the species have few each.
 fn Job.patch_sizes(self, numbers: [Int], shares: [F64], distance: F64) -> Sizes {
-  claim if @style.patch_size is some(size) { result.least == size and result.most == size }
+  claim if @style.patch_size is some(size) { result.piece == size and result.most == size }
 
-  if @style.patch_size is some(size) { return Sizes { least: size, most: size } }
+  if @style.patch_size is some(size) { return Sizes { piece: size, least: size, most: size } }
 
   total = F64(numbers.sum())
   var widest = 0.0, species_count = 0
@@ -210,8 +244,11 @@ fn Job.patch_sizes(self, numbers: [Int], shares: [F64], distance: F64) -> Sizes 
   }
 
   most = @fitted_size(species_count, 6.0 * widest)
-  least = min(4.0 * distance, (@survey.area() / F64(4 * species_count)).sqrt())
-  Sizes { least: min(geometry.to_length(least), most), most }
+  smallest = min(4.0 * distance, (@survey.area() / F64(4 * species_count)).sqrt())
+  least = min(geometry.to_length(smallest), most)
+
+  // A piece has enough of the survey's points that hardly any is missed.
+  Sizes { piece: min(geometry.to_length(4.0 * @survey.area_per_point.sqrt()), least), least, most }
 }
 
 // The thickets stay where they are for any total, until the trunks are too few to show them.
