@@ -24,12 +24,13 @@ None.
 - Every point has to be within 1,000 km, on each axis, of the outline's first point. That keeps the arithmetic exact.
 - Only trunks are kept out of exclusions. Crowns may hang over them, and over the outline.
 - An order is a mix, `--trunks` or both. With one, each species gets ground roughly in proportion to its number over its density, and densities and clumping give way before the numbers do.
+- A minor species in an order is one whose ground is under eight patches, and under half of another's. It's given its ground first, from random places.
 - Without an order, each species gets about the same area of patches. One may get no trunks if the site has too few patches, or no room. The default patch size follows the site's length, so two 50 m plots that are 1 km apart can have too few patches for five species.
 - The spacing wins over the density. It holds thickets down too, and only an order fills glades to make up for that.
 - Density is a preference, and not a count to meet. It only sets the distance between trunks.
-- Widely spaced species are planted first. Without an order, where patches are only a tree or two wide, they get more than their preferred density, and their smaller neighbours get less.
+- Widely spaced species are planted first. Without an order, patches that are only a tree or two wide can give any species far more or far less than its preferred density, and there's no warning of that.
 - The warning about density names the spacing if even planting wouldn't fit, or if the spacing and the clumping together cost over 5% of it. Its figure is for a large area with that clumping. It isn't given with `--trunks`. With a mix and no `--trunks`, it's given as at `--clumping 0`. If the step's figure is no higher, that warning takes its place.
-- Each trunk is tested against every corner of the outline, so one with 50,000 corners plants about ten times as slowly as a simple one.
+- Each trunk is tested against every corner of the outline, so one with 50,000 corners plants about ten times as slowly as a simple one. It's tested against every exclusion too, so tens of thousands of those are slow.
 - The estimate of trunks is the same for every seed and option, and a plan whose estimate equals the limit is made. An order's total takes the estimate's place. There's no other check on units, so a site in degrees of latitude and longitude gets about one trunk.
 - A site with no open ground gives an empty plan, and isn't an error, unless `--trunks` is given.
 - A total that the command worked out may be lowered, down to half. One that I gave never is. Half is rounded up, and the lower total isn't always the highest that would fit. If half doesn't fit either, the refusal gives the numbers for half.

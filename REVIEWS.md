@@ -1,5 +1,7 @@
 # Reviews
 
+Nothing here is open. Bugs 1 to 3, the minor species at the edge and the warning about a coarse step have been mended. The owner has settled that the rest stays as it is.
+
 ## 2027-01-07, at 2462017
 
 Three bugs. No plan that was checked broke a spacing, left open ground or missed the step, and no file was lost.
