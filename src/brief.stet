@@ -62,7 +62,7 @@ pub fn Brief.plant(self) -> List<Trunk> {
     succeeds and result == Design(@site, @species, @style).plant()
   }
 
-  // Rules 10 and 11.
+  // An order gets exactly its numbers, and no rule is broken to meet them.
   claim if succeeds and @order is some(ordered) {
     if ordered.total == 0 {
       result.is_empty()
@@ -74,7 +74,7 @@ pub fn Brief.plant(self) -> List<Trunk> {
     }
   }
 
-  // Rule 12.
+  // Every position is a whole multiple of the --round step.
   claim if succeeds {
     every trunk in result { @site.is_round(trunk.position, @style.rounding) }
   }

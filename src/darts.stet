@@ -44,7 +44,8 @@ spec fn Field.belongs(self, trunk: Trunk) -> Bool {
     and @site.is_round(trunk.position, @rounding)
 }
 
-// Rules 1, 2 and 3.
+// Every trunk is on open ground, in a patch of its species, and as far from the others as their
+// spacings ask.
 pub spec fn keeps_the_rules(trunks: [Trunk], site: Site, all: [Species], layout: Patches) -> Bool {
   (every trunk in trunks {
     trunk.species < all.size

@@ -49,7 +49,7 @@ pub fn Grid.index(self, column: Int, row: Int) -> Int {
   row * @columns + column
 }
 
-// Rule 4.
+// Any position gets a cell within the grid, even one that's beyond it.
 pub fn Grid.cell_at(self, position: Point) -> Int {
   claim never panics
   claim 0 <= result < @cell_count()

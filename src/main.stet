@@ -19,7 +19,7 @@ import ./site_file
 import ./species { Species }
 import ./stand { Trunk }
 
-// Rule 7. `run` says what may be saved and where, and this leaves no other way to change a file.
+// `run` says what may be saved and where, and this leaves no other way to change a file.
 claim never uses files except [run]
 
 type TrunkCount = Int where it >= 1, "must be at least 1"
@@ -92,7 +92,8 @@ fn refuse_if_too_large(brief: Brief, limit: TrunkCount) {
 }
 
 fn read_brief(site_path: Path, species_path: Path, style: Style, total: TrunkCount?) -> Brief {
-  // Rule 6. A claim can only call code whose result depends on its arguments alone.
+  // The same files and options give the same brief, since a claim can only call code whose result
+  // depends on its arguments alone.
   claim if succeeds {
     any io.read_text(first, _) returned site_text {
       any io.read_text(second, _) returned species_text {
@@ -133,7 +134,7 @@ fn refuse_to_overwrite(output: Path, input: Path) {
   }
 }
 
-// Rule 9.
+// Saves both files, or leaves both as they were.
 fn save_both(svg: Output, csv: Output) {
   claim saving.save_together.calls.size <= 1
   claim if succeeds {
@@ -210,7 +211,7 @@ fn warn_of_unplanted(all: [Species], trunks: [Trunk]) {
 }
 
 fn run(options: Options) {
-  // Rule 7.
+  // The site and the species table are never overwritten or removed.
   claim never uses files except [
     files.read,
     io.save_or_print,
@@ -246,7 +247,7 @@ fn run(options: Options) {
   // Nothing over the limit is planted.
   claim before Brief.plant(brief) { brief.expected_trunks() <= options.max_trunks }
 
-  // Rules 5, 6 and 8. What's saved is the whole planting of the user's files.
+  // What's saved is the whole planting of the user's files.
   claim if succeeds { save_plan returned _ }
   claim save_plan.calls.size <= 1
   claim never uses files except [files.read, save_plan]
@@ -263,7 +264,7 @@ fn run(options: Options) {
       and total == options.trunks
   }
 
-  // Rule 12. These are the numbers that the CSV gives, in millimetres.
+  // The numbers that the CSV gives, here in millimetres, are whole multiples of the --round step.
   claim before save_plan(brief, trunks, _, _) {
     every trunk in trunks {
       (brief.site.origin.0 + trunk.position.x) % options.round.units == 0
@@ -303,7 +304,7 @@ fn run(options: Options) {
 }
 
 fn save_plan(brief: Brief, trunks: [Trunk], svg_path: Path, csv_path: Path) {
-  // Rule 5.
+  // The drawing, the CSV and the printed counts are all made from the same trunks.
   claim save_both.calls.size <= 1
   claim before save_both(svg, csv) {
     svg.path == svg_path

@@ -44,8 +44,8 @@ pub fn share_out(total: Total, mix: Mix) -> List<Int> {
   shares.map(share => share.units)
 }
 
-// Rule 10. The total is the one that was given, or at least half of the one that was worked out,
-// and each species has its number of that.
+// The total is the one that was given, or at least half of the one that was worked out, and each
+// species has its number of that.
 pub spec fn Order.is_met_by(self, trunks: [Trunk]) -> Bool {
   (if @is_given { trunks.size == @total } else { trunks.size <= @total <= 2 * trunks.size })
     and every row, number in share_out(trunks.size, @mix) {

@@ -35,7 +35,7 @@ const work_limit = 150_000
 
 pub data Planting { patches: Patches, trunks: List<Trunk> }
 
-// Rules 1, 2, 3 and 12 hold, in patches of any size that was given.
+// The trunks keep the rules and stand on round positions, in patches of any size that was given.
 pub spec fn Planting.is_sound(self, site: Site, all: SpeciesTable, style: Style) -> Bool {
   darts.keeps_the_rules(@trunks, site, all, @patches)
     and (every trunk in @trunks { site.is_round(trunk.position, style.rounding) })
@@ -51,7 +51,7 @@ data Job { site: read Site, species: read SpeciesTable, style: Style, survey: Su
 pub fn plant(site: Site, all: SpeciesTable, style: Style, ordered: Order) -> Planting {
   require ordered.mix.size == all.size and ordered.total >= 1
 
-  // Rules 10 and 11.
+  // Each species has exactly its number, and no rule is broken to meet it.
   claim if succeeds {
     ordered.is_met_by(result.trunks) and result.is_sound(site, all, style)
   }

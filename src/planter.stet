@@ -79,7 +79,7 @@ spec fn Design.belongs(self, trunk: Trunk) -> Bool {
 pub fn Design.plant(self) -> List<Trunk> {
   claim every trunk in result { trunk.species < @species.size }
 
-  // Rule 1.
+  // No two trunks are closer than the larger of their spacings.
   claim every i, a in result {
     every j, b in result {
       if i != j {
@@ -92,15 +92,15 @@ pub fn Design.plant(self) -> List<Trunk> {
     }
   }
 
-  // Rule 2.
+  // Every trunk is on open ground.
   claim every trunk in result { @site.is_open_at(trunk.position) }
 
-  // Rule 3.
+  // Each trunk has its patch's species.
   claim every trunk in result {
     trunk.species == @patches.species_of(@patches.patch_at(trunk.position))
   }
 
-  // Rule 12.
+  // Every position is a whole multiple of the --round step.
   claim every trunk in result { @site.is_round(trunk.position, @rounding) }
 
   if @ground.is_empty() { return [] }

@@ -29,7 +29,7 @@ fn row_of(site: Site, all: [Species], trunk: Trunk) -> List<Text> {
 }
 
 pub fn trunk_csv(site: Site, all: [Species], trunks: [Trunk]) -> Text {
-  // Rule 5. A reader of the file finds the header, and then each trunk's row.
+  // A reader of the file finds the header, and then each trunk's row.
   claim csv.rows(result, ',') returns rows
     and rows.size == trunks.size + 1
     and reads_as(rows[0], header)
@@ -77,7 +77,7 @@ pub fn counts(species_count: Size, trunks: [Trunk]) -> List<Int> {
 }
 
 fn count_rows(all: [Species], trunks: [Trunk]) -> List<List<Text>> {
-  // Rule 5.
+  // The count beside each name is the number of that species' trunks.
   claim result.size == all.size + 2
   claim every row, species in all {
     is_tally(result[row + 1], species.name, trunks.count(trunk => trunk.species == row))

@@ -34,7 +34,7 @@ fn Exclusion.may_cover(self, point: Point) -> Bool { not @bounds.is_far_from(poi
 // Points are measured from `origin`, which is in the user's own coordinates, in millimetres.
 pub data Site { origin: (Int, Int) = (0, 0), outline: Polygon, exclusions: List<Exclusion> = [] }
 
-// Rule 12.
+// Both coordinates, as the user counts them, are whole multiples of `step`.
 pub spec fn Site.is_round(self, point: Point, step: Length) -> Bool {
   (@origin.0 + point.x) % step == 0 and (@origin.1 + point.y) % step == 0
 }
@@ -74,7 +74,7 @@ pub spec fn Shape.is_clear_of(self, point: Point) -> Bool {
   }
 }
 
-// Rule 2.
+// Inside the outline, outside every exclusion, and at least 1 mm from all of their borders.
 pub spec fn Site.is_open_at(self, point: Point) -> Bool {
   geometry.encloses(@outline, point)
     and not geometry.border_comes_within(point, @outline, 1)

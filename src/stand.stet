@@ -35,7 +35,7 @@ pub type Stand {
   cells: List<List<Size>>,
   pub readonly trunks: List<Trunk>,
 }
-  // Rule 1.
+  // No two trunks are closer than the larger of their spacings.
   claim every i, a in @trunks {
     every j, b in @trunks {
       if i != j { are_spaced(a, b) }

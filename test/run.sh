@@ -29,7 +29,7 @@ mkdir again
 (cd again && expect_exit 0 "$PROGRAM" ../park.json ../species.csv --svg plan.svg --csv trunks.csv)
 for file in plan.svg trunks.csv out; do cmp "$file" "again/$file"; done
 
-# The proof of rule 7 relies on is_same_file, so these try it on real links.
+# The proof that no input is overwritten relies on is_same_file, so these try it on real links.
 ln park.json hard.json
 expect_exit 2 "$PROGRAM" park.json species.csv --svg hard.json --csv trunks.csv
 ln -s . here
