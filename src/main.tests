@@ -49,6 +49,20 @@ test "a plan repeats exactly, and each option changes it" with scenarios {
   })
 }
 
+test "the park has known counts with a seed, a clumping and both sizes given" with scenarios {
+  with_tool(() => {
+    write_file("site.json", park_json)
+    write_file("species.csv", park_species_csv)
+    expect_numbers(plan("--seed 3 --clumping 0.4 --patch-size 25 --clump-size 60"), [
+      ("English oak", 96),
+      ("Silver birch", 250),
+      ("Scots pine", 215),
+      ("Beech", 124),
+      ("Hazel", 428),
+    ])
+  })
+}
+
 // Of the pairs of saved trunks that are `from` to `to` metres apart, the share that have one
 // species.
 fn share_alike(from: F64, to: F64) -> F64 {
@@ -403,6 +417,23 @@ test "a mix on no open ground gives an empty plan, unless a total is given" with
   })
 }
 
+test "a mix on a site that's all pond saves just the CSV's header" with scenarios {
+  with_tool(() => {
+    write_file(
+      "site.json",
+      `{"outline": [[0, 0], [40, 0], [40, 25], [0, 25]], `
+        + `"exclusions": [{"kind": "pond", "circle": {"centre": [20, 12], "radius": 30}}]}`,
+    )
+    write_file("species.csv", "name,spacing,density,mix\nOak,6,90,1\nHazel,1.8,600,3\n")
+    expect plan() == CommandResult {
+      stdout: "Species  Trunks\nOak           0\nHazel         0\nTotal         0\n",
+      stderr: no_trunks("Oak") + no_trunks("Hazel"),
+    }
+
+    expect saved("trunks.csv") == "x,y,species\n"
+  })
+}
+
 test "a mix that can't fill the site is lowered, shared by the same rule and warned of"
     with scenarios {
   with_tool(() => {
@@ -680,6 +711,33 @@ test "a mix is warned of its step too, but not if it has just enough places" wit
   })
 }
 
+test "a mix is lowered to the places that a step leaves, if they're at least half its total"
+    with scenarios {
+  with_tool(() => {
+    write_file("site.json", garden_json)
+    write_file("species.csv", "name,spacing,density,mix\nOak,6,130,1\n")
+    before = all_files()
+    expect plan("--round 10") == CommandResult {
+      exit_code: 2,
+      stderr: too_few_places("Oak", "10", "100.0", 130)
+        + "forest-stand: the order doesn't fit, even with the total lowered from 13 to 7. "
+        + "Oak: 7 wanted, 6 placed. {advice.replace("Try ", "Try a finer --round, ")}\n",
+    }
+
+    expect all_files() == before
+
+    write_file("species.csv", "name,spacing,density,mix\nOak,6,120,1\n")
+    expect plan("--round 10") == CommandResult {
+      stdout: "Species  Trunks\nOak           6\nTotal         6\n",
+      stderr: too_few_places("Oak", "10", "100.0", 120)
+        + "forest-stand: the mix only fits with the total lowered from 12 to 6\n",
+    }
+
+    expect saved_positions().map(((x, y)) => "{x / 1000},{y / 1000}").sorted().join(" ")
+      == "10,10 10,20 20,10 20,20 30,10 30,20"
+  })
+}
+
 test "a step that leaves no place gives an empty plan, or refuses an order" with scenarios {
   with_tool(() => {
     // The only multiple is on the border.
@@ -855,6 +913,24 @@ test "bad input is named, and nothing is saved" with scenarios {
   })
 }
 
+test "a name that's listed twice and an exclusion with two shapes are refused" with scenarios {
+  with_tool(() => {
+    write_file("site.json", garden_json)
+    write_file("species.csv", "name,spacing,density\nOak,6,90\nOAK,5,130\n")
+    expect plan() == failure(2, "species.csv: OAK is listed twice")
+
+    write_file(
+      "site.json",
+      `{"outline": [[0, 0], [40, 0], [40, 25], [0, 25]], "exclusions": [`
+        + `{"circle": {"centre": [10, 10], "radius": 3}, "polygon": [[20, 5], [30, 5], [30, 15]]}]}`,
+    )
+    write_file("species.csv", "name,spacing,density\nOak,6,90\n")
+    expect plan()
+      == failure(2, `site.json: "exclusions[0]": needs exactly one of polygon, circle and path`)
+    expect read_file("trunks.csv") is none and read_file("plan.svg") is none
+  })
+}
+
 test "an input is never overwritten" with scenarios {
   with_tool(() => {
     for input in ["site.json", "species.csv"] {
@@ -865,6 +941,22 @@ test "an input is never overwritten" with scenarios {
     }
 
     expect saved("site.json") == site_json and saved("species.csv") == species_csv
+  })
+}
+
+test "a table that a run refused to overwrite still works, and its formula is marked in the CSV"
+    with scenarios {
+  with_tool(() => {
+    write_file("site.json", `{"outline": [[4.6, -3.4], [5.4, -3.4], [5.4, -2.6], [4.6, -2.6]]}`)
+    write_file("species.csv", "name,spacing,density\n=Oak,6,90\n")
+    before = all_files()
+    expect run_command("site.json species.csv --svg plan.svg --csv ./species.csv")
+      == failure(2, "saving ./species.csv would overwrite species.csv")
+    expect all_files() == before
+
+    expect plan("--round 1")
+      == CommandResult { stdout: "Species  Trunks\n=Oak          1\nTotal         1\n" }
+    expect saved("trunks.csv") == "x,y,species\n\"5.000\",\"-3.000\",\"'=Oak\"\n"
   })
 }
 
