@@ -2,10 +2,11 @@
 import ./estimate
 import ./order { Mix, Order, Part, Total }
 import ./order_planter
-import ./planter { Design, Style }
+import ./planter { Design }
 import ./site { Site }
 import ./species { SpeciesTable }
 import ./stand { Trunk }
+import ./style { Style }
 
 // With no order, the densities decide how many trunks there are.
 pub data Brief { site: Site, species: SpeciesTable, style: Style, order: Order? }

@@ -12,12 +12,12 @@ import ./geometry { Bounds, Length }
 import ./metres { Metres }
 import ./order_planter { Shortfall }
 import ./patches
-import ./planter { Style }
 import ./saving { Backup, Output }
 import ./schedule
 import ./site_file
 import ./species { Species }
 import ./stand { Trunk }
+import ./style { Style }
 
 // `run` says what may be saved and where, and this leaves no other way to change a file.
 claim never uses files except [run]
@@ -256,11 +256,11 @@ fn run(options: Options) {
       and csv_path == options.csv.path()
       and brief.plant() returns planted
       and trunks == planted
-      and last read_brief(site_path, species_path, style, total) returned read
+      and last read_brief(site_path, species_path, chosen, total) returned read
       and identical(brief, read)
       and site_path == options.site.path()
       and species_path == options.species.path()
-      and identical(style, options.style())
+      and identical(chosen, options.style())
       and total == options.trunks
   }
 

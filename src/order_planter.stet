@@ -6,11 +6,11 @@ import ./density { Clumps }
 import ./geometry { Bounds, Length }
 import ./order { Order }
 import ./patches { Patches }
-import ./planter { Style }
 import ./schedule
 import ./site { Site }
 import ./species { SpeciesTable }
 import ./stand { Trunk }
+import ./style { Style }
 import ./survey { Survey }
 import ./tiles
 

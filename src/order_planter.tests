@@ -1,5 +1,6 @@
 import colors
 import ./geometry { Point }
+import ./planter
 import ./species { Species }
 
 fn at(x: Int, y: Int) -> Point { Point { x: x * 1000, y: y * 1000 } }

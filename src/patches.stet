@@ -15,15 +15,21 @@ type Layout {
 }
   claim @cells.grid_spacing == F64(@patch_size)
 
-fn Layout.new(patch_size: Length, edit rng: random.Rng) -> Layout {
+pub type NoiseSeeds { cells: u64, warp_x: u64, warp_y: u64 }
+
+pub fn NoiseSeeds.new(edit rng: random.Rng) -> NoiseSeeds {
+  NoiseSeeds { cells: rng.next(), warp_x: rng.next(), warp_y: rng.next() }
+}
+
+fn Layout.new(patch_size: Length, seeds: NoiseSeeds) -> Layout {
   claim result.patch_size == patch_size
 
   size = F64(patch_size)
   Layout {
     patch_size,
-    cells: perlin.CellularNoise { grid_spacing: size, seed: rng.next() },
-    warp_x: perlin.Noise { grid_spacing: 1.2 * size, seed: rng.next(), octaves: 3 },
-    warp_y: perlin.Noise { grid_spacing: 1.2 * size, seed: rng.next(), octaves: 3 },
+    cells: perlin.CellularNoise { grid_spacing: size, seed: seeds.cells },
+    warp_x: perlin.Noise { grid_spacing: 1.2 * size, seed: seeds.warp_x, octaves: 3 },
+    warp_y: perlin.Noise { grid_spacing: 1.2 * size, seed: seeds.warp_y, octaves: 3 },
   }
 }
 
@@ -154,7 +160,7 @@ pub fn Patches.new(
   ground: [Bounds],
   species_count: SpeciesCount,
   patch_size: Length,
-  edit rng: random.Rng,
+  seeds: NoiseSeeds,
 ) -> Patches {
   claim result.species_count == species_count and result.patch_size() == patch_size
   claim if result.layout.areas(Survey(site, ground, survey_points)).size >= species_count {
@@ -163,7 +169,7 @@ pub fn Patches.new(
     }
   }
 
-  layout = Layout(patch_size, edit rng)
+  layout = Layout(patch_size, seeds)
   dealt = deal(layout.areas(Survey(site, ground, survey_points)), species_count)
   Patches { layout, species_count, dealt, spares: List.filled_by(species_count, row => Size(row)) }
 }
@@ -179,7 +185,7 @@ pub fn by_shares(
   require not found.points.is_empty() and shares.any(share => share > 0.0)
   claim result.0.species_count == shares.size and result.0.patch_size() == patch_size
 
-  layout = Layout(patch_size, edit rng)
+  layout = Layout(patch_size, NoiseSeeds(edit rng))
   points = F64(found.points.size)
   (dealt, ground) = deal_towards(layout.areas(found), shares.map(share => share * points))
   patches = Patches { layout, species_count: shares.size, dealt, spares: dealt.values() }
@@ -239,8 +245,8 @@ pub fn by_groups(
   require not found.points.is_empty() and every row in minors { row < shares.size }
   claim result.0.species_count == shares.size and result.0.patch_size() == patch_size
 
-  layout = Layout(patch_size, edit rng)
-  coarse = if group_size == patch_size { layout } else { Layout(group_size, edit rng) }
+  layout = Layout(patch_size, NoiseSeeds(edit rng))
+  coarse = if group_size == patch_size { layout } else { Layout(group_size, NoiseSeeds(edit rng)) }
   points = F64(found.points.size)
   var groups = layout.pieces(found).group_by(piece => coarse.patch_at(piece.place)).values()
   var targets = shares.map(share => share * points), got = shares.map(_ => 0.0)

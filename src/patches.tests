@@ -8,7 +8,13 @@ fn square(side: geometry.Coordinate) -> Site {
 
 fn patches_of(site: Site, species_count: SpeciesCount, seed: Int) -> Patches {
   var rng = random.new(seed)
-  Patches(site, tiles.cover(site), species_count, default_size(site, species_count), edit rng)
+  Patches(
+    site,
+    tiles.cover(site),
+    species_count,
+    default_size(site, species_count),
+    NoiseSeeds(edit rng),
+  )
 }
 
 // The species at 50 by 50 points of a square site, row by row.
@@ -54,7 +60,7 @@ type Corner = Int where -900_000_000 <= it <= 900_000_000
 // square that's 10 patches wide, with 8 steps to a patch.
 test "patches are about as wide as was asked" (seed: Int, step: Step, west: Corner, south: Corner) {
   var rng = random.new(seed)
-  layout = Layout(8 * step, edit rng)
+  layout = Layout(8 * step, NoiseSeeds(edit rng))
   ids = List.filled_by(6400, i => layout.patch_at(at(west + i % 80 * step, south + i / 80 * step)))
   by_patch = List.filled_by(6400, i => i).group_by(i => ids[i])
 
@@ -86,7 +92,7 @@ test "ground that's excluded isn't part of a species' share" {
   lake = site.Exclusion(:pond, :polygon([at(0, 0), at(100_000, 0), at(0, 100_000)]))
   shore = Site { ..square(100_000), exclusions: [lake] }
   var rng = random.new(each(1..=4)), ground = [0; 3]
-  patches = Patches(shore, tiles.cover(shore), 3, 10_000, edit rng)
+  patches = Patches(shore, tiles.cover(shore), 3, 10_000, NoiseSeeds(edit rng))
   for x in 0..100 {
     for y in 100 - x..100 {
       ground[patches.species_of(patches.patch_at(at(x * 1000 + 500, y * 1000 + 500)))] += 1

@@ -2,13 +2,14 @@
 // new trunk tries some places in a ring around itself, and those that have room get a trunk too.
 import math { tau }
 import random
-import ./density { Clumping, Clumps }
+import ./density { Clumps }
 import ./geometry { Bounds, Coordinate, Length, Point }
 import ./grid { Grid }
 import ./patches { Patches }
 import ./site { Site }
 import ./species { SpeciesTable }
 import ./stand { Stand, Trunk }
+import ./style { Style }
 import ./tiles
 
 const tries_per_trunk = 20
@@ -16,23 +17,6 @@ const tries_per_trunk = 20
 // Growth can't cross a wide path or reach an island, so it also starts from random places.
 const starts_per_cell = 3
 const least_starts = 20_000
-
-// A size that's none is fitted to the site. Trunks stand on whole multiples of `rounding`.
-pub data Style {
-  seed: Int,
-  clumping: Clumping,
-  patch_size: Length?,
-  clump_size: Length?,
-  rounding: Length = 1,
-}
-
-// The thickets and glades that a Design has, so that an order can have the same. A Design's patches
-// take its first three random numbers.
-pub fn Style.clumps(self, fitted_size: Length) -> Clumps {
-  var rng = random.new(@seed)
-  for _ in 0..3 { _ = rng.next() }
-  Clumps(@clumping, @clump_size else fitted_size, rng.next())
-}
 
 // All that decides what may grow where. `ground` is the tiles that cover the site's open ground.
 pub data Design {
@@ -52,11 +36,11 @@ pub fn Design.new(take site: Site, take species: SpeciesTable, style: Style) -> 
   claim result.patches.patch_size()
     == (style.patch_size else patches.default_size(result.site, result.species.size))
 
-  var rng = random.new(style.seed)
+  seeds = style.seeds()
   fitted_size = patches.default_size(site, species.size)
   ground = tiles.cover(site)
-  layout = Patches(site, ground, species.size, style.patch_size else fitted_size, edit rng)
-  clumps = Clumps(style.clumping, style.clump_size else fitted_size, rng.next())
+  layout = Patches(site, ground, species.size, style.patch_size else fitted_size, seeds.patches)
+  clumps = style.clumps(fitted_size)
   Design {
     site,
     ground,
@@ -64,7 +48,7 @@ pub fn Design.new(take site: Site, take species: SpeciesTable, style: Style) -> 
     patches: layout,
     clumps,
     rounding: style.rounding,
-    seed: rng.next(),
+    seed: seeds.trunks,
   }
 }
 

@@ -1,4 +1,5 @@
 import colors
+import ./density { Clumping }
 import ./site { Exclusion, Shape }
 import ./species { Species }
 
