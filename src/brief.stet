@@ -2,7 +2,7 @@
 import ./estimate
 import ./order { Mix, Order, Part, Total }
 import ./order_planter
-import ./planter { Design }
+import ./planter { Planter }
 import ./site { Site }
 import ./species { SpeciesTable }
 import ./stand { Trunk }
@@ -60,7 +60,7 @@ pub fn Brief.expected_trunks(self) -> Int {
 
 pub fn Brief.plant(self) -> List<Trunk> {
   claim if @order is none {
-    succeeds and result == Design(@site, @species, @style).plant()
+    succeeds and result == Planter(@site, @species, @style).plant()
   }
 
   // An order gets exactly its numbers, and no rule is broken to meet them.
@@ -80,7 +80,7 @@ pub fn Brief.plant(self) -> List<Trunk> {
     every trunk in result { @site.is_round(trunk.position, @style.rounding) }
   }
 
-  ordered = @order else return Design(@site, @species, @style).plant()
+  ordered = @order else return Planter(@site, @species, @style).plant()
   if ordered.total == 0 { return [] }
   order_planter.plant(@site, @species, @style, ordered).trunks
 }

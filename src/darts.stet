@@ -2,12 +2,9 @@
 // species' patches, so the planting is even whenever it stops. The gap starts wide, and narrows
 // each time that darts stop finding room, until only the spacing is left.
 import random
-import ./density { Clumps }
-import ./geometry { Bounds, Coordinate, Length, Point }
+import ./design { Design, keeps_the_rules }
+import ./geometry { Bounds, Coordinate, Point }
 import ./grid { Grid }
-import ./patches { Patches }
-import ./site { Site }
-import ./species { Species }
 import ./stand { Stand, Trunk }
 import ./survey { Survey }
 
@@ -26,98 +23,55 @@ const least_round = 200
 const patience = 60
 const least_patience = 2000
 
-// All that decides what may grow where. The survey has to have the same `rounding`.
-pub data Field {
-  site: read Site,
-  species: [Species],
-  survey: read Survey,
-  patches: read Patches,
-  clumps: Clumps,
-  rounding: Length = 1,
-}
-
-spec fn Field.belongs(self, trunk: Trunk) -> Bool {
-  trunk.species < @species.size
-    and trunk.spacing == @species[trunk.species].spacing
-    and trunk.species == @patches.species_of(@patches.patch_at(trunk.position))
-    and @site.is_open_at(trunk.position)
-    and @site.is_round(trunk.position, @rounding)
-}
-
-// Every trunk is on open ground, in a patch of its species, and as far from the others as their
-// spacings ask.
-pub spec fn keeps_the_rules(trunks: [Trunk], site: Site, all: [Species], layout: Patches) -> Bool {
-  (every trunk in trunks {
-    trunk.species < all.size
-      and site.is_open_at(trunk.position)
-      and trunk.species == layout.species_of(layout.patch_at(trunk.position))
-  })
-    and every i, a in trunks {
-      every j, b in trunks {
-        if i != j {
-          geometry.are_apart(
-            a.position,
-            b.position,
-            max(all[a.species].spacing, all[b.species].spacing),
-          )
-        }
-      }
-    }
-}
-
 // One species' number, and the survey's points that are in its patches.
 data Bed { row: Size, number: Int, points: List<Point> = [], first_gap: F64 = 0.0 }
 
-// Plants each row's number, or as many as there's room for.
-pub fn Field.plant(self, numbers: [Int], edit rng: random.Rng) -> List<Trunk> {
-  claim keeps_the_rules(result, @site, @species, @patches)
-  claim every trunk in result { @site.is_round(trunk.position, @rounding) }
+// Plants each row's number, or as many as there's room for. The survey's points have to be rounded
+// as the design's trunks are.
+pub fn plant(design: Design, survey: Survey, numbers: [Int], edit rng: random.Rng) -> List<Trunk> {
+  claim keeps_the_rules(result, design.site, design.species, design.patches, design.rounding)
 
   var beds = List.filled_by(numbers.size, row => Bed { row, number: numbers[row] })
-  for point in @survey.points { beds[@species_at(point)].points.push(point) }
+  for point in survey.points { beds[design.species_at(point)].points.push(point) }
   beds.retain(bed => bed.number > 0 and not bed.points.is_empty())
-  for edit bed in beds { bed.first_gap = @first_gap(bed) }
+  for edit bed in beds { bed.first_gap = first_gap(design, survey, bed) }
 
   // Large trees are planted first, or the shrubs around a small patch could leave them no room.
-  beds.sort_by(bed => -@species[bed.row].spacing)
-  var stand = Stand(@grid_for(beds), :smaller)
-  for bed in beds { @scatter(edit stand, bed, edit rng) }
+  beds.sort_by(bed => -design.species[bed.row].spacing)
+  var stand = Stand(grid_for(design, survey, beds), :smaller)
+  for bed in beds { scatter(design, survey, edit stand, bed, edit rng) }
   stand.trunks
 }
 
-fn Field.species_at(self, position: Point) -> Size {
-  @patches.species_of(@patches.patch_at(position))
-}
-
 // In millimetres, where the clumping's factor is 1.
-fn Field.first_gap(self, bed: Bed) -> F64 {
-  mean_factor = bed.points.sum(point => @clumps.factor_at(point)) / F64(bed.points.size)
-  @survey.distance(bed.points, bed.number) * (first_packing * mean_factor).sqrt()
+fn first_gap(design: Design, survey: Survey, bed: Bed) -> F64 {
+  mean_factor = bed.points.sum(point => design.clumps.factor_at(point)) / F64(bed.points.size)
+  survey.distance(bed.points, bed.number) * (first_packing * mean_factor).sqrt()
 }
 
 // A grid with about one trunk to a cell, for the densest species. It's coarser if that would take
 // far more cells than there are trunks.
-fn Field.grid_for(self, beds: [Bed]) -> Grid {
-  gaps = beds.map(bed => max(bed.first_gap, F64(@species[bed.row].spacing)))
-  mean_distance = (@survey.area() / beds.sum(bed => F64(bed.number))).sqrt()
+fn grid_for(design: Design, survey: Survey, beds: [Bed]) -> Grid {
+  gaps = beds.map(bed => max(bed.first_gap, F64(design.species[bed.row].spacing)))
+  mean_distance = (survey.area() / beds.sum(bed => F64(bed.number))).sqrt()
   cell_size =
     max(gaps.min_by(gap => gap) else panic("some species has ground"), mean_distance / 8.0)
-  Grid(Bounds.around(@site.outline), geometry.to_length(cell_size))
+  Grid(Bounds.around(design.site.outline), geometry.to_length(cell_size))
 }
 
-fn Field.scatter(self, edit stand: Stand, bed: Bed, edit rng: random.Rng) {
-  proved require every trunk in stand.trunks { @belongs(trunk) }
-  claim every trunk in stand.trunks { @belongs(trunk) }
+fn scatter(design: Design, survey: Survey, edit stand: Stand, bed: Bed, edit rng: random.Rng) {
+  proved require every trunk in stand.trunks { design.belongs(trunk) }
+  claim every trunk in stand.trunks { design.belongs(trunk) }
 
-  tightest = F64(@species[bed.row].spacing) * @clumps.least_factor().sqrt()
+  tightest = F64(design.species[bed.row].spacing) * design.clumps.least_factor().sqrt()
   var gap = bed.first_gap, placed = 0, darts = 0, hits = 0
   while placed < bed.number {
     // Thickets get more darts. Otherwise glades, which have fewer places, would fill up first.
     aim = bed.points[rng.below(bed.points.size)]
-    if gap > tightest and 2.0 * rng.float() > @clumps.factor_at(aim) { continue }
+    if gap > tightest and 2.0 * rng.float() > design.clumps.factor_at(aim) { continue }
 
     darts += 1
-    if @throw(edit stand, bed.row, aim, gap, edit rng) {
+    if throw(design, survey, edit stand, bed.row, aim, gap, edit rng) {
       placed += 1
       hits += 1
     }
@@ -144,28 +98,29 @@ fn is_hopeless(number: Int, placed: Int, darts: Int, hits: Int) -> Bool {
 
 // Tries a place near one of a bed's points, and returns whether it got a trunk. A place that's
 // off the bed is drawn towards that point, so a small patch takes no more darts than a large one.
-fn Field.throw(
-  self,
+fn throw(
+  design: Design,
+  survey: Survey,
   edit stand: Stand,
   row: Size,
   aim: Point,
   gap: F64,
   edit rng: random.Rng,
 ) -> Bool {
-  proved require every trunk in stand.trunks { @belongs(trunk) }
-  claim every trunk in stand.trunks { @belongs(trunk) }
+  proved require every trunk in stand.trunks { design.belongs(trunk) }
+  claim every trunk in stand.trunks { design.belongs(trunk) }
 
-  var east = rng.between(-2 * @survey.step.0, 2 * @survey.step.0)
-  var north = rng.between(-2 * @survey.step.1, 2 * @survey.step.1)
+  var east = rng.between(-2 * survey.step.0, 2 * survey.step.0)
+  var north = rng.between(-2 * survey.step.1, 2 * survey.step.1)
   loop {
-    if @shifted(aim, east, north) is some(position) and @species_at(position) == row {
-      spacing = @species[row].spacing
-      local_gap = geometry.to_length(gap / @clumps.factor_at(position).sqrt())
+    if shifted(design, aim, east, north) is some(position) and design.species_at(position) == row {
+      spacing = design.species[row].spacing
+      local_gap = geometry.to_length(gap / design.clumps.factor_at(position).sqrt())
       trunk = Trunk { position, species: row, spacing, gap: max(local_gap, spacing) }
 
       // The order is for speed, since the site's test visits every edge.
       if stand.is_plainly_crowded(trunk) { return false }
-      if @site.allows(position) {
+      if design.site.allows(position) {
         if not stand.has_room_for(trunk) { return false }
         stand.add(trunk)
         return true
@@ -182,7 +137,7 @@ fn Field.throw(
 }
 
 // A dart is rounded before anything is tested, since rounding a trunk could break any rule.
-fn Field.shifted(self, point: Point, east: Int, north: Int) -> Point? {
+fn shifted(design: Design, point: Point, east: Int, north: Int) -> Point? {
   place = Point { x: try Coordinate.of(point.x + east), y: try Coordinate.of(point.y + north) }
-  @site.round(place, @rounding)
+  design.site.round(place, design.rounding)
 }

@@ -1,5 +1,10 @@
 import colors
+import ./density { Clumps }
+import ./geometry { Length }
+import ./patches { Patches }
 import ./schedule
+import ./site { Site }
+import ./species { Species }
 import ./tiles
 
 fn at(x: Int, y: Int) -> Point { Point { x: x * 1000, y: y * 1000 } }
@@ -19,8 +24,8 @@ fn planted(site: Site, all: [Species], numbers: [Int], clumps: Clumps) -> (List<
   var rng = random.new(1)
   survey = Survey(site, tiles.cover(site), 10_000)
   (layout, _) = patches.by_shares(survey, all.map(_ => 1.0 / F64(all.size)), 20_000, edit rng)
-  trunks = Field { site, species: all, survey, patches: layout, clumps }.plant(numbers, edit rng)
-  (trunks, layout)
+  design = Design { site, species: all, patches: layout, clumps, rounding: 1 }
+  (plant(design, survey, numbers, edit rng), design.patches)
 }
 
 fn even() -> Clumps { Clumps(0.0, 25_000, 1) }

@@ -1,8 +1,9 @@
 // Plants exactly the numbers that were ordered, or says which species there's no room for.
 import random
 import ./allotment { Sizes }
-import ./darts { Field }
+import ./darts
 import ./density { Clumps }
+import ./design { Design, keeps_the_rules }
 import ./geometry { Bounds, Length }
 import ./order { Order }
 import ./patches { Patches }
@@ -35,10 +36,9 @@ const work_limit = 150_000
 
 pub data Planting { patches: Patches, trunks: List<Trunk> }
 
-// The trunks keep the rules and stand on round positions, in patches of any size that was given.
+// The trunks keep the rules, in patches of any size that was given.
 pub spec fn Planting.is_sound(self, site: Site, all: SpeciesTable, style: Style) -> Bool {
-  darts.keeps_the_rules(@trunks, site, all, @patches)
-    and (every trunk in @trunks { site.is_round(trunk.position, style.rounding) })
+  keeps_the_rules(@trunks, site, all, @patches, style.rounding)
     and if style.patch_size is some(size) { @patches.patch_size() == size }
 }
 
@@ -205,19 +205,16 @@ fn Job.attempt(
   claim result.is_sound(@site, @species, @style)
 
   sizes = @patch_sizes(numbers, shares, distance)
-  layout = allotment.choose_patches(@survey, shares, numbers.sum(), sizes, minors, edit rng)
-  clumps = @clumps(distance)
-  field = Field {
+  design = Design {
     site: @site,
     species: @species,
-    survey: @survey,
-    patches: layout,
-    clumps,
+    patches: allotment.choose_patches(@survey, shares, numbers.sum(), sizes, minors, edit rng),
+    clumps: @clumps(distance),
     rounding: @style.rounding,
   }
 
-  trunks = field.plant(numbers, edit rng)
-  Planting { patches: layout, trunks }
+  trunks = darts.plant(design, @survey, numbers, edit rng)
+  Planting { patches: design.patches, trunks }
 }
 
 // The default size of a patch or a thicket. It grows to `wanted` if the site is large enough, since

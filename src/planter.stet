@@ -2,12 +2,13 @@
 // new trunk tries some places in a ring around itself, and those that have room get a trunk too.
 import math { tau }
 import random
-import ./density { Clumps }
+import ./density
+import ./design { Design, keeps_the_rules }
 import ./geometry { Bounds, Coordinate, Length, Point }
 import ./grid { Grid }
 import ./patches { Patches }
 import ./site { Site }
-import ./species { SpeciesTable }
+import ./species { Species, SpeciesTable }
 import ./stand { Stand, Trunk }
 import ./style { Style }
 import ./tiles
@@ -18,86 +19,44 @@ const tries_per_trunk = 20
 const starts_per_cell = 3
 const least_starts = 20_000
 
-// All that decides what may grow where. `ground` is the tiles that cover the site's open ground.
-pub data Design {
-  site: Site,
-  ground: List<Bounds>,
-  species: SpeciesTable,
-  patches: Patches,
-  clumps: Clumps,
-  rounding: Length,
-  seed: u64,
-}
+// `ground` is the tiles that cover the site's open ground.
+pub data Planter { design: Design, ground: List<Bounds>, seed: u64 }
 
-pub fn Design.new(take site: Site, take species: SpeciesTable, style: Style) -> Design {
-  claim result.site == old site and identical(result.species, old species)
-  claim result.ground == tiles.cover(result.site) and result.rounding == style.rounding
-  claim result.patches.species_count == result.species.size
-  claim result.patches.patch_size()
-    == (style.patch_size else patches.default_size(result.site, result.species.size))
+pub fn Planter.new(site: Site, all: SpeciesTable, style: Style) -> Planter {
+  claim result.design.site == site and identical(result.design.species, all[..])
+  claim result.ground == tiles.cover(site) and result.design.rounding == style.rounding
+  claim result.design.patches.species_count == all.size
+  claim result.design.patches.patch_size()
+    == (style.patch_size else patches.default_size(site, all.size))
 
   seeds = style.seeds()
-  fitted_size = patches.default_size(site, species.size)
+  fitted_size = patches.default_size(site, all.size)
   ground = tiles.cover(site)
-  layout = Patches(site, ground, species.size, style.patch_size else fitted_size, seeds.patches)
-  clumps = style.clumps(fitted_size)
-  Design {
+  design = Design {
     site,
-    ground,
-    species,
-    patches: layout,
-    clumps,
+    species: all,
+    patches: Patches(site, ground, all.size, style.patch_size else fitted_size, seeds.patches),
+    clumps: style.clumps(fitted_size),
     rounding: style.rounding,
-    seed: seeds.trunks,
   }
+
+  Planter { design, ground, seed: seeds.trunks }
 }
 
-spec fn Design.belongs(self, trunk: Trunk) -> Bool {
-  trunk.species < @species.size
-    and trunk.spacing == @species[trunk.species].spacing
-    and trunk.species == @patches.species_of(@patches.patch_at(trunk.position))
-    and @site.is_open_at(trunk.position)
-    and @site.is_round(trunk.position, @rounding)
-}
-
-pub fn Design.plant(self) -> List<Trunk> {
-  claim every trunk in result { trunk.species < @species.size }
-
-  // No two trunks are closer than the larger of their spacings.
-  claim every i, a in result {
-    every j, b in result {
-      if i != j {
-        geometry.are_apart(
-          a.position,
-          b.position,
-          max(@species[a.species].spacing, @species[b.species].spacing),
-        )
-      }
-    }
-  }
-
-  // Every trunk is on open ground.
-  claim every trunk in result { @site.is_open_at(trunk.position) }
-
-  // Each trunk has its patch's species.
-  claim every trunk in result {
-    trunk.species == @patches.species_of(@patches.patch_at(trunk.position))
-  }
-
-  // Every position is a whole multiple of the --round step.
-  claim every trunk in result { @site.is_round(trunk.position, @rounding) }
+pub fn Planter.plant(self) -> List<Trunk> {
+  claim keeps_the_rules(result, @design.site, @design.species, @design.patches, @design.rounding)
 
   if @ground.is_empty() { return [] }
 
-  var stand = Stand(@grid_for(Bounds.around(@site.outline), 1)), rng = random.new(@seed)
-  for least_spacing in tiers(@species) { @scatter(edit stand, least_spacing, edit rng) }
+  var stand = Stand(@grid_for(Bounds.around(@design.site.outline), 1)), rng = random.new(@seed)
+  for least_spacing in tiers(@design.species) { @scatter(edit stand, least_spacing, edit rng) }
 
   stand.trunks
 }
 
 // Large trees are planted first, or the shrubs around a small patch could leave them no room.
 // Species whose spacings are within a factor of 2 go together. Returns each tier's least spacing.
-fn tiers(all: SpeciesTable) -> List<Length> {
+fn tiers(all: [Species]) -> List<Length> {
   var least_spacings = List<Length>(), tier_top = 0
   for row in all.sorted_by(row => -row.spacing) {
     if least_spacings.is_empty() or 2 * row.spacing < tier_top {
@@ -112,15 +71,16 @@ fn tiers(all: SpeciesTable) -> List<Length> {
 }
 
 // A grid with about one trunk to a cell, for the densest species that has at least that spacing.
-fn Design.grid_for(self, bounds: Bounds, least_spacing: Length) -> Grid {
-  gaps = @species.filter(row => row.spacing >= least_spacing).map(row => density.gap(row, 1.0))
+fn Planter.grid_for(self, bounds: Bounds, least_spacing: Length) -> Grid {
+  gaps =
+    @design.species.filter(row => row.spacing >= least_spacing).map(row => density.gap(row, 1.0))
   Grid(bounds, gaps.min() else panic("every tier has a species"))
 }
 
 // Fills the patches of every species that has at least that spacing.
-fn Design.scatter(self, edit stand: Stand, least_spacing: Length, edit rng: random.Rng) {
-  proved require every trunk in stand.trunks { @belongs(trunk) }
-  claim every trunk in stand.trunks { @belongs(trunk) }
+fn Planter.scatter(self, edit stand: Stand, least_spacing: Length, edit rng: random.Rng) {
+  proved require every trunk in stand.trunks { @design.belongs(trunk) }
+  claim every trunk in stand.trunks { @design.belongs(trunk) }
 
   cells = min(@ground.sum(tile => @grid_for(tile, least_spacing).cell_count()), grid.max_cells)
   var grown = stand.trunks.size
@@ -129,7 +89,7 @@ fn Design.scatter(self, edit stand: Stand, least_spacing: Length, edit rng: rand
     @try_planting(edit stand, tiles.random_point(tile, edit rng), least_spacing)
     while grown < stand.trunks.size {
       for _ in 0..tries_per_trunk {
-        position = point_in_ring(stand.trunks[grown], @rounding, edit rng) else continue
+        position = point_in_ring(stand.trunks[grown], @design.rounding, edit rng) else continue
         @try_planting(edit stand, position, least_spacing)
       }
 
@@ -139,20 +99,20 @@ fn Design.scatter(self, edit stand: Stand, least_spacing: Length, edit rng: rand
 }
 
 // The place is rounded before anything is tested, since rounding a trunk could break any rule.
-fn Design.try_planting(self, edit stand: Stand, place: Point, least_spacing: Length) {
-  proved require every trunk in stand.trunks { @belongs(trunk) }
-  claim every trunk in stand.trunks { @belongs(trunk) }
+fn Planter.try_planting(self, edit stand: Stand, place: Point, least_spacing: Length) {
+  proved require every trunk in stand.trunks { @design.belongs(trunk) }
+  claim every trunk in stand.trunks { @design.belongs(trunk) }
 
-  position = @site.round(place, @rounding) else return
-  row = @patches.species_of(@patches.patch_at(position))
-  if @species[row].spacing < least_spacing { return }
+  position = @design.site.round(place, @design.rounding) else return
+  row = @design.species_at(position)
+  if @design.species[row].spacing < least_spacing { return }
 
-  gap = density.gap(@species[row], @clumps.factor_at(position))
-  candidate = Trunk { position, species: row, spacing: @species[row].spacing, gap }
+  gap = density.gap(@design.species[row], @design.clumps.factor_at(position))
+  candidate = Trunk { position, species: row, spacing: @design.species[row].spacing, gap }
 
   // The order is for speed. The site's test visits every edge, and the full search is slowest off
   // the site, where no trunk cuts it short.
-  if stand.is_plainly_crowded(candidate) or not @site.allows(position) { return }
+  if stand.is_plainly_crowded(candidate) or not @design.site.allows(position) { return }
   if stand.has_room_for(candidate) { stand.add(candidate) }
 }
 

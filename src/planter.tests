@@ -1,7 +1,6 @@
 import colors
 import ./density { Clumping }
 import ./site { Exclusion, Shape }
-import ./species { Species }
 
 fn at(x: Int, y: Int) -> Point { Point { x: x * 1000, y: y * 1000 } }
 
@@ -47,15 +46,16 @@ test "a mixed planting keeps the rules" {
   table_of_species: SpeciesTable = [tree(9000, 500.0), tree(700, 4000.0), tree(2500, 300.0)]
   rounding = each(1, 300, 2000)
   site = Site { ..yard(), origin: (-20_123, 777) }
-  design = Design(site, table_of_species, Style { ..style(each(0..4), each(0.0, 1.0)), rounding })
-  trunks = design.plant()
+  planter = Planter(site, table_of_species, Style { ..style(each(0..4), each(0.0, 1.0)), rounding })
+  trunks = planter.plant()
 
   // A 2 m step has only about a tenth as many places as the shrubs' spacing.
   expect trunks.size > if rounding == 2000 { 50 } else { 100 }
   for i, a in trunks {
     expect is_open_ground_in_yard(a.position)
     expect (a.position.x - 20_123) % rounding == 0 and (a.position.y + 777) % rounding == 0
-    expect a.species == design.patches.species_of(design.patches.patch_at(a.position))
+    expect a.species
+      == planter.design.patches.species_of(planter.design.patches.patch_at(a.position))
     for b in trunks[..i] {
       least = max(table_of_species[a.species].spacing, table_of_species[b.species].spacing)
       expect distance(a.position, b.position) >= F64(least)
@@ -65,26 +65,26 @@ test "a mixed planting keeps the rules" {
 
 test "the number of trunks follows the preferred density" {
   wanted = each(150.0, 600.0)
-  design = Design(
+  planter = Planter(
     Site { outline: rectangle(300, 300) },
     [tree(1000, wanted)],
     style(1, each(0.0, 0.7, 1.0)),
   )
-  achieved = F64(design.plant().size) / 9.0
+  achieved = F64(planter.plant().size) / 9.0
   expect 0.95 < achieved / wanted < 1.05
 }
 
 test "thickets have several times as many trunks as glades" {
   chosen = Style { ..style(1, 0.8), rounding: each(1, 500, 2000) }
-  design = Design(Site { outline: rectangle(200, 200) }, [tree(1000, 600.0)], chosen)
-  factors = design.plant().map(trunk => design.clumps.factor_at(trunk.position))
+  planter = Planter(Site { outline: rectangle(200, 200) }, [tree(1000, 600.0)], chosen)
+  factors = planter.plant().map(trunk => planter.design.clumps.factor_at(trunk.position))
   expect factors.count(factor => factor > 1.4) > 3 * factors.count(factor => factor < 0.6)
 }
 
 test "ground that's cut off by a wide road is planted too, with no bare places" {
   road = excluding(:path([at(50, -10), at(50, 50)], 30_000))
   site = Site { outline: rectangle(100, 40), exclusions: [road] }
-  trunks = Design(site, [tree(2000, 1.0e6)], style(1, 0.0)).plant()
+  trunks = Planter(site, [tree(2000, 1.0e6)], style(1, 0.0)).plant()
   for x in 1..100 {
     if 20 <= x <= 80 { continue }
     for y in 1..40 {
@@ -95,12 +95,12 @@ test "ground that's cut off by a wide road is planted too, with no bare places" 
 
 test "a step that's wider than the gap gets a trunk at each multiple that's off the border" {
   chosen = Style { ..style(1, 0.7), rounding: each(2000, 10_000, 100_000) }
-  trunks = Design(Site { outline: rectangle(100, 100) }, [tree(200, 1.0e5)], chosen).plant()
+  trunks = Planter(Site { outline: rectangle(100, 100) }, [tree(200, 1.0e5)], chosen).plant()
   expect trunks.size == (100_000 / chosen.rounding - 1).pow(2)
 }
 
 test "a site that's smaller than the spacing gets one trunk" {
-  expect Design(Site { outline: rectangle(1, 1) }, [tree(9000, 10.0)], style(1, 0.5)).plant().size
+  expect Planter(Site { outline: rectangle(1, 1) }, [tree(9000, 10.0)], style(1, 0.5)).plant().size
     == 1
 }
 
@@ -108,28 +108,28 @@ test "a site with no open ground gets no trunks" {
   flooded = Site { outline: rectangle(9, 9), exclusions: [excluding(:circle(at(4, 4), 20_000))] }
   flat = Site { outline: [at(0, 0), at(5, 5), at(9, 9)] }
   dot = Site { outline: [at(0, 0), at(0, 0), at(0, 0)] }
-  expect Design(each(flooded, flat, dot), [tree(1000, 500.0)], style(1, 0.5)).plant().is_empty()
+  expect Planter(each(flooded, flat, dot), [tree(1000, 500.0)], style(1, 0.5)).plant().is_empty()
 }
 
 test "the largest site and spacing don't overflow" {
   far = 1_000_000
   site = Site { outline: [at(-far, -far), at(far, -far), at(far, far), at(-far, far)] }
-  trunks = Design(site, [tree(geometry.max_length, 0.001)], style(1, 1.0)).plant()
+  trunks = Planter(site, [tree(geometry.max_length, 0.001)], style(1, 1.0)).plant()
   expect 2 <= trunks.size <= 9
 
   coarsest = Style { ..style(1, 1.0), rounding: geometry.max_length }
-  expect Design(site, [tree(geometry.max_length, 0.001)], coarsest).plant().size == 1
+  expect Planter(site, [tree(geometry.max_length, 0.001)], coarsest).plant().size == 1
 }
 
 test "a seed always gives the same plan, and another seed doesn't" {
-  plans = [1, 1, 2].map(seed => Design(yard(), [tree(2000, 400.0)], style(seed, 0.5)).plant())
+  plans = [1, 1, 2].map(seed => Planter(yard(), [tree(2000, 400.0)], style(seed, 0.5)).plant())
   expect plans[0] == plans[1] and plans[0] != plans[2]
 }
 
 test "a style's thickets are its design's" {
   fitted = Style { ..style(each(1, 2), 0.5), clump_size: each(none, 9000) }
-  design = Design(yard(), [tree(2000, 400.0)], fitted)
-  expect design.clumps == fitted.clumps(patches.default_size(yard(), 1))
+  planter = Planter(yard(), [tree(2000, 400.0)], fitted)
+  expect planter.design.clumps == fitted.clumps(patches.default_size(yard(), 1))
 }
 
 test "tiers go from the widest spacing to the narrowest" {
@@ -140,13 +140,13 @@ test "tiers go from the widest spacing to the narrowest" {
 
 test "shrubs don't crowd the large trees out of a small garden" {
   all: SpeciesTable = [tree(800, 6000.0), tree(1500, 2000.0), tree(4000, 300.0), tree(8000, 100.0)]
-  trunks = Design(Site { outline: rectangle(40, 30) }, all, style(each(1..=8), 0.7)).plant()
+  trunks = Planter(Site { outline: rectangle(40, 30) }, all, style(each(1..=8), 0.7)).plant()
   for row in 0..all.size { expect trunks.count(trunk => trunk.species == row) >= 2 }
 }
 
 test "each species of a mix gets about its density, on its share of the ground" {
   all: SpeciesTable = [tree(1000, 900.0), tree(2500, 300.0)]
-  trunks = Design(Site { outline: rectangle(400, 400) }, all, style(1, 0.7)).plant()
+  trunks = Planter(Site { outline: rectangle(400, 400) }, all, style(1, 0.7)).plant()
   for row in 0..all.size {
     achieved = F64(trunks.count(trunk => trunk.species == row)) / 8.0
     expect 0.9 < achieved / all[row].density < 1.1
@@ -156,7 +156,7 @@ test "each species of a mix gets about its density, on its share of the ground" 
 test "every species gets some of a hedge along two sides of a field" {
   hedge = Site { outline: [at(0, 0), at(500, 0), at(500, 1), at(1, 1), at(1, 500), at(0, 500)] }
   all: SpeciesTable = List.filled(5, tree(1000, 2000.0))
-  trunks = Design(hedge, all, style(each(4..=6), 0.7)).plant()
+  trunks = Planter(hedge, all, style(each(4..=6), 0.7)).plant()
   for row in 0..all.size { expect trunks.count(trunk => trunk.species == row) > 0 }
 }
 
@@ -200,7 +200,7 @@ fn Strip.site(self) -> Site {
 }
 
 test "any strip of open ground is planted from end to end" (strip: Strip, seed: Int) {
-  trunks = Design(strip.site(), [tree(4000, 1.0e6)], style(seed, 0.0)).plant()
+  trunks = Planter(strip.site(), [tree(4000, 1.0e6)], style(seed, 0.0)).plant()
   ends = [0.0, 1000.0 * F64(strip.length)]
   places = (trunks.map(trunk => strip.along(trunk.position)) + ends).sorted_by(place => place)
   for i in 1..places.size { expect places[i] - places[i - 1] < 8.0 * 4000.0 }
@@ -209,14 +209,14 @@ test "any strip of open ground is planted from end to end" (strip: Strip, seed: 
 // Patches are dealt whole, so a species may be about one patch from its share, and `slack` metres.
 fn expect_even_shares(strip: Strip, seed: Int, slack: Int = 0) {
   all: SpeciesTable = List.filled(4, tree(4000, 100.0))
-  design = Design(strip.site(), all, Style { ..style(seed, 0.0), patch_size: 25_000 })
+  planter = Planter(strip.site(), all, Style { ..style(seed, 0.0), patch_size: 25_000 })
 
   // There are five points across the strip for each metre along it.
   var points = [0; 4]
   for along in 0..strip.length {
     for across in 0..5 {
       point = strip.point(1000 * along + 200 * across + 100, strip.width * (2 * across + 1) / 10)
-      points[design.patches.species_of(design.patches.patch_at(point))] += 1
+      points[planter.design.patches.species_of(planter.design.patches.patch_at(point))] += 1
     }
   }
 
