@@ -1,8 +1,11 @@
-// All that the user asked for, and the planting that answers it.
+// All that the user asked for, and the planting that answers it. There are two planters, and both
+// follow a Design:
+// - With no order, density_planter fills the site once, at the species' densities.
+// - With one, order_planter tries one Design after another, and has order_darts plant each.
 import ./estimate
 import ./order { Mix, Order, Part, Total }
 import ./order_planter
-import ./planter { Planter }
+import ./density_planter { Planter }
 import ./site { Site }
 import ./species { SpeciesTable }
 import ./stand { Trunk }

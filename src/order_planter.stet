@@ -1,7 +1,7 @@
 // Plants exactly the numbers that were ordered, or says which species there's no room for.
 import random
 import ./allotment { Sizes }
-import ./darts
+import ./order_darts
 import ./density { Clumps }
 import ./design { Design, keeps_the_rules }
 import ./geometry { Bounds, Length }
@@ -213,7 +213,7 @@ fn Job.attempt(
     rounding: @style.rounding,
   }
 
-  trunks = darts.plant(design, @survey, numbers, edit rng)
+  trunks = order_darts.plant(design, @survey, numbers, edit rng)
   Planting { patches: design.patches, trunks }
 }
 

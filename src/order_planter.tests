@@ -1,6 +1,6 @@
 import colors
 import ./geometry { Point }
-import ./planter
+import ./density_planter
 import ./species { Species }
 
 fn at(x: Int, y: Int) -> Point { Point { x: x * 1000, y: y * 1000 } }
@@ -81,7 +81,7 @@ test "a patch size that's given is kept, even if it's too large for the order" {
 
 test "a smaller or larger total has the thickets of a plan with no order" {
   (site, oak) = (rectangle(300, 300), tree(2000, 300.0))
-  clumps = planter.Planter(site, [oak], style(1)).design.clumps
+  clumps = density_planter.Planter(site, [oak], style(1)).design.clumps
   chosen = Style { ..style(1), rounding: each(1, 500, 2000) }
   trunks = plant_exactly(site, [oak], chosen, [1], each(300, 5000)).trunks
   factors = trunks.map(trunk => clumps.factor_at(trunk.position))

@@ -1,5 +1,7 @@
-// Scatters trunks by Poisson disk sampling. It's Bridson's method, with a radius that varies: each
-// new trunk tries some places in a ring around itself, and those that have room get a trunk too.
+// Plants a site that has no order, so the densities decide how many trunks there are.
+//
+// It's Bridson's method of Poisson disk sampling, with a radius that varies: each new trunk tries
+// some places in a ring around itself, and those that have room get a trunk too.
 import math { tau }
 import random
 import ./density

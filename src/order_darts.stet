@@ -1,6 +1,8 @@
-// Plants a given number of each species, by Poisson disk sampling with darts. They land all over a
-// species' patches, so the planting is even whenever it stops. The gap starts wide, and narrows
-// each time that darts stop finding room, until only the spacing is left.
+// Makes one try at an order for order_planter, by planting its numbers in a given Design.
+//
+// It's Poisson disk sampling with darts. They land all over a species' patches, so the planting is
+// even whenever it stops. The gap starts wide, and narrows each time that darts stop finding room,
+// until only the spacing is left.
 import random
 import ./design { Design, keeps_the_rules }
 import ./geometry { Bounds, Coordinate, Point }
