@@ -4,10 +4,44 @@ import ./geometry { Length }
 import ./patches { Patches }
 import ./survey { Survey }
 
+// A species gets enough ground that its squared spacings add up to no more than this much of it.
+pub const easy_fullness = 0.5
+
+// The ground that each species would like, in any unit, and the least fraction that it should get.
+pub type Allotment { preferred: List<F64>, least: List<F64> }
+
+// `fullness` is each species' squared spacings over the open ground.
+pub fn Allotment.new(take preferred: List<F64>, fullness: [F64]) -> Allotment {
+  Allotment { preferred, least: fullness.map(part => part / easy_fullness) }
+}
+
+pub fn Allotment.shares(self) -> List<F64> { shares(@preferred, @least) }
+
+// Gives each of them the ground of six average trunks, if that's not too much, since its
+// neighbours' spacings keep a species off its borders.
+pub fn Allotment.make_room_for(edit self, minor_rows: [Size], numbers: [Int]) {
+  room = 1.0 / max(F64(numbers.sum()) / 6.0, 10.0 * F64(numbers.count(number => number > 0)))
+  for row in minor_rows { @least[row] = max(@least[row], room) }
+}
+
+// After a try with these shares, a species that was short gets more ground.
+pub fn Allotment.adjust(edit self, wanted: [Int], placed: [Int]) {
+  for row, share in @shares() {
+    @least[row] = if placed[row] < wanted[row] {
+      share * growth(wanted[row], placed[row])
+    } else {
+      min(@least[row], share)
+    }
+  }
+}
+
+// What to multiply a short species' ground by.
+fn growth(wanted: Int, placed: Int) -> F64 { min(1.1 * F64(wanted) / F64(placed), 3.0) }
+
 // Fractions of the ground that add up to 1. They're in proportion to `preferred`, except that none
 // is under its `least` fraction. If those add up to more than 1, the shares are in proportion to
 // them.
-pub fn shares(preferred: [F64], least: [F64]) -> List<F64> {
+fn shares(preferred: [F64], least: [F64]) -> List<F64> {
   var low = 0.0, high = 1.0 / preferred.sum()
   for _ in 0..50 {
     scale = (low + high) / 2.0

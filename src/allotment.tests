@@ -11,6 +11,13 @@ test "the shares are the preferred ones, as far as each species' least share all
   expect percent(shares([9.0, 1.0], [0.5, 1.5])) == ["25.0", "75.0"]
 }
 
+test "a species that was short gets more ground in the next try" {
+  var ground = Allotment([3.0, 1.0], [0.05, 0.05])
+  expect percent(ground.shares()) == ["75.0", "25.0"]
+  ground.adjust([30, 10], [30, 5])
+  expect percent(ground.shares()) == ["45.0", "55.0"]
+}
+
 fn at(x: Int, y: Int) -> Point { Point { x: x * 1000, y: y * 1000 } }
 
 test "patches shrink until a rare species has about its share" {

@@ -1,9 +1,10 @@
 // Plants exactly the numbers that were ordered, or says which species there's no room for.
 import random
-import ./allotment { Sizes }
+import ./allotment { Allotment, Sizes }
 import ./order_darts
 import ./density { Clumps }
 import ./design { Design, keeps_the_rules }
+import ./effort { Effort }
 import ./geometry { Bounds, Length }
 import ./order { Order }
 import ./patches { Patches }
@@ -15,12 +16,6 @@ import ./style { Style }
 import ./survey { Survey }
 import ./tiles
 
-// A species gets enough ground that its squared spacings add up to no more than this much of it.
-const easy_packing = 0.5
-
-// Only narrow ground holds this much.
-const hopeless_packing = 0.7
-
 const least_points = 10_000.0
 
 // This bounds the survey's time, where hardly any of the tiles' area is open.
@@ -28,11 +23,6 @@ const least_open_part = 1.0 / 16.0
 
 // A part of the total, for when it's lowered.
 const first_margin = 0.02
-
-// Work is counted in trunks placed. These allow some 60 tries for a small order, in about a second.
-const work_per_try = 2000
-const work_per_short_species = 400
-const work_limit = 150_000
 
 pub data Planting { patches: Patches, trunks: List<Trunk> }
 
@@ -99,85 +89,93 @@ fn survey_for(site: Site, all: SpeciesTable, style: Style, numbers: [Int]) -> Su
   Survey.scattered(site, ground, samples, style.rounding, edit rng)
 }
 
-// Tries one layout after another. A species that was short gets more ground in the next.
+// An order's numbers, and what they ask of the ground. `fullness` is their squared spacings over
+// the open ground, and `distance` is the mean distance between trunks.
+data Needs { numbers: [Int], ground: Allotment, fullness: F64, distance: F64 }
+
+// A run of tries. The species in `minors` take their ground first, so they may stand anywhere.
+data Pass { minors: List<Size>, effort: Effort }
+
+// Plants exactly these numbers, or fails with the try that came nearest.
 fn Job.fill(self, numbers: [Int]) -> Planting {
   claim if succeeds {
-    result.is_sound(@site, @species, @style)
-      and result.trunks.size == numbers.sum()
-      and every row, number in numbers {
-        result.trunks.count(trunk => trunk.species == row) == number
-      }
+    result.is_sound(@site, @species, @style) and result.has_exactly(numbers)
   }
 
-  if @survey.points.is_empty() {
-    fail Shortfall { wanted: numbers, placed: numbers.map(_ => 0) }
+  var nearest = Shortfall { wanted: numbers, placed: numbers.map(_ => 0) }
+  if @survey.points.is_empty() { fail nearest }
+
+  needs = @needs(numbers)
+  var rng = random.stream(@style.seed, 1)
+  for pass in @passes(needs) {
+    if @run_pass(needs, pass, edit nearest, edit rng) is some(planting) { return planting }
   }
+
+  fail nearest
+}
+
+spec fn Planting.has_exactly(self, numbers: [Int]) -> Bool {
+  @trunks.size == numbers.sum()
+    and every row, number in numbers { @trunks.count(trunk => trunk.species == row) == number }
+}
+
+fn Job.needs(self, numbers: [Int]) -> Needs {
+  claim result.numbers == numbers
 
   preferred =
     List.filled_by(numbers.size, row => F64(numbers[row]) / density.allowed(@species[row]))
   fullness = squared_spacings(@species, @style.rounding, numbers).map(area => area / @survey.area())
-  distance = @survey.distance(@survey.points, numbers.sum())
-  easy = fullness.map(part => part / easy_packing)
-  first_shares = allotment.shares(preferred, easy)
-  patch_size = @patch_sizes(numbers, first_shares, distance).most
-
-  // In the first round, minor species may stand anywhere. They need less room at the border, where
-  // they have fewer neighbours, so a second round lets them go there.
-  var rounds: List<List<Size>> = [allotment.minors(@survey, first_shares, patch_size)]
-  rounds.push_unique([])
-  var rng = random.stream(@style.seed, 1), best = numbers.map(_ => 0)
-  for minors in rounds {
-    var least = copy easy, tries = 0, work = 0
-    for row in minors { least[row] = max(least[row], least_minor_share(numbers)) }
-    effort = @effort(minors, numbers.sum(), fullness.sum())
-    while tries < effort.tries or work < effort.work {
-      shares = allotment.shares(preferred, least)
-      planting = @attempt(numbers, shares, minors, distance, edit rng)
-      placed = schedule.counts(numbers.size, planting.trunks)
-      if placed == numbers { return planting }
-
-      for row, number in numbers {
-        if placed[row] < number {
-          least[row] = shares[row] * growth(number, placed[row])
-          work += work_per_short_species
-        } else {
-          least[row] = min(least[row], shares[row])
-        }
-      }
-
-      if progress(numbers, placed) > progress(numbers, best) { best = placed }
-      tries += 1
-      work += work_per_try + placed.sum()
-    }
+  Needs {
+    numbers,
+    ground: Allotment(preferred, fullness),
+    fullness: fullness.sum(),
+    distance: @survey.distance(@survey.points, numbers.sum()),
   }
-
-  fail Shortfall { wanted: numbers, placed: best }
 }
 
-// The ground of six average trunks, if that's not too much, since its neighbours' spacings keep a
-// species off its borders.
-fn least_minor_share(numbers: [Int]) -> F64 {
-  1.0 / max(F64(numbers.sum()) / 6.0, 10.0 * F64(numbers.count(number => number > 0)))
-}
-
-// A round goes on until it has had both the tries and the work.
-data Effort { tries: Int, work: Int }
-
-// A small order depends most on luck, and is the cheapest to try again. `fullness` is its squared
-// spacings over the open ground. README.md promises a third, with the default patch size.
-fn Job.effort(self, minors: [Size], total: Int, fullness: F64) -> Effort {
-  tries = if fullness <= easy_packing { 3 } else { 1 }
-  if not minors.is_empty() {
-    // Another round follows, so this one is kept short, and a large order skips it if it's
-    // hopeless.
-    return Effort {
-      tries: if fullness < hopeless_packing { tries } else { 0 },
-      work: work_limit / 4 - total,
-    }
+// If there are minor species, an early pass lets them stand anywhere. They need less room at the
+// border, where they have fewer neighbours, so the last pass lets them go there.
+fn Job.passes(self, needs: Needs) -> List<Pass> {
+  last = Pass {
+    minors: [],
+    effort: effort.for_last_pass(needs.fullness, @style.patch_size is none),
   }
 
-  is_promised = fullness <= 0.35 and @style.patch_size is none
-  Effort { tries: if is_promised { 16 } else { tries }, work: work_limit }
+  shares = needs.ground.shares()
+  minors = allotment.minors(@survey, shares, @patch_sizes(needs, shares).most)
+  if minors.is_empty() { return [last] }
+  [Pass { minors, effort: effort.for_early_pass(needs.fullness, needs.numbers.sum()) }, last]
+}
+
+// Tries one design after another, until the numbers are met or the pass's effort is spent.
+fn Job.run_pass(
+  self,
+  needs: Needs,
+  pass: Pass,
+  edit nearest: Shortfall,
+  edit rng: random.Rng,
+) -> Planting? {
+  claim if result is some(planting) {
+    planting.is_sound(@site, @species, @style) and planting.has_exactly(needs.numbers)
+  }
+
+  var ground = copy needs.ground, left = pass.effort
+  ground.make_room_for(pass.minors, needs.numbers)
+  while not left.is_spent() {
+    planting = @attempt(needs, ground.shares(), pass.minors, edit rng)
+    placed = schedule.counts(needs.numbers.size, planting.trunks)
+    if placed == needs.numbers { return planting }
+
+    ground.adjust(needs.numbers, placed)
+    left.spend(needs.numbers, placed)
+    nearest.keep_if_nearer(placed)
+  }
+
+  none
+}
+
+fn Shortfall.keep_if_nearer(edit self, placed: [Int]) {
+  if progress(@wanted, placed) > progress(@wanted, @placed) { @placed = placed }
 }
 
 // How near a try came to the order. Each species counts alike, however few it has.
@@ -190,30 +188,25 @@ fn progress(wanted: [Int], placed: [Int]) -> F64 {
   sum
 }
 
-// What to multiply a short species' ground by.
-fn growth(wanted: Int, placed: Int) -> F64 { min(1.1 * F64(wanted) / F64(placed), 3.0) }
-
-// `distance` is the mean distance between trunks.
 fn Job.attempt(
   self,
-  numbers: [Int],
+  needs: Needs,
   shares: [F64],
   minors: [Size],
-  distance: F64,
   edit rng: random.Rng,
 ) -> Planting {
   claim result.is_sound(@site, @species, @style)
 
-  sizes = @patch_sizes(numbers, shares, distance)
+  (total, sizes) = (needs.numbers.sum(), @patch_sizes(needs, shares))
   design = Design {
     site: @site,
     species: @species,
-    patches: allotment.choose_patches(@survey, shares, numbers.sum(), sizes, minors, edit rng),
-    clumps: @clumps(distance),
+    patches: allotment.choose_patches(@survey, shares, total, sizes, minors, edit rng),
+    clumps: @clumps(needs.distance),
     rounding: @style.rounding,
   }
 
-  trunks = order_darts.plant(design, @survey, numbers, edit rng)
+  trunks = order_darts.plant(design, @survey, needs.numbers, edit rng)
   Planting { patches: design.patches, trunks }
 }
 
@@ -227,14 +220,14 @@ fn Job.fitted_size(self, species_count: Int, wanted: F64) -> Length {
 
 // By default, the thinnest species' patches are six trunks wide if there's room. They may shrink to
 // suit a rare species, while an average one is four trunks wide or the species have few each.
-fn Job.patch_sizes(self, numbers: [Int], shares: [F64], distance: F64) -> Sizes {
+fn Job.patch_sizes(self, needs: Needs, shares: [F64]) -> Sizes {
   claim if @style.patch_size is some(size) { result.piece == size and result.most == size }
 
   if @style.patch_size is some(size) { return Sizes { piece: size, least: size, most: size } }
 
-  total = F64(numbers.sum())
+  (total, distance) = (F64(needs.numbers.sum()), needs.distance)
   var widest = 0.0, species_count = 0
-  for row, number in numbers {
+  for row, number in needs.numbers {
     if number == 0 { continue }
     widest = max(widest, distance * (shares[row] * total / F64(number)).sqrt())
     species_count += 1
