@@ -10,6 +10,7 @@ import ./geometry { Bounds, Coordinate, Length, Point }
 import ./grid { Grid }
 import ./patches { Patches }
 import ./site { Site }
+import ./sizes
 import ./species { Species, SpeciesTable }
 import ./stand { Stand, Trunk }
 import ./style { Style }
@@ -29,10 +30,10 @@ pub fn Planter.new(site: Site, all: SpeciesTable, style: Style) -> Planter {
   claim result.ground == tiles.cover(site) and result.design.rounding == style.rounding
   claim result.design.patches.species_count == all.size
   claim result.design.patches.patch_size()
-    == (style.patch_size else patches.default_size(site, all.size))
+    == (style.patch_size else sizes.default_size(site, all.size))
 
   seeds = style.seeds()
-  fitted_size = patches.default_size(site, all.size)
+  fitted_size = sizes.default_size(site, all.size)
   ground = tiles.cover(site)
   design = Design {
     site,

@@ -129,7 +129,7 @@ test "a seed always gives the same plan, and another seed doesn't" {
 test "a style's thickets are its design's" {
   fitted = Style { ..style(each(1, 2), 0.5), clump_size: each(none, 9000) }
   planter = Planter(yard(), [tree(2000, 400.0)], fitted)
-  expect planter.design.clumps == fitted.clumps(patches.default_size(yard(), 1))
+  expect planter.design.clumps == fitted.clumps(sizes.default_size(yard(), 1))
 }
 
 test "tiers go from the widest spacing to the narrowest" {

@@ -11,10 +11,10 @@ import ./drawing
 import ./geometry { Bounds, Length }
 import ./metres { Metres }
 import ./order_planter { Shortfall }
-import ./patches
 import ./saving { Backup, Output }
 import ./schedule
 import ./site_file
+import ./sizes
 import ./species { Species }
 import ./stand { Trunk }
 import ./style { Style }
@@ -287,7 +287,7 @@ fn run(options: Options) {
   if options.trunks is none {
     // A mix's total is worked out from the densities of even planting.
     style = if brief.order is none { brief.style } else { Style { ..brief.style, clumping: 0.0 } }
-    clumps = style.clumps(patches.default_size(brief.site, brief.species.size))
+    clumps = style.clumps(sizes.default_size(brief.site, brief.species.size))
     for row in brief.species { warn_if_too_dense(row, clumps, style.rounding) }
   }
 

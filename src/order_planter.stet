@@ -5,11 +5,12 @@ import ./order_darts
 import ./density { Clumps }
 import ./design { Design, keeps_the_rules }
 import ./effort { Effort }
-import ./geometry { Bounds, Length }
+import ./geometry { Length }
 import ./order { Order }
 import ./patches { Patches }
 import ./schedule
 import ./site { Site }
+import ./sizes
 import ./species { SpeciesTable }
 import ./stand { Trunk }
 import ./style { Style }
@@ -210,14 +211,6 @@ fn Job.attempt(
   Planting { patches: design.patches, trunks }
 }
 
-// The default size of a patch or a thicket. It grows to `wanted` if the site is large enough, since
-// neither would show if it were smaller than the distance between trunks.
-fn Job.fitted_size(self, species_count: Int, wanted: F64) -> Length {
-  bounds = Bounds.around(@site.outline)
-  most = F64(max(bounds.width(), bounds.height())) / (2.5 * F64(species_count).sqrt())
-  max(patches.default_size(@site, species_count), geometry.to_length(min(wanted, most)))
-}
-
 // By default, the thinnest species' patches are six trunks wide if there's room. They may shrink to
 // suit a rare species, while an average one is four trunks wide or the species have few each.
 fn Job.patch_sizes(self, needs: Needs, shares: [F64]) -> Sizes {
@@ -233,7 +226,7 @@ fn Job.patch_sizes(self, needs: Needs, shares: [F64]) -> Sizes {
     species_count += 1
   }
 
-  most = @fitted_size(species_count, 6.0 * widest)
+  most = sizes.grown_towards(6.0 * widest, @site, species_count)
   smallest = min(4.0 * distance, (@survey.area() / F64(4 * species_count)).sqrt())
   least = min(geometry.to_length(smallest), most)
 
@@ -243,7 +236,7 @@ fn Job.patch_sizes(self, needs: Needs, shares: [F64]) -> Sizes {
 
 // The thickets stay where they are for any total, until the trunks are too few to show them.
 fn Job.clumps(self, distance: F64) -> Clumps {
-  usual = patches.default_size(@site, @species.size)
-  is_too_fine = F64(usual) < 2.0 * distance
-  @style.clumps(if is_too_fine { @fitted_size(@species.size, 5.0 * distance) } else { usual })
+  usual = sizes.default_size(@site, @species.size)
+  if F64(usual) >= 2.0 * distance { return @style.clumps(usual) }
+  @style.clumps(sizes.grown_towards(5.0 * distance, @site, @species.size))
 }

@@ -3,6 +3,7 @@ import random
 import extra/perlin
 import ./geometry { Bounds, Coordinate, Length, Point }
 import ./site { Site }
+import ./species { SpeciesCount }
 import ./survey { Survey }
 
 // The cells of cellular noise have straight sides. Displacing each position by smooth noise first
@@ -78,8 +79,6 @@ fn Layout.areas(self, found: Survey) -> Map<u64, Int> {
   for point in found.points { areas.increment(@patch_at(point)) }
   areas
 }
-
-pub type SpeciesCount = Size where it >= 1
 
 // Gives each patch, largest first, to the species that has the least ground so far. Choosing at
 // random would often leave a species off a small site.
@@ -287,33 +286,4 @@ pub fn Patches.species_of(self, patch: u64) -> Size {
   claim if @dealt.get(patch) is some(species) { result == species }
 
   @dealt.get(patch) else @spares[Size(patch % u64(@spares.size))]
-}
-
-// Gives a small site a few patches of each species. A large one gets more patches, not huge ones.
-pub fn default_size(site: Site, species_count: SpeciesCount) -> Length {
-  spec longest = max(Bounds.around(site.outline).width(), Bounds.around(site.outline).height())
-
-  // The site is at least two patches long. Below the limit, it's at most three for each species.
-  claim result == 1 or 2 * result <= longest
-  claim result == 100_000 or 3 * species_count * (result + 1) >= longest
-
-  bounds = Bounds.around(site.outline)
-  fit(max(bounds.width(), bounds.height()), species_count)
-}
-
-fn fit(longest: Size, species_count: SpeciesCount) -> Length {
-  proved require longest <= 2 * geometry.max_length
-  claim result == 1 or 2 * result <= longest
-  claim result == 100_000 or 3 * species_count * (result + 1) >= longest
-
-  root = F64(species_count).sqrt()
-  prove 0.99 <= root <= 3.0e8
-  fitted = F64(longest) / (2.5 * root)
-  prove 0.0 <= fitted <= 0.45 * F64(longest) + 0.001
-  prove root <= 1.01 * F64(species_count)
-  prove 2.7 * F64(species_count) * fitted + 0.5 >= F64(longest)
-  size = fitted.to_int_clamped(1, 100_000)
-  prove size == 1 or F64(size) <= fitted
-  prove size == 100_000 or F64(size) + 1.0 >= fitted
-  size
 }

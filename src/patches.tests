@@ -1,3 +1,4 @@
+import ./sizes
 import ./tiles
 
 fn at(x: geometry.Coordinate, y: geometry.Coordinate) -> Point { Point { x, y } }
@@ -12,7 +13,7 @@ fn patches_of(site: Site, species_count: SpeciesCount, seed: Int) -> Patches {
     site,
     tiles.cover(site),
     species_count,
-    default_size(site, species_count),
+    sizes.default_size(site, species_count),
     NoiseSeeds(edit rng),
   )
 }
@@ -164,14 +165,14 @@ test "patches that are dealt in groups look as large as the groups" {
 
 test "all ground is as likely to be taken, whatever the size of its group" {
   var rng = random.new(1), times = [0; 4]
-  sizes = [20, 12, 6, 2]
+  areas = [20, 12, 6, 2]
   for _ in 0..4000 {
     var groups = List.filled_by(4, id => {
-      List.filled_by(sizes[id], x => Piece { id: u64(id), area: 1, place: at(x, 0) })
+      List.filled_by(areas[id], x => Piece { id: u64(id), area: 1, place: at(x, 0) })
     })
 
     for piece in take_anywhere(edit groups, 4.0, edit rng) { times[Int(piece.id)] += 1 }
   }
 
-  for id, size in sizes { expect 320 < times[id] / size < 480 }
+  for id, size in areas { expect 320 < times[id] / size < 480 }
 }

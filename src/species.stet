@@ -13,6 +13,7 @@ pub type Density = F64 where 0.001 <= it <= 1.0e8, "must be 0.001 to 100000000"
 pub data Species { name: Text, spacing: Length, density: Density, crown: Length, color: Color }
 
 pub type SpeciesTable = List<Species> where it.size >= 1
+pub type SpeciesCount = Size where it >= 1
 
 pub data Invalid { message: Text }
 
