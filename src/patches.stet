@@ -1,94 +1,23 @@
 // Divides the site into irregular patches, and assigns a species to each.
 import random
-import extra/perlin
-import ./geometry { Bounds, Coordinate, Length, Point }
+import ./geometry { Bounds, Length, Point }
+import ./regions { NoiseSeeds, Region, Regions }
 import ./site { Site }
 import ./species { SpeciesCount }
 import ./survey { Survey }
 
-// The cells of cellular noise have straight sides. Displacing each position by smooth noise first
-// makes them wander.
-type Layout {
-  patch_size: Length,
-  cells: perlin.CellularNoise,
-  warp_x: perlin.Noise,
-  warp_y: perlin.Noise,
-}
-  claim @cells.grid_spacing == F64(@patch_size)
-
-pub type NoiseSeeds { cells: u64, warp_x: u64, warp_y: u64 }
-
-pub fn NoiseSeeds.new(edit rng: random.Rng) -> NoiseSeeds {
-  NoiseSeeds { cells: rng.next(), warp_x: rng.next(), warp_y: rng.next() }
-}
-
-fn Layout.new(patch_size: Length, seeds: NoiseSeeds) -> Layout {
-  claim result.patch_size == patch_size
-
-  size = F64(patch_size)
-  Layout {
-    patch_size,
-    cells: perlin.CellularNoise { grid_spacing: size, seed: seeds.cells },
-    warp_x: perlin.Noise { grid_spacing: 1.2 * size, seed: seeds.warp_x, octaves: 3 },
-    warp_y: perlin.Noise { grid_spacing: 1.2 * size, seed: seeds.warp_y, octaves: 3 },
-  }
-}
-
-// What the library says of its noise. It has no claim to that effect.
-spec fn is_in_range(noise: perlin.Noise, position: Point) -> Bool {
-  -1.0 <= noise.sample(F64(position.x), F64(position.y)) <= 1.0
-}
-
-// Whether `patch` is the cell of some place that's within a third of a patch's width of the
-// position, on each axis. That rules out one patch for the whole site, and one for each position.
-spec fn Layout.is_cell_near(self, patch: u64, position: Point) -> Bool {
-  if not (is_in_range(@warp_x, position) and is_in_range(@warp_y, position)) { return true }
-  reach = F64(@patch_size) / 3.0
-  any place: (F64, F64) {
-    (place.0 - F64(position.x)).abs() <= reach
-      and (place.1 - F64(position.y)).abs() <= reach
-      and @cells.sample(place.0, place.1).id == patch
-  }
-}
-
-fn Layout.patch_at(self, position: Point) -> u64 {
-  claim @is_cell_near(result, position)
-
-  (x, y) = (F64(position.x), F64(position.y))
-  place = (
-    displace(position.x, @warp_x.sample(x, y), @patch_size),
-    displace(position.y, @warp_y.sample(x, y), @patch_size),
-  )
-  @cells.sample(place.0, place.1).id
-}
-
-fn displace(from: Coordinate, noise: F64, patch_size: Length) -> F64 {
-  claim if -1.0 <= noise <= 1.0 { (result - F64(from)).abs() <= F64(patch_size) / 3.0 }
-
-  F64(from) + 0.3 * F64(patch_size) * noise
-}
-
 // A survey for equal shares tries at least this many points.
 const survey_points = 40_000
 
-// Counts the survey's points, for each patch that has any.
-fn Layout.areas(self, found: Survey) -> Map<u64, Int> {
-  claim every _, area in result { area >= 1 }
-
-  var areas = Map<u64, Int>()
-  for point in found.points { areas.increment(@patch_at(point)) }
-  areas
-}
-
 // Gives each patch, largest first, to the species that has the least ground so far. Choosing at
 // random would often leave a species off a small site.
-fn deal(areas: Map<u64, Int>, species_count: SpeciesCount) -> Map<u64, Size> {
-  proved require every _, area in areas { area >= 1 }
-  claim every patch, _ in areas { result.has(patch) }
+fn deal(found: Map<u64, Region>, species_count: SpeciesCount) -> Map<u64, Size> {
+  proved require every _, patch in found { patch.area >= 1 }
+  claim every patch, _ in found { result.has(patch) }
   claim every _, species in result { species < species_count }
 
   // No species is left out while another has two patches.
-  claim if areas.size >= species_count {
+  claim if found.size >= species_count {
     every species in 0..species_count {
       any _, dealt_to in result { dealt_to == species }
     }
@@ -97,14 +26,14 @@ fn deal(areas: Map<u64, Int>, species_count: SpeciesCount) -> Map<u64, Size> {
   var ground = List.filled(species_count, 0), dealt = Map<u64, Size>()
 
   // Ids are random, so breaking ties by them keeps the survey's rows from showing as stripes.
-  order = areas.entry_list().sorted_by(patch => (-patch.value, patch.key))
+  order = found.entry_list().sorted_by(patch => (-patch.value.area, patch.key))
   for at, patch in order {
     invariant every row, area in ground { area >= 0 and (area > 0) == (row < at) }
     invariant every row in 0..min(at, species_count) { dealt.get(order[row].key) == row }
     invariant every done in order[..at] { dealt.has(done.key) }
 
     species = ground.find_min_by(area => area) else panic("there's at least one species")
-    ground[species] += patch.value
+    ground[species] += patch.value.area
     dealt[patch.key] = species
   }
 
@@ -116,17 +45,17 @@ const overshoot = 1.15
 
 // Gives each patch, largest first, to the species that it fits and that's furthest from its target.
 // A rare species therefore waits for a small patch. Also returns the ground that each one got.
-fn deal_towards(areas: Map<u64, Int>, targets: [F64]) -> (Map<u64, Size>, List<F64>) {
+fn deal_towards(found: [Region], targets: [F64]) -> (Map<u64, Size>, List<F64>) {
   claim every _, species in result.0 { species < targets.size and targets[species] > 0.0 }
 
   var ground = List.filled(targets.size, 0.0), dealt = Map<u64, Size>()
   rows = List.filled_by(targets.size, row => Size(row)).filter(row => targets[row] > 0.0)
   var bare = rows.size
-  for at, patch in areas.entry_list().sorted_by(patch => (-patch.value, patch.key)) {
+  for at, patch in found.sorted_by(patch => (-patch.area, patch.id)) {
     // The last patches are kept for any species that still has none.
-    is_kept = areas.size - at <= bare
+    is_kept = found.size - at <= bare
     species = rows.min_by(row => {
-      after = (ground[row] + F64(patch.value)) / targets[row]
+      after = (ground[row] + F64(patch.area)) / targets[row]
       (
         is_kept and ground[row] > 0.0,
         if after > overshoot { after } else { ground[row] / targets[row] },
@@ -134,8 +63,8 @@ fn deal_towards(areas: Map<u64, Int>, targets: [F64]) -> (Map<u64, Size>, List<F
     }) else panic("some species has a target")
 
     if ground[species] == 0.0 { bare -= 1 }
-    ground[species] += F64(patch.value)
-    dealt[patch.key] = species
+    ground[species] += F64(patch.area)
+    dealt[patch.id] = species
   }
 
   (dealt, ground)
@@ -145,7 +74,7 @@ type Rows = List<Size> where it.size >= 1
 
 // A patch that the survey missed gets one of the `spares`.
 pub type Patches {
-  layout: Layout,
+  layout: Regions,
   pub readonly species_count: SpeciesCount,
   dealt: Map<u64, Size>,
   spares: Rows,
@@ -162,14 +91,14 @@ pub fn Patches.new(
   seeds: NoiseSeeds,
 ) -> Patches {
   claim result.species_count == species_count and result.patch_size() == patch_size
-  claim if result.layout.areas(Survey(site, ground, survey_points)).size >= species_count {
+  claim if result.layout.measure(Survey(site, ground, survey_points)).size >= species_count {
     every species in 0..species_count {
       any _, dealt_to in result.dealt { dealt_to == species }
     }
   }
 
-  layout = Layout(patch_size, seeds)
-  dealt = deal(layout.areas(Survey(site, ground, survey_points)), species_count)
+  layout = Regions(patch_size, seeds)
+  dealt = deal(layout.measure(Survey(site, ground, survey_points)), species_count)
   Patches { layout, species_count, dealt, spares: List.filled_by(species_count, row => Size(row)) }
 }
 
@@ -184,33 +113,25 @@ pub fn by_shares(
   require not found.points.is_empty() and shares.any(share => share > 0.0)
   claim result.0.species_count == shares.size and result.0.patch_size() == patch_size
 
-  layout = Layout(patch_size, NoiseSeeds(edit rng))
+  layout = Regions(patch_size, NoiseSeeds(edit rng))
   points = F64(found.points.size)
-  (dealt, ground) = deal_towards(layout.areas(found), shares.map(share => share * points))
+  (dealt, ground) =
+    deal_towards(layout.measure(found).values(), shares.map(share => share * points))
   patches = Patches { layout, species_count: shares.size, dealt, spares: dealt.values() }
   (patches, ground.map(area => area / points))
 }
 
-// A patch as the survey found it, with the number of its points and one of them.
-data Piece { id: u64, area: Int, place: Point }
-
-fn Layout.pieces(self, found: Survey) -> List<Piece> {
-  var pieces = Map<u64, Piece>()
-  for place in found.points {
-    id = @patch_at(place)
-    pieces.get_or_insert(id, Piece { id, area: 0, place }).area += 1
-  }
-
-  pieces.values()
-}
-
-fn area_of(group: [Piece]) -> Int { group.sum(piece => piece.area) }
+fn area_of(group: [Region]) -> Int { group.sum(piece => piece.area) }
 
 // Takes about `target` of ground out of the groups, from anywhere on the site: whole groups while
 // they fit, and then the part of one that's around a random piece. Looking for a group that fits
 // would find only those that the border cuts short. The last group is left.
-fn take_anywhere(edit groups: List<List<Piece>>, target: F64, edit rng: random.Rng) -> List<Piece> {
-  var taken = List<Piece>(), area = 0
+fn take_anywhere(
+  edit groups: List<List<Region>>,
+  target: F64,
+  edit rng: random.Rng,
+) -> List<Region> {
+  var taken = List<Region>(), area = 0
   while groups.size > 1 {
     // Only part of a large group is taken, so it's drawn more often, to give all ground one chance.
     at = rng.weighted(groups.map(group => max(F64(area_of(group)), target - F64(area))))
@@ -244,10 +165,10 @@ pub fn by_groups(
   require not found.points.is_empty() and every row in minors { row < shares.size }
   claim result.0.species_count == shares.size and result.0.patch_size() == patch_size
 
-  layout = Layout(patch_size, NoiseSeeds(edit rng))
-  coarse = if group_size == patch_size { layout } else { Layout(group_size, NoiseSeeds(edit rng)) }
+  layout = Regions(patch_size, NoiseSeeds(edit rng))
+  coarse = if group_size == patch_size { layout } else { Regions(group_size, NoiseSeeds(edit rng)) }
   points = F64(found.points.size)
-  var groups = layout.pieces(found).group_by(piece => coarse.patch_at(piece.place)).values()
+  var groups = layout.measure(found).values().group_by(piece => coarse.id_at(piece.place)).values()
   var targets = shares.map(share => share * points), got = shares.map(_ => 0.0)
   var dealt = Map<u64, Size>()
   for row in minors {
@@ -257,7 +178,8 @@ pub fn by_groups(
     }
   }
 
-  (owners, _) = deal_towards(Map.of(groups, group => (group[0].id, area_of(group))), targets)
+  (owners, _) =
+    deal_towards(groups.map(group => Region { ..group[0], area: area_of(group) }), targets)
   for group in groups {
     row = owners.get(group[0].id) else panic("every group is dealt")
     for piece in group { dealt[piece.id] = row }
@@ -267,7 +189,7 @@ pub fn by_groups(
   (Patches { layout, species_count: shares.size, dealt, spares: dealt.values() }, got)
 }
 
-pub spec fn Patches.patch_size(self) -> Int { @layout.patch_size }
+pub spec fn Patches.patch_size(self) -> Int { @layout.width }
 
 pub spec fn Patches.is_cell_near(self, patch: u64, position: Point) -> Bool {
   @layout.is_cell_near(patch, position)
@@ -277,7 +199,7 @@ pub spec fn Patches.is_cell_near(self, patch: u64, position: Point) -> Bool {
 pub fn Patches.patch_at(self, position: Point) -> u64 {
   claim @is_cell_near(result, position)
 
-  @layout.patch_at(position)
+  @layout.id_at(position)
 }
 
 // The patch's row in the species table. One that the survey missed gets a row by its random id.

@@ -26,8 +26,13 @@ fn species_map(side: geometry.Coordinate, species_count: SpeciesCount, seed: Int
   })
 }
 
+// Takes an id and an area for each.
+fn measured(areas: [(u64, Int)]) -> Map<u64, Region> {
+  Map.of(areas, ((id, area)) => (id, Region { id, area, place: at(0, 0) }))
+}
+
 test "the largest patches are dealt first, to whoever has least" {
-  expect deal(Map.of_pairs([(u64(7), 1), (8, 9), (9, 4), (5, 4)]), 2)
+  expect deal(measured([(7, 1), (8, 9), (9, 4), (5, 4)]), 2)
     == Map.of_pairs([(u64(8), Size(0)), (5, 1), (9, 1), (7, 1)])
 }
 
@@ -54,35 +59,6 @@ test "another seed gives other patches" {
   expect species_map(100_000, 3, 1) != species_map(100_000, 3, 2)
 }
 
-type Step = Int where 1 <= it <= 100_000
-type Corner = Int where -900_000_000 <= it <= 900_000_000
-
-// The proof stops at the noise's cells, so this measures the patches themselves. It looks at a
-// square that's 10 patches wide, with 8 steps to a patch.
-test "patches are about as wide as was asked" (seed: Int, step: Step, west: Corner, south: Corner) {
-  var rng = random.new(seed)
-  layout = Layout(8 * step, NoiseSeeds(edit rng))
-  ids = List.filled_by(6400, i => layout.patch_at(at(west + i % 80 * step, south + i / 80 * step)))
-  by_patch = List.filled_by(6400, i => i).group_by(i => ids[i])
-
-  // There are 100, and parts of those around them.
-  expect 100 <= by_patch.size <= 150
-  for _, places in by_patch {
-    expect spread(places.map(i => i % 80)) < 3 * 8 and spread(places.map(i => i / 80)) < 3 * 8
-  }
-
-  // Squares would have a border at one step in 8, and these wander.
-  var eastward = 0, northward = 0
-  for i in 80..6400 {
-    if i % 80 > 0 and ids[i] != ids[i - 1] { eastward += 1 }
-    if ids[i] != ids[i - 80] { northward += 1 }
-  }
-
-  expect 6400 / 8 < eastward < 6400 / 4 and 6400 / 8 < northward < 6400 / 4
-}
-
-fn spread(values: [Int]) -> Int { (values.max() else 0) - (values.min() else 0) }
-
 test "a patch that the survey missed still has a species, and they vary" {
   patches = patches_of(square(1000), 3, 1)
   beyond = List.filled_by(300, i => patches.species_of(patches.patch_at(at(5000 * (i + 1), 0))))
@@ -104,9 +80,9 @@ test "ground that's excluded isn't part of a species' share" {
 }
 
 test "a rare species waits for a small patch, and one with no target gets none" {
-  areas = Map.of_pairs([(u64(1), 50), (2, 40), (3, 6), (4, 4)])
-  expect deal_towards(areas, [0.0, 6.0, 94.0]).1 == [0.0, 6.0, 94.0]
-  expect deal_towards(areas, [0.0, 0.01, 99.99]).1 == [0.0, 4.0, 96.0]
+  found = measured([(1, 50), (2, 40), (3, 6), (4, 4)]).values()
+  expect deal_towards(found, [0.0, 6.0, 94.0]).1 == [0.0, 6.0, 94.0]
+  expect deal_towards(found, [0.0, 0.01, 99.99]).1 == [0.0, 4.0, 96.0]
 }
 
 test "the ground follows the shares, even where the survey missed most patches" {
@@ -168,7 +144,7 @@ test "all ground is as likely to be taken, whatever the size of its group" {
   areas = [20, 12, 6, 2]
   for _ in 0..4000 {
     var groups = List.filled_by(4, id => {
-      List.filled_by(areas[id], x => Piece { id: u64(id), area: 1, place: at(x, 0) })
+      List.filled_by(areas[id], x => Region { id: u64(id), area: 1, place: at(x, 0) })
     })
 
     for piece in take_anywhere(edit groups, 4.0, edit rng) { times[Int(piece.id)] += 1 }

@@ -2,7 +2,7 @@
 import random
 import ./density { Clumping, Clumps }
 import ./geometry { Length }
-import ./patches { NoiseSeeds }
+import ./regions { NoiseSeeds }
 
 // A size that's none is fitted to the site. Trunks stand on whole multiples of `rounding`.
 pub data Style {
