@@ -1,5 +1,6 @@
 // Decides how much ground each species of an order gets, and finds patches that give it that.
 import random
+import ./dealing
 import ./geometry { Length }
 import ./patches { Patches }
 import ./survey { Survey }
@@ -57,8 +58,8 @@ fn scaled(preferred: [F64], scale: F64, least: [F64]) -> List<F64> {
   List.filled_by(preferred.size, row => max(scale * preferred[row], least[row]))
 }
 
-// The patch sizes to choose from. Where there are minor species, a patch is put together from
-// smaller ones, which are a `piece` wide.
+// A patch may be from `least` to `most` wide. If minor species take their ground first, it's put
+// together from pieces that are `piece` wide.
 pub data Sizes { piece: Length, least: Length, most: Length } where piece <= least <= most
 
 // A species is minor if its ground is under this many patches, and under half of another's.
@@ -75,9 +76,9 @@ const layouts_to_try = 8
 // A layout is good enough if no species' ground is out by more than this factor.
 const fair_enough = 1.25
 
-// Patches are dealt whole, so this tries smaller and smaller ones until they can be dealt fairly,
-// and otherwise returns the fairest. `total` is the number of trunks. The species in `minor_rows`
-// may stand anywhere. Any other minor one gets the patches that fit, which are at the border.
+// Tries smaller and smaller patches until they can be dealt fairly, and otherwise returns the
+// fairest. `total` is the number of trunks. The species in `minor_rows` may take part of a patch,
+// anywhere. Any other minor one gets the whole patches that fit, which are at the border.
 pub fn choose_patches(
   found: Survey,
   wanted: [F64],
@@ -87,7 +88,7 @@ pub fn choose_patches(
   edit rng: random.Rng,
 ) -> Patches {
   claim result.species_count == wanted.size
-  claim if sizes.piece == sizes.most { result.patch_size() == sizes.most }
+  claim if sizes.piece == sizes.most { result.piece_size() == sizes.most }
 
   var size = sizes.most
   shrinking = (F64(sizes.least) / F64(sizes.most)).pow(1.0 / F64(layouts_to_try - 1))
@@ -112,11 +113,14 @@ fn lay_out(
   wanted: [F64],
   minor_rows: [Size],
   piece_size: Length,
-  size: Length,
+  patch_size: Length,
   edit rng: random.Rng,
 ) -> (Patches, List<F64>) {
-  if minor_rows.is_empty() { return patches.by_shares(found, wanted, size, edit rng) }
-  patches.by_groups(found, wanted, minor_rows, piece_size, size, edit rng)
+  if minor_rows.is_empty() {
+    return dealing.by_shares(found, wanted, patch_size, edit rng)
+  }
+
+  dealing.with_minors_first(found, wanted, minor_rows, piece_size, patch_size, edit rng)
 }
 
 // The largest factor by which any species' ground is out. Spare ground for one more trunk doesn't

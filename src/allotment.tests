@@ -30,7 +30,7 @@ test "patches shrink until a rare species has about its share" {
   chosen = choose_patches(found, wanted, 2000, sizes, minor_rows, edit rng)
   for _ in 0..40_000 {
     point = Point { x: rng.below(200_000), y: rng.below(200_000) }
-    ground[chosen.species_of(chosen.patch_at(point))] += 1.0 / 40_000.0
+    ground[chosen.species_of(chosen.piece_at(point))] += 1.0 / 40_000.0
   }
 
   for row, share in wanted { expect 0.7 < ground[row] / share < 1.4 }

@@ -4,11 +4,11 @@
 // some places in a ring around itself, and those that have room get a trunk too.
 import math { tau }
 import random
+import ./dealing
 import ./density
 import ./design { Design, keeps_the_rules }
 import ./geometry { Bounds, Coordinate, Length, Point }
 import ./grid { Grid }
-import ./patches { Patches }
 import ./site { Site }
 import ./sizes
 import ./species { Species, SpeciesTable }
@@ -29,7 +29,7 @@ pub fn Planter.new(site: Site, all: SpeciesTable, style: Style) -> Planter {
   claim result.design.site == site and identical(result.design.species, all[..])
   claim result.ground == tiles.cover(site) and result.design.rounding == style.rounding
   claim result.design.patches.species_count == all.size
-  claim result.design.patches.patch_size()
+  claim result.design.patches.piece_size()
     == (style.patch_size else sizes.default_size(site, all.size))
 
   seeds = style.seeds()
@@ -38,7 +38,13 @@ pub fn Planter.new(site: Site, all: SpeciesTable, style: Style) -> Planter {
   design = Design {
     site,
     species: all,
-    patches: Patches(site, ground, all.size, style.patch_size else fitted_size, seeds.patches),
+    patches: dealing.equally(
+      site,
+      ground,
+      all.size,
+      style.patch_size else fitted_size,
+      seeds.patches,
+    ),
     clumps: style.clumps(fitted_size),
     rounding: style.rounding,
   }

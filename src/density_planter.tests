@@ -55,7 +55,7 @@ test "a mixed planting keeps the rules" {
     expect is_open_ground_in_yard(a.position)
     expect (a.position.x - 20_123) % rounding == 0 and (a.position.y + 777) % rounding == 0
     expect a.species
-      == planter.design.patches.species_of(planter.design.patches.patch_at(a.position))
+      == planter.design.patches.species_of(planter.design.patches.piece_at(a.position))
     for b in trunks[..i] {
       least = max(table_of_species[a.species].spacing, table_of_species[b.species].spacing)
       expect distance(a.position, b.position) >= F64(least)
@@ -216,7 +216,7 @@ fn expect_even_shares(strip: Strip, seed: Int, slack: Int = 0) {
   for along in 0..strip.length {
     for across in 0..5 {
       point = strip.point(1000 * along + 200 * across + 100, strip.width * (2 * across + 1) / 10)
-      points[planter.design.patches.species_of(planter.design.patches.patch_at(point))] += 1
+      points[planter.design.patches.species_of(planter.design.patches.piece_at(point))] += 1
     }
   }
 

@@ -17,7 +17,7 @@ pub data Design {
 
 // The row of the species table that may grow there.
 pub fn Design.species_at(self, position: Point) -> Size {
-  @patches.species_of(@patches.patch_at(position))
+  @patches.species_of(@patches.piece_at(position))
 }
 
 // What a planter has to know of each trunk that it adds. A Stand sees to the spacing. The specs
@@ -25,7 +25,7 @@ pub fn Design.species_at(self, position: Point) -> Size {
 pub spec fn Design.belongs(self, trunk: Trunk) -> Bool {
   trunk.species < @species.size
     and trunk.spacing == @species[trunk.species].spacing
-    and trunk.species == @patches.species_of(@patches.patch_at(trunk.position))
+    and trunk.species == @patches.species_of(@patches.piece_at(trunk.position))
     and @site.is_open_at(trunk.position)
     and @site.is_round(trunk.position, @rounding)
 }
@@ -42,7 +42,7 @@ pub spec fn keeps_the_rules(
   (every trunk in trunks {
     trunk.species < all.size
       and site.is_open_at(trunk.position)
-      and trunk.species == layout.species_of(layout.patch_at(trunk.position))
+      and trunk.species == layout.species_of(layout.piece_at(trunk.position))
       and site.is_round(trunk.position, rounding)
   })
     and every i, a in trunks {

@@ -1,4 +1,5 @@
 import colors
+import ./dealing
 import ./density { Clumps }
 import ./geometry { Length }
 import ./patches { Patches }
@@ -23,7 +24,7 @@ fn distance(a: Point, b: Point) -> F64 { F64(a.x - b.x).hypot(F64(a.y - b.y)) }
 fn planted(site: Site, all: [Species], numbers: [Int], clumps: Clumps) -> (List<Trunk>, Patches) {
   var rng = random.new(1)
   survey = Survey(site, tiles.cover(site), 10_000)
-  (layout, _) = patches.by_shares(survey, all.map(_ => 1.0 / F64(all.size)), 20_000, edit rng)
+  (layout, _) = dealing.by_shares(survey, all.map(_ => 1.0 / F64(all.size)), 20_000, edit rng)
   design = Design { site, species: all, patches: layout, clumps, rounding: 1 }
   (plant(design, survey, numbers, edit rng), design.patches)
 }
@@ -41,7 +42,7 @@ test "each species gets its number if there's room, and the rules are kept if th
   for i, a in trunks {
     expect 0 < a.position.x < 80_000 and 0 < a.position.y < 80_000
     expect distance(a.position, at(30, 30)) > 12_000.0
-    expect a.species == layout.species_of(layout.patch_at(a.position))
+    expect a.species == layout.species_of(layout.piece_at(a.position))
     for b in trunks[..i] {
       expect distance(a.position, b.position)
         >= F64(max(all[a.species].spacing, all[b.species].spacing))

@@ -30,7 +30,7 @@ pub data Planting { patches: Patches, trunks: List<Trunk> }
 // The trunks keep the rules, in patches of any size that was given.
 pub spec fn Planting.is_sound(self, site: Site, all: SpeciesTable, style: Style) -> Bool {
   keeps_the_rules(@trunks, site, all, @patches, style.rounding)
-    and if style.patch_size is some(size) { @patches.patch_size() == size }
+    and if style.patch_size is some(size) { @patches.piece_size() == size }
 }
 
 // Each of these has a number for each species.

@@ -36,7 +36,7 @@ fn Planting.ground(self, side: Int) -> List<F64> {
   var rng = random.new(0), ground = List.filled(@patches.species_count, 0.0)
   for _ in 0..10_000 {
     point = Point { x: rng.below(1000 * side), y: rng.below(1000 * side) }
-    ground[@patches.species_of(@patches.patch_at(point))] += 1.0
+    ground[@patches.species_of(@patches.piece_at(point))] += 1.0
   }
 
   ground

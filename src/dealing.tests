@@ -1,3 +1,4 @@
+import ./geometry { Point }
 import ./sizes
 import ./tiles
 
@@ -9,7 +10,7 @@ fn square(side: geometry.Coordinate) -> Site {
 
 fn patches_of(site: Site, species_count: SpeciesCount, seed: Int) -> Patches {
   var rng = random.new(seed)
-  Patches(
+  equally(
     site,
     tiles.cover(site),
     species_count,
@@ -22,7 +23,7 @@ fn patches_of(site: Site, species_count: SpeciesCount, seed: Int) -> Patches {
 fn species_map(side: geometry.Coordinate, species_count: SpeciesCount, seed: Int) -> List<Size> {
   patches = patches_of(square(side), species_count, seed)
   List.filled_by(2500, i => {
-    patches.species_of(patches.patch_at(at(i % 50 * side / 50, i / 50 * side / 50)))
+    patches.species_of(patches.piece_at(at(i % 50 * side / 50, i / 50 * side / 50)))
   })
 }
 
@@ -61,7 +62,7 @@ test "another seed gives other patches" {
 
 test "a patch that the survey missed still has a species, and they vary" {
   patches = patches_of(square(1000), 3, 1)
-  beyond = List.filled_by(300, i => patches.species_of(patches.patch_at(at(5000 * (i + 1), 0))))
+  beyond = List.filled_by(300, i => patches.species_of(patches.piece_at(at(5000 * (i + 1), 0))))
   for species in 0..3 { expect 70 < beyond.count(found => found == species) < 130 }
 }
 
@@ -69,10 +70,10 @@ test "ground that's excluded isn't part of a species' share" {
   lake = site.Exclusion(:pond, :polygon([at(0, 0), at(100_000, 0), at(0, 100_000)]))
   shore = Site { ..square(100_000), exclusions: [lake] }
   var rng = random.new(each(1..=4)), ground = [0; 3]
-  patches = Patches(shore, tiles.cover(shore), 3, 10_000, NoiseSeeds(edit rng))
+  patches = equally(shore, tiles.cover(shore), 3, 10_000, NoiseSeeds(edit rng))
   for x in 0..100 {
     for y in 100 - x..100 {
-      ground[patches.species_of(patches.patch_at(at(x * 1000 + 500, y * 1000 + 500)))] += 1
+      ground[patches.species_of(patches.piece_at(at(x * 1000 + 500, y * 1000 + 500)))] += 1
     }
   }
 
@@ -93,7 +94,7 @@ test "the ground follows the shares, even where the survey missed most patches" 
   (patches, got) = by_shares(found, shares, each(20_000, 500), edit rng)
   for _ in 0..10_000 {
     point = at(rng.below(200_000), rng.below(200_000))
-    counts[patches.species_of(patches.patch_at(point))] += 1
+    counts[patches.species_of(patches.piece_at(point))] += 1
   }
 
   for row, share in shares {
@@ -106,14 +107,14 @@ fn scattered(site: Site, edit rng: random.Rng) -> Survey {
   Survey.scattered(site, tiles.cover(site), 10_000, 1, edit rng)
 }
 
-test "a minor species gets its share, though that's only part of a group" {
+test "a minor species gets its share, though that's only part of a patch" {
   var rng = random.new(each(1..=3)), counts = [0; 4]
   shares = [0.6, 0.0, 0.38, 0.02]
   (patches, got) =
-    by_groups(scattered(square(200_000), edit rng), shares, [3], 8000, 50_000, edit rng)
+    with_minors_first(scattered(square(200_000), edit rng), shares, [3], 8000, 50_000, edit rng)
   for _ in 0..20_000 {
     point = at(rng.below(200_000), rng.below(200_000))
-    counts[patches.species_of(patches.patch_at(point))] += 1
+    counts[patches.species_of(patches.piece_at(point))] += 1
   }
 
   for row, share in shares {
@@ -122,32 +123,32 @@ test "a minor species gets its share, though that's only part of a group" {
   }
 }
 
-test "patches that are dealt in groups look as large as the groups" {
+test "patches that are put together from pieces look as large as the patch size" {
   var rng = random.new(each(1..=3)), changes = 0
   found = scattered(square(200_000), edit rng)
-  (patches, _) = by_groups(found, [0.45, 0.45, 0.1], [2], 8000, 50_000, edit rng)
+  (patches, _) = with_minors_first(found, [0.45, 0.45, 0.1], [2], 8000, 50_000, edit rng)
   for x in 0..200 {
     for y in 0..20 {
-      here = patches.species_of(patches.patch_at(at(1000 * x, 10_000 * y)))
-      if here != patches.species_of(patches.patch_at(at(1000 * x + 1000, 10_000 * y))) {
+      here = patches.species_of(patches.piece_at(at(1000 * x, 10_000 * y)))
+      if here != patches.species_of(patches.piece_at(at(1000 * x + 1000, 10_000 * y))) {
         changes += 1
       }
     }
   }
 
-  // Dealing them one by one would give over 400.
+  // Dealing the pieces one by one would give over 400.
   expect changes < 120
 }
 
-test "all ground is as likely to be taken, whatever the size of its group" {
+test "all ground is as likely to be taken, whatever the size of its patch" {
   var rng = random.new(1), times = [0; 4]
   areas = [20, 12, 6, 2]
   for _ in 0..4000 {
-    var groups = List.filled_by(4, id => {
+    var undealt = List.filled_by(4, id => {
       List.filled_by(areas[id], x => Region { id: u64(id), area: 1, place: at(x, 0) })
     })
 
-    for piece in take_anywhere(edit groups, 4.0, edit rng) { times[Int(piece.id)] += 1 }
+    for piece in take_anywhere(edit undealt, 4.0, edit rng) { times[Int(piece.id)] += 1 }
   }
 
   for id, size in areas { expect 320 < times[id] / size < 480 }
