@@ -22,8 +22,8 @@ fn at(x: Int, y: Int) -> Point { Point { x: x * 1000, y: y * 1000 } }
 
 test "patches shrink until a rare species has about its share" {
   field = Site { outline: [at(0, 0), at(200, 0), at(200, 200), at(0, 200)] }
-  found = Survey(field, tiles.cover(field), 10_000)
   var rng = random.new(each(1..=6)), ground = [0.0; 3]
+  found = Survey.scattered(field, tiles.cover(field), 10_000, 1, edit rng)
   wanted = [0.9, 0.09, 0.01]
   sizes = Sizes { piece: 8000, least: 15_000, most: 80_000 }
   minor_rows = if each(true, false) { minors(found, wanted, sizes.most) } else { [] }

@@ -20,14 +20,15 @@ pub fn equally(
   seeds: NoiseSeeds,
 ) -> Patches {
   claim result.species_count == species_count and result.piece_size() == patch_size
-  claim if result.pieces.measure(Survey(site, ground, survey_points)).size >= species_count {
+  claim if result.pieces.measure(Survey.in_rows(site, ground, survey_points)).size
+      >= species_count {
     every species in 0..species_count {
       any _, dealt_to in result.dealt { dealt_to == species }
     }
   }
 
   pieces = Regions(patch_size, seeds)
-  dealt = deal(pieces.measure(Survey(site, ground, survey_points)), species_count)
+  dealt = deal(pieces.measure(Survey.in_rows(site, ground, survey_points)), species_count)
   Patches(pieces, species_count, dealt, spares: List.filled_by(species_count, row => Size(row)))
 }
 

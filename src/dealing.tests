@@ -86,11 +86,15 @@ test "a rare species waits for a small patch, and one with no target gets none" 
   expect deal_towards(found, [0.0, 0.01, 99.99]).1 == [0.0, 4.0, 96.0]
 }
 
+fn scattered(site: Site, edit rng: random.Rng) -> Survey {
+  Survey.scattered(site, tiles.cover(site), 10_000, 1, edit rng)
+}
+
 test "the ground follows the shares, even where the survey missed most patches" {
   field = square(200_000)
   var rng = random.new(each(1..=3)), counts = [0; 4]
   shares = [0.7, 0.0, 0.25, 0.05]
-  found = Survey(field, tiles.cover(field), 10_000)
+  found = scattered(field, edit rng)
   (patches, got) = by_shares(found, shares, each(20_000, 500), edit rng)
   for _ in 0..10_000 {
     point = at(rng.below(200_000), rng.below(200_000))
@@ -101,10 +105,6 @@ test "the ground follows the shares, even where the survey missed most patches" 
     expect (got[row] - share).abs() <= 0.15 * share
     expect (F64(counts[row]) / 10_000.0 - share).abs() <= 0.25 * share
   }
-}
-
-fn scattered(site: Site, edit rng: random.Rng) -> Survey {
-  Survey.scattered(site, tiles.cover(site), 10_000, 1, edit rng)
 }
 
 test "a minor species gets its share, though that's only part of a patch" {

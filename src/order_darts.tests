@@ -23,7 +23,7 @@ fn distance(a: Point, b: Point) -> F64 { F64(a.x - b.x).hypot(F64(a.y - b.y)) }
 // Gives each species an equal share of the ground.
 fn planted(site: Site, all: [Species], numbers: [Int], clumps: Clumps) -> (List<Trunk>, Patches) {
   var rng = random.new(1)
-  survey = Survey(site, tiles.cover(site), 10_000)
+  survey = Survey.scattered(site, tiles.cover(site), 10_000, 1, edit rng)
   (layout, _) = dealing.by_shares(survey, all.map(_ => 1.0 / F64(all.size)), 20_000, edit rng)
   design = Design { site, species: all, patches: layout, clumps, rounding: 1 }
   (plant(design, survey, numbers, edit rng), design.patches)

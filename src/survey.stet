@@ -8,8 +8,9 @@ import ./site { Site }
 pub data Survey { points: List<Point>, step: (Int, Int), area_per_point: F64 }
 
 // Tries at least `samples` points in rows, which are shared among the tiles that cover the open
-// ground. It misses any strip that lies between two rows, so it can't say where to plant.
-pub fn Survey.new(site: Site, ground: [Bounds], samples: Int) -> Survey {
+// ground. It misses any strip that lies between two rows, so it can't say where to plant. It's only
+// for dealing patches equally, where there's no order.
+pub fn Survey.in_rows(site: Site, ground: [Bounds], samples: Int) -> Survey {
   by_cells(site, ground, samples, cell => {
     // Each tile's points are shifted by their own thousandths of a step. Otherwise their rows could
     // line up with a straight strip, and count some stretches of it twice as much as others.
@@ -22,8 +23,9 @@ pub fn Survey.new(site: Site, ground: [Bounds], samples: Int) -> Survey {
   })
 }
 
-// Tries a random point in each cell, so that ground of any shape gets points by its area. Each is
-// moved to the nearest multiples of `rounding`, so a coarse one has several in the same place.
+// An order's survey. It tries a random point in each cell, so that ground of any shape gets points
+// by its area. Each is moved to the nearest multiples of `rounding`, so a coarse one has several in
+// the same place.
 pub fn Survey.scattered(
   site: Site,
   ground: [Bounds],
