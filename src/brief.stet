@@ -2,12 +2,14 @@
 // follow a Design:
 // - With no order, density_planter fills the site once, at the species' densities.
 // - With one, order_planter tries one Design after another, and has order_darts plant each.
+import ./density { Ceiling, Clumps }
 import ./estimate
 import ./order { Mix, Order, Part, Total }
 import ./order_planter
 import ./density_planter { Planter }
 import ./site { Site }
-import ./species { SpeciesTable }
+import ./sizes
+import ./species { Species, SpeciesTable }
 import ./stand { Trunk }
 import ./style { Style }
 
@@ -59,6 +61,21 @@ pub fn Brief.expected_trunks(self) -> Int {
   }
 
   @order?.total else estimate.trunks(@site, @species)
+}
+
+// The species that won't get their preferred density, and why.
+pub fn Brief.ceilings(self) -> List<(Species, Ceiling)> {
+  clumps = match @order {
+    none => @style.clumps(sizes.default_size(@site, @species.size))
+
+    // A total that's given overrides the densities.
+    some(ordered) if ordered.is_given => return []
+
+    // A mix's total is worked out from the densities of even planting.
+    some(_) => Clumps.even()
+  }
+
+  @species.filter_map(row => (copy row, try density.ceiling(row, clumps, @style.rounding)))
 }
 
 pub fn Brief.plant(self) -> List<Trunk> {

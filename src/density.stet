@@ -18,6 +18,9 @@ pub fn Clumps.new(clumping: Clumping, clump_size: Length, seed: u64) -> Clumps {
   }
 }
 
+// No thickets and no glades, so the noise's size and seed make no difference.
+pub fn Clumps.even() -> Clumps { Clumps(0.0, 1, 0) }
+
 // What to multiply the preferred density by. It averages 1 over a large area.
 pub fn Clumps.factor_at(self, position: Point) -> F64 { @factor(F64(position.x), F64(position.y)) }
 
@@ -55,7 +58,7 @@ pub fn allowed(species: Species) -> F64 { min(species.density, most_that_fit(spe
 // About how many trunks a hectare gets, if the spacing leaves no room for the preferred density.
 // That can happen where uniform planting would fit, since the spacing holds the thickets down and
 // the glades don't make up for it. A loss of under 5% in that way doesn't count.
-pub fn Clumps.reduced_density(self, species: Species) -> F64? {
+fn Clumps.reduced_density(self, species: Species) -> F64? {
   most = most_that_fit(species)
 
   // The steps are uneven, so that they don't line up with the noise's grid.
@@ -69,4 +72,19 @@ pub fn Clumps.reduced_density(self, species: Species) -> F64? {
 }
 
 // How many places a hectare has for trunks that stand on whole multiples of `step`.
-pub fn places(step: Length) -> F64 { square_millimetres_per_hectare / F64(step * step) }
+fn places(step: Length) -> F64 { square_millimetres_per_hectare / F64(step * step) }
+
+pub type Cause = spacing | round_step
+
+// What keeps a species under its preferred density, and about how many trunks a hectare then gets.
+pub data Ceiling { cause: Cause, per_hectare: F64 }
+
+// The spacing or the step, whichever leaves room for fewer trunks, or none if both leave enough.
+pub fn ceiling(species: Species, clumps: Clumps, step: Length) -> Ceiling? {
+  if clumps.reduced_density(species) is some(reduced) and reduced < places(step) {
+    return Ceiling { cause: :spacing, per_hectare: reduced }
+  }
+
+  if species.density <= places(step) { return none }
+  Ceiling { cause: :round_step, per_hectare: places(step) }
+}

@@ -34,3 +34,12 @@ test "the thinnest and the densest plantings have a gap" {
   expect gap(tree(1, 0.001), 1.0 - max_swing) < 12_000_000
   expect gap(tree(1, 1.0e8), 1.0 + max_swing) == 6
 }
+
+test "a ceiling names the spacing or the step, whichever is lower" {
+  even = Clumps.even()
+  expect ceiling(tree(10_000, 62.0), even, 10_000) is none
+  expect ceiling(tree(10_000, 400.0), even, 10_000)
+    == Ceiling { cause: :spacing, per_hectare: 62.0 }
+  expect ceiling(tree(10_000, 400.0), even, 20_000)
+    == Ceiling { cause: :round_step, per_hectare: 25.0 }
+}

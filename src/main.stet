@@ -6,7 +6,7 @@ import file_changes
 import file_details
 import io
 import ./brief { Brief }
-import ./density { Clumping, Clumps }
+import ./density { Ceiling, Clumping }
 import ./drawing
 import ./geometry { Bounds, Length }
 import ./metres { Metres }
@@ -14,7 +14,6 @@ import ./order_planter { Shortfall }
 import ./saving { Backup, Output }
 import ./schedule
 import ./site_file
-import ./sizes
 import ./species { Species }
 import ./stand { Trunk }
 import ./style { Style }
@@ -161,20 +160,14 @@ fn put_back(backup: Backup, output: Output) {
   backup.put_back(output) catch e { print_message("a file may have changed: {e.unquoted()}") }
 }
 
-// Names the spacing or the step, whichever leaves room for fewer trunks.
-fn warn_if_too_dense(row: Species, clumps: Clumps, step: Length) {
-  (reduced, places) = (clumps.reduced_density(row), density.places(step))
-  (cause, most) = if reduced is some(figure) and figure < places {
-    ("{metres.short(row.spacing)} m apart", figure)
-  } else if row.density > places {
-    ("--round {metres.short(step)}", places)
-  } else {
-    return
+fn warn_of_ceiling(row: Species, ceiling: Ceiling, step: Length) {
+  cause = match ceiling.cause {
+    :spacing => "{metres.short(row.spacing)} m apart"
+    :round_step => "--round {metres.short(step)}"
   }
 
-  print_message(
-    "{row.name}: at {cause}, only about {most.to_fixed(1)} fit on a hectare, not {row.density}"
-  )
+  most = ceiling.per_hectare.to_fixed(1)
+  print_message("{row.name}: at {cause}, only about {most} fit on a hectare, not {row.density}")
 }
 
 fn shortfall_message(brief: Brief, shortfall: Shortfall) -> Text {
@@ -284,13 +277,7 @@ fn run(options: Options) {
   }
 
   refuse_to_overwrite(csv_path, svg_path)
-  if options.trunks is none {
-    // A mix's total is worked out from the densities of even planting.
-    style = if brief.order is none { brief.style } else { Style { ..brief.style, clumping: 0.0 } }
-    clumps = style.clumps(sizes.default_size(brief.site, brief.species.size))
-    for row in brief.species { warn_if_too_dense(row, clumps, style.rounding) }
-  }
-
+  for (row, ceiling) in brief.ceilings() { warn_of_ceiling(row, ceiling, brief.style.rounding) }
   trunks = brief.plant() catch shortfall {
     fail Failure.bad_input(shortfall_message(brief, shortfall))
   }
