@@ -6,15 +6,14 @@ import file_changes
 import file_details
 import io
 import ./brief { Brief }
-import ./density { Ceiling, Clumping }
+import ./density { Clumping }
 import ./drawing
-import ./geometry { Bounds, Length }
+import ./messages { Failure }
 import ./metres { Metres }
-import ./order_planter { Shortfall }
 import ./saving { Backup, Output }
 import ./schedule
 import ./site_file
-import ./species { Species }
+import ./species
 import ./stand { Trunk }
 import ./style { Style }
 
@@ -62,9 +61,6 @@ fn Options.style(self) -> Style {
   }
 }
 
-// The ways that a run can fail. Each one holds the message for the user.
-type Failure = bad_input(Text) | write_failed(Text)
-
 fn read_input(path: Path) -> Text {
   io.read_text(path) catch e { fail Failure.bad_input(e.unquoted()) }
 }
@@ -73,21 +69,9 @@ fn refuse_if_too_large(brief: Brief, limit: TrunkCount) {
   claim succeeds == (brief.expected_trunks() <= limit)
 
   trunks = brief.expected_trunks()
-  if trunks <= limit { return }
-  if brief.order is some(ordered) and ordered.is_given {
-    fail Failure.bad_input(
-      "--trunks asks for {trunks.with_commas()} trunks, and the limit is {limit.with_commas()}. "
-        + "If that's right, raise the limit with --max-trunks N"
-    )
+  if trunks > limit {
+    fail Failure.bad_input(messages.over_the_limit(brief, trunks, limit))
   }
-
-  bounds = Bounds.around(brief.site.outline)
-  (width, height) = (metres.short(bounds.width()), metres.short(bounds.height()))
-  fail Failure.bad_input(
-    "this plan would have about {trunks.with_commas()} trunks, and the limit is {limit.with_commas()}. "
-      + "The site's width is {width} and its height is {height}, and lengths are in metres. "
-      + "If that's right, raise the limit with --max-trunks N"
-  )
 }
 
 fn read_brief(site_path: Path, species_path: Path, style: Style, total: TrunkCount?) -> Brief {
@@ -119,10 +103,7 @@ fn read_brief(site_path: Path, species_path: Path, style: Style, total: TrunkCou
     fail Failure.bad_input("{species_path}: {e.message}")
   }
 
-  for header in ignored {
-    print_message("{species_path}: the column \"{header}\" is ignored")
-  }
-
+  messages.warn_of_ignored_columns(species_path, ignored)
   Brief(site, all, style, mix, total)
 }
 
@@ -157,50 +138,7 @@ fn save_both(svg: Output, csv: Output) {
 }
 
 fn put_back(backup: Backup, output: Output) {
-  backup.put_back(output) catch e { print_message("a file may have changed: {e.unquoted()}") }
-}
-
-fn warn_of_ceiling(row: Species, ceiling: Ceiling, step: Length) {
-  cause = match ceiling.cause {
-    :spacing => "{metres.short(row.spacing)} m apart"
-    :round_step => "--round {metres.short(step)}"
-  }
-
-  most = ceiling.per_hectare.to_fixed(1)
-  print_message("{row.name}: at {cause}, only about {most} fit on a hectare, not {row.density}")
-}
-
-fn shortfall_message(brief: Brief, shortfall: Shortfall) -> Text {
-  var message = "the order doesn't fit"
-  if lowering(brief, shortfall.wanted.sum()) is some(change) { message.add(", even with {change}") }
-  message.add(". ")
-  for row, wanted in shortfall.wanted {
-    placed = shortfall.placed[row]
-    if placed < wanted {
-      message.add(
-        "{brief.species[row].name}: {wanted.with_commas()} wanted, {placed.with_commas()} placed. "
-      )
-    }
-  }
-
-  finer = if brief.style.rounding > 1 { "a finer --round, " } else { "" }
-  message
-    + "Try {finer}a lower --trunks, closer spacings, more open ground, or another --patch-size or --seed"
-}
-
-// Describes the change, if `total` is under the order's.
-fn lowering(brief: Brief, total: Int) -> Text? {
-  ordered = try brief.order
-  if total == ordered.total { return none }
-  "the total lowered from {ordered.total.with_commas()} to {total.with_commas()}"
-}
-
-fn warn_of_unplanted(all: [Species], trunks: [Trunk]) {
-  for row, count in schedule.counts(all.size, trunks) {
-    if count == 0 {
-      print_message("{all[row].name}: the plan has no trunks of this species")
-    }
-  }
+  backup.put_back(output) catch e { messages.print("a file may have changed: {e.unquoted()}") }
 }
 
 fn run(options: Options) {
@@ -277,17 +215,13 @@ fn run(options: Options) {
   }
 
   refuse_to_overwrite(csv_path, svg_path)
-  for (row, ceiling) in brief.ceilings() { warn_of_ceiling(row, ceiling, brief.style.rounding) }
+  messages.warn_of_densities(brief)
   trunks = brief.plant() catch shortfall {
-    fail Failure.bad_input(shortfall_message(brief, shortfall))
+    fail Failure.bad_input(messages.order_does_not_fit(brief, shortfall))
   }
 
   save_plan(brief, trunks, svg_path, csv_path)
-  if lowering(brief, trunks.size) is some(change) {
-    print_message("the mix only fits with {change}")
-  }
-
-  warn_of_unplanted(brief.species, trunks)
+  messages.warn_of_missing_trunks(brief, trunks)
 }
 
 fn save_plan(brief: Brief, trunks: [Trunk], svg_path: Path, csv_path: Path) {
@@ -314,8 +248,6 @@ fn save_plan(brief: Brief, trunks: [Trunk], svg_path: Path, csv_path: Path) {
   }
 }
 
-fn print_message(message: Str) { io.print_error("forest-stand: {message}") }
-
 fn main() -> u8 {
   options = cli.read<Options>("forest-stand") catch e { return cli.report(e) }
   run(options) catch failure {
@@ -324,7 +256,7 @@ fn main() -> u8 {
       :write_failed(text) => (u8(3), text)
     }
 
-    print_message(message)
+    messages.print(message)
     return exit_code
   }
 
