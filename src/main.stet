@@ -10,7 +10,7 @@ import ./density { Clumping }
 import ./drawing
 import ./messages { Failure }
 import ./metres { Metres }
-import ./saving { Backup, Output }
+import ./saving { Output }
 import ./schedule
 import ./site_file
 import ./species
@@ -107,40 +107,6 @@ fn read_brief(site_path: Path, species_path: Path, style: Style, total: TrunkCou
   Brief(site, all, style, mix, total)
 }
 
-fn refuse_to_overwrite(output: Path, input: Path) {
-  is_same = io.is_same_file(output, input) catch e { fail Failure.write_failed(e.unquoted()) }
-  if is_same {
-    fail Failure.bad_input("saving {output} would overwrite {input}")
-  }
-}
-
-// Saves both files, or leaves both as they were.
-fn save_both(svg: Output, csv: Output) {
-  claim saving.save_together.calls.size <= 1
-  claim if succeeds {
-    saving.save_together(svg, csv) returned _ and put_back never called
-  }
-
-  (old_svg, old_csv) = (Backup(svg.path), Backup(csv.path)) catch e {
-    fail Failure.write_failed(e.unquoted())
-  }
-
-  {
-    saving.save_together(svg, csv) catch e { fail Failure.write_failed(e.unquoted()) }
-
-    // If the file is new, two names for it can only be recognized now that it exists.
-    refuse_to_overwrite(csv.path, svg.path)
-  } catch failure {
-    put_back(old_svg, svg)
-    put_back(old_csv, csv)
-    fail failure
-  }
-}
-
-fn put_back(backup: Backup, output: Output) {
-  backup.put_back(output) catch e { messages.print("a file may have changed: {e.unquoted()}") }
-}
-
 fn run(options: Options) {
   // The site and the species table are never overwritten or removed.
   claim never uses files except [
@@ -210,11 +176,11 @@ fn run(options: Options) {
   brief = read_brief(site_path, species_path, options.style(), options.trunks)
   refuse_if_too_large(brief, options.max_trunks)
   for input in [site_path, species_path] {
-    refuse_to_overwrite(svg_path, input)
-    refuse_to_overwrite(csv_path, input)
+    saving.refuse_to_overwrite(svg_path, input)
+    saving.refuse_to_overwrite(csv_path, input)
   }
 
-  refuse_to_overwrite(csv_path, svg_path)
+  saving.refuse_to_overwrite(csv_path, svg_path)
   messages.warn_of_densities(brief)
   trunks = brief.plant() catch shortfall {
     fail Failure.bad_input(messages.order_does_not_fit(brief, shortfall))
@@ -226,8 +192,8 @@ fn run(options: Options) {
 
 fn save_plan(brief: Brief, trunks: [Trunk], svg_path: Path, csv_path: Path) {
   // The drawing, the CSV and the printed counts are all made from the same trunks.
-  claim save_both.calls.size <= 1
-  claim before save_both(svg, csv) {
+  claim saving.save_both.calls.size <= 1
+  claim before saving.save_both(svg, csv) {
     svg.path == svg_path
       and svg.text == drawing.svg(brief.site, brief.species, trunks)
       and csv.path == csv_path
@@ -235,10 +201,11 @@ fn save_plan(brief: Brief, trunks: [Trunk], svg_path: Path, csv_path: Path) {
   }
 
   claim if succeeds {
-    save_both returned _ and io.write_stdout(schedule.count_table(brief.species, trunks)) returned _
+    saving.save_both returned _
+      and io.write_stdout(schedule.count_table(brief.species, trunks)) returned _
   }
 
-  save_both(
+  saving.save_both(
     Output { path: svg_path, text: drawing.svg(brief.site, brief.species, trunks) },
     Output { path: csv_path, text: schedule.trunk_csv(brief.site, brief.species, trunks) },
   )

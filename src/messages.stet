@@ -1,4 +1,4 @@
-// The wording of the warnings and refusals. They all go to standard error.
+// Words the warnings, and the reasons for refusing a plan. They all go to standard error.
 import io
 import ./brief { Brief }
 import ./geometry { Bounds }

@@ -3,10 +3,45 @@
 import file_changes
 import file_details
 import io
+import ./messages { Failure }
 
 pub data Output { path: Path, text: Text }
 
-pub fn save_together(first: Output, second: Output) {
+pub fn refuse_to_overwrite(output: Path, input: Path) {
+  is_same = io.is_same_file(output, input) catch e { fail Failure.write_failed(e.unquoted()) }
+  if is_same {
+    fail Failure.bad_input("saving {output} would overwrite {input}")
+  }
+}
+
+// Saves both files, or leaves both as they were.
+pub fn save_both(svg: Output, csv: Output) {
+  claim save_together.calls.size <= 1
+  claim if succeeds {
+    save_together(svg, csv) returned _ and put_back_or_warn never called
+  }
+
+  (old_svg, old_csv) = (Backup(svg.path), Backup(csv.path)) catch e {
+    fail Failure.write_failed(e.unquoted())
+  }
+
+  {
+    save_together(svg, csv) catch e { fail Failure.write_failed(e.unquoted()) }
+
+    // If the file is new, two names for it can only be recognized now that it exists.
+    refuse_to_overwrite(csv.path, svg.path)
+  } catch failure {
+    put_back_or_warn(old_svg, svg)
+    put_back_or_warn(old_csv, csv)
+    fail failure
+  }
+}
+
+fn put_back_or_warn(backup: Backup, output: Output) {
+  backup.put_back(output) catch e { messages.print("a file may have changed: {e.unquoted()}") }
+}
+
+fn save_together(first: Output, second: Output) {
   claim if succeeds {
     (save(first) returned _ or save_around(output: first) returned true)
       and (save(second) returned _ or save_around(output: second) returned true)
@@ -44,9 +79,9 @@ fn save_around(output: Output, meanwhile: fn() fails io.Error) -> Bool {
 }
 
 // What was at a path before a save. An open file can still be read after it has been replaced.
-pub type Backup { stat: io.Stat?, file: io.File? }
+type Backup { stat: io.Stat?, file: io.File? }
 
-pub fn Backup.new(path: Path) -> Backup {
+fn Backup.new(path: Path) -> Backup {
   stat = io.stat(path)
   if stat?.kind != :file { return Backup { stat, file: none } }
 
@@ -56,7 +91,7 @@ pub fn Backup.new(path: Path) -> Backup {
 }
 
 // Undoes the save of `output`, if there was one. It leaves alone what anyone else has saved since.
-pub fn Backup.put_back(self, output: Output) {
+fn Backup.put_back(self, output: Output) {
   now = io.stat(output.path) else return
   if now.kind is not :file or (@stat is some(before) and before.is_same_file(now)) { return }
   if io.read(output.path) != output.text.bytes { return }
