@@ -75,7 +75,7 @@ pub fn Brief.ceilings(self) -> List<(Species, Ceiling)> {
     some(_) => Clumps.even()
   }
 
-  @species.filter_map(row => (copy row, try density.ceiling(row, clumps, @style.rounding)))
+  @species.filter_map(row => (copy row, try density.ceiling(row, clumps, @style.round_step)))
 }
 
 pub fn Brief.plant(self) -> List<Trunk> {
@@ -97,7 +97,7 @@ pub fn Brief.plant(self) -> List<Trunk> {
 
   // Every position is a whole multiple of the --round step.
   claim if succeeds {
-    every trunk in result { @site.is_round(trunk.position, @style.rounding) }
+    every trunk in result { @site.is_round(trunk.position, @style.round_step) }
   }
 
   ordered = @order else return Planter(@site, @species, @style).plant()

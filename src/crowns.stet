@@ -14,12 +14,12 @@ fn number(metres: F64) -> Text { metres.to_fixed(4).without_trailing_zeros() }
 // A scalloped ring, whose lobes reach the radius and don't pass it.
 fn outline(radius: F64, variant: Int) -> List<(F64, F64)> {
   phase = F64(variant) * 2.4
-  List.filled_by(lobes * 8, step => {
-    angle = tau * F64(step) / F64(lobes * 8)
+  List.filled_by(lobes * 8, corner => {
+    angle = tau * F64(corner) / F64(lobes * 8)
 
     // The lobes stay equal in depth, but their widths vary around the ring.
     turned = angle + phase + 0.12 * (2.0 * angle + 3.0 * phase).sin()
-    reach = radius * (0.86 + 0.14 * (pi * F64(step) / 8.0).sin().abs())
+    reach = radius * (0.86 + 0.14 * (pi * F64(corner) / 8.0).sin().abs())
     (reach * turned.cos(), reach * turned.sin())
   })
 }

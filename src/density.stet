@@ -61,7 +61,7 @@ pub fn allowed(species: Species) -> F64 { min(species.density, most_that_fit(spe
 fn Clumps.reduced_density(self, species: Species) -> F64? {
   most = most_that_fit(species)
 
-  // The steps are uneven, so that they don't line up with the noise's grid.
+  // The samples are an odd distance apart, so that they don't line up with the noise's grid.
   factors = List.filled_by(4000, i => {
     along = F64(i) * @noise.grid_spacing
     @factor(0.618 * along, 0.414 * along)
@@ -71,8 +71,10 @@ fn Clumps.reduced_density(self, species: Species) -> F64? {
   if species.density > most or mean < 0.95 * species.density { mean } else { none }
 }
 
-// How many places a hectare has for trunks that stand on whole multiples of `step`.
-fn places(step: Length) -> F64 { square_millimetres_per_hectare / F64(step * step) }
+// How many places a hectare has for trunks that stand on whole multiples of `round_step`.
+fn places(round_step: Length) -> F64 {
+  square_millimetres_per_hectare / F64(round_step * round_step)
+}
 
 pub type Cause = spacing | round_step
 
@@ -80,11 +82,11 @@ pub type Cause = spacing | round_step
 pub data Ceiling { cause: Cause, per_hectare: F64 }
 
 // The spacing or the step, whichever leaves room for fewer trunks, or none if both leave enough.
-pub fn ceiling(species: Species, clumps: Clumps, step: Length) -> Ceiling? {
-  if clumps.reduced_density(species) is some(reduced) and reduced < places(step) {
+pub fn ceiling(species: Species, clumps: Clumps, round_step: Length) -> Ceiling? {
+  if clumps.reduced_density(species) is some(reduced) and reduced < places(round_step) {
     return Ceiling { cause: :spacing, per_hectare: reduced }
   }
 
-  if species.density <= places(step) { return none }
-  Ceiling { cause: :round_step, per_hectare: places(step) }
+  if species.density <= places(round_step) { return none }
+  Ceiling { cause: :round_step, per_hectare: places(round_step) }
 }

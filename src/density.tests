@@ -1,8 +1,8 @@
 import colors
 
-fn factors_along_a_line(clumping: Clumping, step: Int) -> List<F64> {
+fn factors_along_a_line(clumping: Clumping, pitch: Int) -> List<F64> {
   clumps = Clumps(clumping, 40_000, 7)
-  List.filled_by(20_000, i => clumps.factor_at(Point { x: i * step, y: i * step / 3 }))
+  List.filled_by(20_000, i => clumps.factor_at(Point { x: i * pitch, y: i * pitch / 3 }))
 }
 
 fn tree(spacing: Length, density: species.Density) -> Species {

@@ -27,7 +27,7 @@ pub data Planter { design: Design, ground: List<Bounds>, seed: u64 }
 
 pub fn Planter.new(site: Site, all: SpeciesTable, style: Style) -> Planter {
   claim result.design.site == site and identical(result.design.species, all[..])
-  claim result.ground == tiles.cover(site) and result.design.rounding == style.rounding
+  claim result.ground == tiles.cover(site) and result.design.round_step == style.round_step
   claim result.design.patches.species_count == all.size
   claim result.design.patches.piece_size()
     == (style.patch_size else sizes.default_size(site, all.size))
@@ -46,14 +46,14 @@ pub fn Planter.new(site: Site, all: SpeciesTable, style: Style) -> Planter {
       seeds.patches,
     ),
     clumps: style.clumps(fitted_size),
-    rounding: style.rounding,
+    round_step: style.round_step,
   }
 
   Planter { design, ground, seed: seeds.trunks }
 }
 
 pub fn Planter.plant(self) -> List<Trunk> {
-  claim keeps_the_rules(result, @design.site, @design.species, @design.patches, @design.rounding)
+  claim keeps_the_rules(result, @design.site, @design.species, @design.patches, @design.round_step)
 
   if @ground.is_empty() { return [] }
 
@@ -98,7 +98,7 @@ fn Planter.scatter(self, edit stand: Stand, least_spacing: Length, edit rng: ran
     @try_planting(edit stand, tiles.random_point(tile, edit rng), least_spacing)
     while grown < stand.trunks.size {
       for _ in 0..tries_per_trunk {
-        position = point_in_ring(stand.trunks[grown], @design.rounding, edit rng) else continue
+        position = point_in_ring(stand.trunks[grown], @design.round_step, edit rng) else continue
         @try_planting(edit stand, position, least_spacing)
       }
 
@@ -112,7 +112,7 @@ fn Planter.try_planting(self, edit stand: Stand, place: Point, least_spacing: Le
   proved require every trunk in stand.trunks { @design.belongs(trunk) }
   claim every trunk in stand.trunks { @design.belongs(trunk) }
 
-  position = @design.site.round(place, @design.rounding) else return
+  position = @design.site.round(place, @design.round_step) else return
   row = @design.species_at(position)
   if @design.species[row].spacing < least_spacing { return }
 
@@ -127,15 +127,15 @@ fn Planter.try_planting(self, edit stand: Stand, place: Point, least_spacing: Le
 
 // A point from one to two gaps away, or none if that's beyond any site. The ring is wider if it
 // would otherwise be rounded back to its centre.
-fn point_in_ring(parent: Trunk, rounding: Length, edit rng: random.Rng) -> Point? {
-  distance = F64(max(parent.gap, rounding)) * (1.0 + rng.float())
+fn point_in_ring(parent: Trunk, round_step: Length, edit rng: random.Rng) -> Point? {
+  distance = F64(max(parent.gap, round_step)) * (1.0 + rng.float())
   angle = tau * rng.float()
   Point {
-    x: try step(parent.position.x, distance * angle.cos()),
-    y: try step(parent.position.y, distance * angle.sin()),
+    x: try moved(parent.position.x, distance * angle.cos()),
+    y: try moved(parent.position.y, distance * angle.sin()),
   }
 }
 
-fn step(from: Coordinate, by_length: F64) -> Coordinate? {
+fn moved(from: Coordinate, by_length: F64) -> Coordinate? {
   Coordinate.of(from + (by_length.round().to_int() else panic("a gap is finite")))
 }

@@ -44,16 +44,17 @@ fn is_open_ground_in_yard(point: Point) -> Bool {
 
 test "a mixed planting keeps the rules" {
   table_of_species: SpeciesTable = [tree(9000, 500.0), tree(700, 4000.0), tree(2500, 300.0)]
-  rounding = each(1, 300, 2000)
+  round_step = each(1, 300, 2000)
   site = Site { ..yard(), origin: (-20_123, 777) }
-  planter = Planter(site, table_of_species, Style { ..style(each(0..4), each(0.0, 1.0)), rounding })
+  planter =
+    Planter(site, table_of_species, Style { ..style(each(0..4), each(0.0, 1.0)), round_step })
   trunks = planter.plant()
 
   // A 2 m step has only about a tenth as many places as the shrubs' spacing.
-  expect trunks.size > if rounding == 2000 { 50 } else { 100 }
+  expect trunks.size > if round_step == 2000 { 50 } else { 100 }
   for i, a in trunks {
     expect is_open_ground_in_yard(a.position)
-    expect (a.position.x - 20_123) % rounding == 0 and (a.position.y + 777) % rounding == 0
+    expect (a.position.x - 20_123) % round_step == 0 and (a.position.y + 777) % round_step == 0
     expect a.species
       == planter.design.patches.species_of(planter.design.patches.piece_at(a.position))
     for b in trunks[..i] {
@@ -75,7 +76,7 @@ test "the number of trunks follows the preferred density" {
 }
 
 test "thickets have several times as many trunks as glades" {
-  chosen = Style { ..style(1, 0.8), rounding: each(1, 500, 2000) }
+  chosen = Style { ..style(1, 0.8), round_step: each(1, 500, 2000) }
   planter = Planter(Site { outline: rectangle(200, 200) }, [tree(1000, 600.0)], chosen)
   factors = planter.plant().map(trunk => planter.design.clumps.factor_at(trunk.position))
   expect factors.count(factor => factor > 1.4) > 3 * factors.count(factor => factor < 0.6)
@@ -94,9 +95,9 @@ test "ground that's cut off by a wide road is planted too, with no bare places" 
 }
 
 test "a step that's wider than the gap gets a trunk at each multiple that's off the border" {
-  chosen = Style { ..style(1, 0.7), rounding: each(2000, 10_000, 100_000) }
+  chosen = Style { ..style(1, 0.7), round_step: each(2000, 10_000, 100_000) }
   trunks = Planter(Site { outline: rectangle(100, 100) }, [tree(200, 1.0e5)], chosen).plant()
-  expect trunks.size == (100_000 / chosen.rounding - 1).pow(2)
+  expect trunks.size == (100_000 / chosen.round_step - 1).pow(2)
 }
 
 test "a site that's smaller than the spacing gets one trunk" {
@@ -117,7 +118,7 @@ test "the largest site and spacing don't overflow" {
   trunks = Planter(site, [tree(geometry.max_length, 0.001)], style(1, 1.0)).plant()
   expect 2 <= trunks.size <= 9
 
-  coarsest = Style { ..style(1, 1.0), rounding: geometry.max_length }
+  coarsest = Style { ..style(1, 1.0), round_step: geometry.max_length }
   expect Planter(site, [tree(geometry.max_length, 0.001)], coarsest).plant().size == 1
 }
 
@@ -172,8 +173,8 @@ data Strip { direction: Degrees, length: StripLength, width: StripWidth, beside:
 // The point that's so many millimetres along the strip, and so many to the left of its right edge.
 fn Strip.point(self, along: Int, across: Int) -> Point {
   angle = F64(@direction).to_radians()
-  x = step(0, F64(along) * angle.cos() - F64(across) * angle.sin())
-  y = step(0, F64(along) * angle.sin() + F64(across) * angle.cos())
+  x = moved(0, F64(along) * angle.cos() - F64(across) * angle.sin())
+  y = moved(0, F64(along) * angle.sin() + F64(across) * angle.cos())
   Point { x: x else panic("a strip is short"), y: y else panic("a strip is short") }
 }
 

@@ -12,7 +12,7 @@ pub data Design {
   species: [Species],
   patches: Patches,
   clumps: Clumps,
-  rounding: Length,
+  round_step: Length,
 }
 
 // The row of the species table that may grow there.
@@ -27,7 +27,7 @@ pub spec fn Design.belongs(self, trunk: Trunk) -> Bool {
     and trunk.spacing == @species[trunk.species].spacing
     and trunk.species == @patches.species_of(@patches.piece_at(trunk.position))
     and @site.is_open_at(trunk.position)
-    and @site.is_round(trunk.position, @rounding)
+    and @site.is_round(trunk.position, @round_step)
 }
 
 // Every trunk is on open ground, in a patch of its species and on a round position, and no two are
@@ -37,13 +37,13 @@ pub spec fn keeps_the_rules(
   site: Site,
   all: [Species],
   layout: Patches,
-  rounding: Length,
+  round_step: Length,
 ) -> Bool {
   (every trunk in trunks {
     trunk.species < all.size
       and site.is_open_at(trunk.position)
       and trunk.species == layout.species_of(layout.piece_at(trunk.position))
-      and site.is_round(trunk.position, rounding)
+      and site.is_round(trunk.position, round_step)
   })
     and every i, a in trunks {
       every j, b in trunks {

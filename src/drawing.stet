@@ -142,7 +142,7 @@ fn legend_width(all: [Species]) -> F64 {
 }
 
 // The longest length of 1, 2 or 5 times a power of ten that's within the limit, in millimetres.
-fn round_length(limit: F64) -> Int {
+fn scale_bar_length(limit: F64) -> Int {
   var power = 1
   while F64(10 * power) <= limit { power *= 10 }
   if F64(5 * power) <= limit {
@@ -155,7 +155,7 @@ fn round_length(limit: F64) -> Int {
 }
 
 fn north_arrow_and_scale_bar(frame: Frame) -> Html {
-  length = round_length(200.0 * 1000.0 / frame.scale)
+  length = scale_bar_length(200.0 * 1000.0 / frame.scale)
   pixels = F64(length) / 1000.0 * frame.scale
   """
     <polygon points="7,-20 14,4 7,-2 0,4"/>

@@ -62,7 +62,7 @@ test "the legend counts each species, and escapes its name" {
 }
 
 test "the scale bar is a round length at the map's scale" {
-  expect [0.4, 19.9, 20.0, 999.0, 1000.0].map(limit => round_length(limit))
+  expect [0.4, 19.9, 20.0, 999.0, 1000.0].map(limit => scale_bar_length(limit))
     == [1, 10, 20, 500, 1000]
   drawn = svg(field(), [tree("Oak", 10_000)], [])
   expect drawn.contains(`id="scale-bar" x="60" y="-3" width="200"`) and drawn.contains(">20 m<")

@@ -25,9 +25,9 @@ fn turns_around(point: Point, polygon: Polygon) -> Int {
 // Tries a thousand places along the segment.
 fn distance_by_walking(point: Point, from: Point, to: Point) -> F64 {
   var least = F64.infinity()
-  for step in 0..=1000 {
-    x = F64(from.x - point.x) + F64(to.x - from.x) * F64(step) / 1000.0
-    y = F64(from.y - point.y) + F64(to.y - from.y) * F64(step) / 1000.0
+  for place in 0..=1000 {
+    x = F64(from.x - point.x) + F64(to.x - from.x) * F64(place) / 1000.0
+    y = F64(from.y - point.y) + F64(to.y - from.y) * F64(place) / 1000.0
     least = min(least, (x * x + y * y).sqrt())
   }
 

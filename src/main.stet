@@ -32,7 +32,7 @@ data Options {
   clumping: Clumping = 0.7,  // from 0 for even planting to 1 for thickets and glades
   patch_size: Metres?,  // the width of a species patch, fitted to the site by default
   clump_size: Metres?,  // the distance between thickets, fitted to the site by default
-  round: Metres = 0.001,  // make each trunk's x and y a whole multiple of this step
+  round_step: Metres = 0.001,  // make each trunk's x and y a whole multiple of this step
   trunks: TrunkCount?,  // plant exactly this many trunks
   max_trunks: TrunkCount = 2_000_000,  // refuse a plan that's estimated to have more trunks
 }
@@ -42,7 +42,7 @@ Options is cli.Cli {
   species as "SPECIES"
   patch_size as "--patch-size METRES"
   clump_size as "--clump-size METRES"
-  round as "--round METRES"
+  round_step as "--round METRES"
   trunks as "--trunks N"
   max_trunks as "--max-trunks N"
 }
@@ -50,14 +50,14 @@ Options is cli.Cli {
 fn Options.style(self) -> Style {
   claim result.patch_size == @patch_size.map(size => size.units)
   claim result.clump_size == @clump_size.map(size => size.units)
-  claim result.rounding == @round.units
+  claim result.round_step == @round_step.units
 
   Style {
     seed: @seed,
     clumping: @clumping,
     patch_size: @patch_size.map(size => metres.to_length(size)),
     clump_size: @clump_size.map(size => metres.to_length(size)),
-    rounding: metres.to_length(@round),
+    round_step: metres.to_length(@round_step),
   }
 }
 
@@ -164,8 +164,8 @@ fn run(options: Options) {
   // The numbers that the CSV gives, here in millimetres, are whole multiples of the --round step.
   claim before save_plan(brief, trunks, _, _) {
     every trunk in trunks {
-      (brief.site.origin.0 + trunk.position.x) % options.round.units == 0
-        and (brief.site.origin.1 + trunk.position.y) % options.round.units == 0
+      (brief.site.origin.0 + trunk.position.x) % options.round_step.units == 0
+        and (brief.site.origin.1 + trunk.position.y) % options.round_step.units == 0
     }
   }
 

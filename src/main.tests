@@ -577,8 +577,8 @@ fn millimetres(cell: Str) -> Int {
   cell.replace(".", "").to_int() else panic("{cell} isn't a number")
 }
 
-fn expect_multiples_of(step: Int) {
-  expect saved_positions().all(((x, y)) => x % step == 0 and y % step == 0)
+fn expect_multiples_of(round_step: Int) {
+  expect saved_positions().all(((x, y)) => x % round_step == 0 and y % round_step == 0)
 }
 
 test "the only round place on a site is found, with or without an order" with scenarios {
@@ -610,13 +610,13 @@ test "a worked-out total and the estimate don't depend on the step" with scenari
       `{"outline": [[-49.74, -49.74], [49.74, -49.74], [49.74, 49.74], [-49.74, 49.74]]}`,
     )
     write_file("species.csv", "name,spacing,density,mix\nBirch,1.5,200,1\nHazel,1,600,3\n")
-    step = each(100, 3000)
-    round = "--round {metres.short(step)}"
-    expect_numbers(plan(round), [("Birch", 99), ("Hazel", 297)])
-    expect_multiples_of(step)
+    round_step = each(100, 3000)
+    option = "--round {metres.short(round_step)}"
+    expect_numbers(plan(option), [("Birch", 99), ("Hazel", 297)])
+    expect_multiples_of(round_step)
 
     write_file("species.csv", "name,spacing,density\nBirch,1.5,200\nHazel,1,600\n")
-    expect plan("{round} --max-trunks 9") == failure(2, too_many("396", "9", "99.48", "99.48"))
+    expect plan("{option} --max-trunks 9") == failure(2, too_many("396", "9", "99.48", "99.48"))
   })
 }
 
@@ -639,8 +639,8 @@ test "the park is as it always was by default, and has about as many trunks at 0
   })
 }
 
-fn too_few_places(name: Str, step: Str, places: Str, wanted: Int) -> Text {
-  "forest-stand: {name}: at --round {step}, only about {places} fit on a hectare, not {wanted}\n"
+fn too_few_places(name: Str, round_step: Str, places: Str, wanted: Int) -> Text {
+  "forest-stand: {name}: at --round {round_step}, only about {places} fit on a hectare, not {wanted}\n"
 }
 
 test "a step that has too few places for a density gets a warning" with scenarios {
@@ -680,7 +680,7 @@ type Coarse = Int where 500 <= it <= 2900  // In millimetres.
 type Dense = Int where 500 <= it <= 8000
 
 test "no step leaves a species promised more trunks than there are places" (
-  step: Coarse,
+  round_step: Coarse,
   spacing: Coarse,
   wanted: Dense,
   clumping: Percent,
@@ -689,12 +689,12 @@ test "no step leaves a species promised more trunks than there are places" (
     write_file("site.json", tiny_site_json)
     write_file("species.csv", "name,spacing,density\nBox,{metres.short(spacing)},{wanted}\n")
     unrounded = "--clumping {F64(clumping) / 100.0}"
-    rounded = "{unrounded} --round {metres.short(step)}"
+    rounded = "{unrounded} --round {metres.short(round_step)}"
     (usual, warnings) = (density_warnings(unrounded), density_warnings(rounded))
     expect warnings.size <= 1 and density_warnings("{rounded} --trunks 1").is_empty()
 
     // With no warning, a species is promised its density. A figure has one decimal place.
-    places = 10_000.0 / (F64(step) / 1000.0).powi(2)
+    places = 10_000.0 / (F64(round_step) / 1000.0).powi(2)
     promised = warnings.first().map(line => figure_in(line)) else F64(wanted)
     usually = usual.first().map(line => figure_in(line)) else F64(wanted)
     expect (promised - min(places, usually)).abs() <= 0.051
@@ -766,12 +766,12 @@ test "a step is from 0.001 to 1,000,000, with at most three decimal places" with
 }
 
 type Corner = Int where -1_000_000 <= it <= 1_000_000
-type Step = Int where 1 <= it <= 4000
+type RoundStep = Int where 1 <= it <= 4000
 
 test "any step keeps the spacings and the open ground" (
   west: Corner,
   south: Corner,
-  step: Step,
+  round_step: RoundStep,
   is_ordered: Bool,
 ) with scenarios {
   with_tool(() => {
@@ -785,8 +785,8 @@ test "any step keeps the spacings and the open ground" (
     )
     write_file("species.csv", "name,spacing,density\nOak,2.3,900\nAsh,2.3,900\n")
     total = if is_ordered { "--trunks 10" } else { "" }
-    expect plan("--round {metres.short(step)} {total}").exit_code == 0
-    expect_multiples_of(step)
+    expect plan("--round {metres.short(round_step)} {total}").exit_code == 0
+    expect_multiples_of(round_step)
 
     trunks = saved_positions().map(((x, y)) => (x - west, y - south))
     expect if is_ordered { trunks.size == 10 } else { trunks.size >= 10 }

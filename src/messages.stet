@@ -20,7 +20,7 @@ pub fn warn_of_densities(brief: Brief) {
   for (row, ceiling) in brief.ceilings() {
     cause = match ceiling.cause {
       :spacing => "{metres.short(row.spacing)} m apart"
-      :round_step => "--round {metres.short(brief.style.rounding)}"
+      :round_step => "--round {metres.short(brief.style.round_step)}"
     }
 
     most = ceiling.per_hectare.to_fixed(1)
@@ -63,7 +63,7 @@ pub fn order_does_not_fit(brief: Brief, shortfall: Shortfall) -> Text {
     }
   }
 
-  finer = if brief.style.rounding > 1 { "a finer --round, " } else { "" }
+  finer = if brief.style.round_step > 1 { "a finer --round, " } else { "" }
   message
     + "Try {finer}a lower --trunks, closer spacings, more open ground, or another --patch-size or --seed"
 }

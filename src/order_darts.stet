@@ -17,8 +17,8 @@ const narrowing = 0.9
 // The gap narrows when it takes more darts than this to place a trunk.
 const darts_before_narrowing = 15
 
-// Darts are judged in rounds of at least this many.
-const least_round = 200
+// Darts are judged in batches of at least this many.
+const least_batch = 200
 
 // With only the spacing left, a species gets this many darts for each trunk that it has, and some
 // more.
@@ -31,7 +31,7 @@ data Bed { row: Size, number: Int, points: List<Point> = [], first_gap: F64 = 0.
 // Plants each row's number, or as many as there's room for. The survey's points have to be rounded
 // as the design's trunks are.
 pub fn plant(design: Design, survey: Survey, numbers: [Int], edit rng: random.Rng) -> List<Trunk> {
-  claim keeps_the_rules(result, design.site, design.species, design.patches, design.rounding)
+  claim keeps_the_rules(result, design.site, design.species, design.patches, design.round_step)
 
   var beds = List.filled_by(numbers.size, row => Bed { row, number: numbers[row] })
   for point in survey.points { beds[design.species_at(point)].points.push(point) }
@@ -79,7 +79,7 @@ fn scatter(design: Design, survey: Survey, edit stand: Stand, bed: Bed, edit rng
     }
 
     if gap > tightest {
-      if darts < max(least_round, placed / 4) { continue }
+      if darts < max(least_batch, placed / 4) { continue }
       if darts > darts_before_narrowing * hits { gap *= narrowing }
     } else {
       if darts < max(least_patience, placed) { continue }
@@ -91,7 +91,7 @@ fn scatter(design: Design, survey: Survey, edit stand: Stand, bed: Bed, edit rng
   }
 }
 
-// Whether the rest would take too long at the last round's rate. Only so many of the rest count, so
+// Whether the rest would take too long at the last batch's rate. Only so many of the rest count, so
 // that the ground is nearly full when a number that's far too large is given up.
 fn is_hopeless(number: Int, placed: Int, darts: Int, hits: Int) -> Bool {
   rest = min(number - placed, placed / 2 + 1)
@@ -112,8 +112,8 @@ fn throw(
   proved require every trunk in stand.trunks { design.belongs(trunk) }
   claim every trunk in stand.trunks { design.belongs(trunk) }
 
-  var east = rng.between(-2 * survey.step.0, 2 * survey.step.0)
-  var north = rng.between(-2 * survey.step.1, 2 * survey.step.1)
+  var east = rng.between(-2 * survey.pitch.0, 2 * survey.pitch.0)
+  var north = rng.between(-2 * survey.pitch.1, 2 * survey.pitch.1)
   loop {
     if shifted(design, aim, east, north) is some(position) and design.species_at(position) == row {
       spacing = design.species[row].spacing
@@ -141,5 +141,5 @@ fn throw(
 // A dart is rounded before anything is tested, since rounding a trunk could break any rule.
 fn shifted(design: Design, point: Point, east: Int, north: Int) -> Point? {
   place = Point { x: try Coordinate.of(point.x + east), y: try Coordinate.of(point.y + north) }
-  design.site.round(place, design.rounding)
+  design.site.round(place, design.round_step)
 }

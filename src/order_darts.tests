@@ -25,7 +25,7 @@ fn planted(site: Site, all: [Species], numbers: [Int], clumps: Clumps) -> (List<
   var rng = random.new(1)
   survey = Survey.scattered(site, tiles.cover(site), 10_000, 1, edit rng)
   (layout, _) = dealing.by_shares(survey, all.map(_ => 1.0 / F64(all.size)), 20_000, edit rng)
-  design = Design { site, species: all, patches: layout, clumps, rounding: 1 }
+  design = Design { site, species: all, patches: layout, clumps, round_step: 1 }
   (plant(design, survey, numbers, edit rng), design.patches)
 }
 

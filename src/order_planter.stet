@@ -29,7 +29,7 @@ pub data Planting { patches: Patches, trunks: List<Trunk> }
 
 // The trunks keep the rules, in patches of any size that was given.
 pub spec fn Planting.is_sound(self, site: Site, all: SpeciesTable, style: Style) -> Bool {
-  keeps_the_rules(@trunks, site, all, @patches, style.rounding)
+  keeps_the_rules(@trunks, site, all, @patches, style.round_step)
     and if style.patch_size is some(size) { @patches.piece_size() == size }
 }
 
@@ -56,7 +56,7 @@ pub fn plant(site: Site, all: SpeciesTable, style: Style, ordered: Order) -> Pla
 
       // The next total is a margin under what was placed. The margin grows, so that an order that
       // can't fit at all is soon refused.
-      kept = shortfall.part_placed(all, style.rounding) - margin
+      kept = shortfall.part_placed(all, style.round_step) - margin
       total = (kept * F64(total)).to_int_clamped(ordered.least_total(), total - 1)
       margin *= 2.0
       continue
@@ -67,27 +67,31 @@ pub fn plant(site: Site, all: SpeciesTable, style: Style, ordered: Order) -> Pla
 }
 
 // Each trunk counts for its squared spacing.
-fn Shortfall.part_placed(self, all: SpeciesTable, rounding: Length) -> F64 {
-  squared_spacings(all, rounding, @placed).sum() / squared_spacings(all, rounding, @wanted).sum()
+fn Shortfall.part_placed(self, all: SpeciesTable, round_step: Length) -> F64 {
+  squared_spacings(all, round_step, @placed).sum()
+    / squared_spacings(all, round_step, @wanted).sum()
 }
 
 // For each species, the sum of its trunks' squared spacings. No trunks can be closer than
-// `rounding`, so that counts as the spacing if it's wider.
-fn squared_spacings(all: SpeciesTable, rounding: Length, numbers: [Int]) -> List<F64> {
-  List.filled_by(all.size, row => F64(numbers[row]) * F64(max(all[row].spacing, rounding)).powi(2))
+// `round_step`, so that counts as the spacing if it's wider.
+fn squared_spacings(all: SpeciesTable, round_step: Length, numbers: [Int]) -> List<F64> {
+  List.filled_by(
+    all.size,
+    row => F64(numbers[row]) * F64(max(all[row].spacing, round_step)).powi(2),
+  )
 }
 
 // Trunks are only planted near the survey's points. So it has two on the open ground for each
 // trunk, or for each that could fit if that's fewer.
 fn survey_for(site: Site, all: SpeciesTable, style: Style, numbers: [Int]) -> Survey {
   (ground, open_area) = (tiles.cover(site), tiles.open_area(site))
-  room = min(1.0, open_area / squared_spacings(all, style.rounding, numbers).sum())
+  room = min(1.0, open_area / squared_spacings(all, style.round_step, numbers).sum())
   points = max(least_points, 2.0 * room * F64(numbers.sum()))
   open_part = if open_area > 0.0 { open_area / tiles.area(ground) } else { 0.0 }
   samples =
     (points / max(open_part, least_open_part)).to_int() else panic("a site has at most 4e18 mm²")
   var rng = random.stream(style.seed, 2)
-  Survey.scattered(site, ground, samples, style.rounding, edit rng)
+  Survey.scattered(site, ground, samples, style.round_step, edit rng)
 }
 
 // An order's numbers, and what they ask of the ground. `fullness` is their squared spacings over
@@ -125,7 +129,8 @@ fn Job.needs(self, numbers: [Int]) -> Needs {
 
   preferred =
     List.filled_by(numbers.size, row => F64(numbers[row]) / density.allowed(@species[row]))
-  fullness = squared_spacings(@species, @style.rounding, numbers).map(area => area / @survey.area())
+  fullness =
+    squared_spacings(@species, @style.round_step, numbers).map(area => area / @survey.area())
   Needs {
     numbers,
     ground: Allotment(preferred, fullness),
@@ -204,7 +209,7 @@ fn Job.attempt(
     species: @species,
     patches: allotment.choose_patches(@survey, shares, total, sizes, minors, edit rng),
     clumps: @clumps(needs.distance),
-    rounding: @style.rounding,
+    round_step: @style.round_step,
   }
 
   trunks = order_darts.plant(design, @survey, needs.numbers, edit rng)

@@ -82,7 +82,7 @@ test "a patch size that's given is kept, even if it's too large for the order" {
 test "a smaller or larger total has the thickets of a plan with no order" {
   (site, oak) = (rectangle(300, 300), tree(2000, 300.0))
   clumps = density_planter.Planter(site, [oak], style(1)).design.clumps
-  chosen = Style { ..style(1), rounding: each(1, 500, 2000) }
+  chosen = Style { ..style(1), round_step: each(1, 500, 2000) }
   trunks = plant_exactly(site, [oak], chosen, [1], each(300, 5000)).trunks
   factors = trunks.map(trunk => clumps.factor_at(trunk.position))
   expect factors.count(factor => factor > 1.3) > 2 * factors.count(factor => factor < 0.7)
@@ -103,7 +103,7 @@ test "a shortfall gives the numbers wanted and placed" {
 
 test "an order can take every place that a coarse step leaves, and no more" {
   all: SpeciesTable = [tree(6000, 90.0), tree(300, 20_000.0)]
-  coarse = Style { ..style(each(1..=3)), rounding: 10_000 }
+  coarse = Style { ..style(each(1..=3)), round_step: 10_000 }
   expect plant_exactly(rectangle(50, 40), all, coarse, [1, 2], 12).counts() == [4, 8]
   expect plant_exactly(rectangle(50, 40), all, coarse, [0, 1], 13) fails Shortfall {
     wanted: [0, 13],
@@ -222,7 +222,7 @@ test "any belt beside a wood gets at least half its share of an order" (
   ]
   site = Site { outline: corners.map(((along, across)) => bearing.point(along, across)) }
   total = 40 * (150_000 + width) / width
-  even = Style { ..style(seed), clumping: 0.0, rounding: if is_rounded { 100 } else { 1 } }
+  even = Style { ..style(seed), clumping: 0.0, round_step: if is_rounded { 100 } else { 1 } }
   trunks = plant_exactly(site, List.filled(2, tree(500, 400.0)), even, [1, 1], total).trunks
   expect trunks.count(trunk => bearing.along(trunk.position) > 100_000.0) >= 20
 }

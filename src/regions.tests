@@ -1,22 +1,19 @@
 fn at(x: Coordinate, y: Coordinate) -> Point { Point { x, y } }
 
-type Stride = Int where 1 <= it <= 100_000
+type Pitch = Int where 1 <= it <= 100_000
 type Corner = Int where -900_000_000 <= it <= 900_000_000
 
 // The proof stops at the noise's cells, so this measures the regions themselves. It looks at a
-// square that's 10 regions wide, with 8 strides to a region.
+// square that's 10 regions wide, with 8 samples to a region.
 test "regions are about as wide as was asked" (
   seed: Int,
-  stride: Stride,
+  pitch: Pitch,
   west: Corner,
   south: Corner,
 ) {
   var rng = random.new(seed)
-  regions = Regions(8 * stride, NoiseSeeds(edit rng))
-  ids = List.filled_by(
-    6400,
-    i => regions.id_at(at(west + i % 80 * stride, south + i / 80 * stride)),
-  )
+  regions = Regions(8 * pitch, NoiseSeeds(edit rng))
+  ids = List.filled_by(6400, i => regions.id_at(at(west + i % 80 * pitch, south + i / 80 * pitch)))
   by_region = List.filled_by(6400, i => i).group_by(i => ids[i])
 
   // There are 100, and parts of those around them.
@@ -25,7 +22,7 @@ test "regions are about as wide as was asked" (
     expect spread(places.map(i => i % 80)) < 3 * 8 and spread(places.map(i => i / 80)) < 3 * 8
   }
 
-  // Squares would have a border at one stride in 8, and these wander.
+  // Squares would have a border at one sample in 8, and these wander.
   var eastward = 0, northward = 0
   for i in 80..6400 {
     if i % 80 > 0 and ids[i] != ids[i - 1] { eastward += 1 }

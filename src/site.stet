@@ -34,29 +34,29 @@ fn Exclusion.may_cover(self, point: Point) -> Bool { not @bounds.is_far_from(poi
 // Points are measured from `origin`, which is in the user's own coordinates, in millimetres.
 pub data Site { origin: (Int, Int) = (0, 0), outline: Polygon, exclusions: List<Exclusion> = [] }
 
-// Both coordinates, as the user counts them, are whole multiples of `step`.
-pub spec fn Site.is_round(self, point: Point, step: Length) -> Bool {
-  (@origin.0 + point.x) % step == 0 and (@origin.1 + point.y) % step == 0
+// Both coordinates, as the user counts them, are whole multiples of `round_step`.
+pub spec fn Site.is_round(self, point: Point, round_step: Length) -> Bool {
+  (@origin.0 + point.x) % round_step == 0 and (@origin.1 + point.y) % round_step == 0
 }
 
-// The nearest point whose coordinates, as the user counts them, are whole multiples of `step`. It's
-// none if that's beyond any site.
-pub fn Site.round(self, point: Point, step: Length) -> Point? {
-  claim if result is some(rounded) { @is_round(rounded, step) }
+// The nearest point whose coordinates, as the user counts them, are whole multiples of
+// `round_step`. It's none if that's beyond any site.
+pub fn Site.round(self, point: Point, round_step: Length) -> Point? {
+  claim if result is some(rounded) { @is_round(rounded, round_step) }
 
   // A point that's already round stays put, as every point does at a step of 1 mm.
-  claim if @is_round(point, step) { result == point }
+  claim if @is_round(point, round_step) { result == point }
 
   Point {
-    x: try Coordinate.of(nearest_multiple(@origin.0 + point.x, step) - @origin.0),
-    y: try Coordinate.of(nearest_multiple(@origin.1 + point.y, step) - @origin.1),
+    x: try Coordinate.of(nearest_multiple(@origin.0 + point.x, round_step) - @origin.0),
+    y: try Coordinate.of(nearest_multiple(@origin.1 + point.y, round_step) - @origin.1),
   }
 }
 
-fn nearest_multiple(number: Int, step: Length) -> Int {
-  claim result % step == 0 and 2 * (result - number).abs() <= step
+fn nearest_multiple(number: Int, unit: Length) -> Int {
+  claim result % unit == 0 and 2 * (result - number).abs() <= unit
 
-  (number - step / 2).round_up(step)
+  (number - unit / 2).round_up(unit)
 }
 
 // Reading a point rounds it by up to 0.71 mm. Staying this far from every border keeps a trunk on

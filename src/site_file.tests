@@ -115,9 +115,9 @@ fn distance_to_line(x: Int, y: Int, spots: [Spot]) -> F64 {
   var least = F64.infinity()
   for i in 1..spots.size {
     (from, to) = (spots[i - 1], spots[i])
-    for step in 0..=200 {
-      dx = 200 * (from.x - 10 * x) + step * (to.x - from.x)
-      dy = 200 * (from.y - 10 * y) + step * (to.y - from.y)
+    for place in 0..=200 {
+      dx = 200 * (from.x - 10 * x) + place * (to.x - from.x)
+      dy = 200 * (from.y - 10 * y) + place * (to.y - from.y)
       least = min(least, F64(dx * dx + dy * dy))
     }
   }

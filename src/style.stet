@@ -4,13 +4,13 @@ import ./density { Clumping, Clumps }
 import ./geometry { Length }
 import ./regions { NoiseSeeds }
 
-// A size that's none is fitted to the site. Trunks stand on whole multiples of `rounding`.
+// A size that's none is fitted to the site. Trunks stand on whole multiples of `round_step`.
 pub data Style {
   seed: Int,
   clumping: Clumping,
   patch_size: Length?,
   clump_size: Length?,
-  rounding: Length = 1,
+  round_step: Length = 1,
 }
 
 // An order shares only `clumps`. It may try many patches, so it has random streams of its own.

@@ -3,65 +3,65 @@ import random
 import ./geometry { Bounds, Length, Point }
 import ./site { Site }
 
-// `step` is about how far apart the points are, eastward and northward. `area_per_point` is in
+// `pitch` is about how far apart the points are, eastward and northward. `area_per_point` is in
 // square millimetres.
-pub data Survey { points: List<Point>, step: (Int, Int), area_per_point: F64 }
+pub data Survey { points: List<Point>, pitch: (Int, Int), area_per_point: F64 }
 
 // Tries at least `samples` points in rows, which are shared among the tiles that cover the open
 // ground. It misses any strip that lies between two rows, so it can't say where to plant. It's only
 // for dealing patches equally, where there's no order.
 pub fn Survey.in_rows(site: Site, ground: [Bounds], samples: Int) -> Survey {
   by_cells(site, ground, samples, cell => {
-    // Each tile's points are shifted by their own thousandths of a step. Otherwise their rows could
+    // Each tile's points are shifted by their own thousandths of a cell. Otherwise their rows could
     // line up with a straight strip, and count some stretches of it twice as much as others.
     (east, north) = ((500 + 757 * cell.index) % 1000, (500 + 571 * cell.index) % 1000)
     tile = ground[cell.index]
     Point {
-      x: tile.low.x + tile.width() * (1000 * cell.column + east) / (1000 * cell.steps),
-      y: tile.low.y + tile.height() * (1000 * cell.row + north) / (1000 * cell.steps),
+      x: tile.low.x + tile.width() * (1000 * cell.column + east) / (1000 * cell.divisions),
+      y: tile.low.y + tile.height() * (1000 * cell.row + north) / (1000 * cell.divisions),
     }
   })
 }
 
 // An order's survey. It tries a random point in each cell, so that ground of any shape gets points
-// by its area. Each is moved to the nearest multiples of `rounding`, so a coarse one has several in
-// the same place.
+// by its area. Each is moved to the nearest multiples of `round_step`, so a coarse one has several
+// in the same place.
 pub fn Survey.scattered(
   site: Site,
   ground: [Bounds],
   samples: Int,
-  rounding: Length,
+  round_step: Length,
   edit rng: random.Rng,
 ) -> Survey {
   by_cells(site, ground, samples, cell => {
     tile = ground[cell.index]
     (width, height) = (tile.width() + 1, tile.height() + 1)
     point = Point {
-      x: tile.low.x + (width * cell.column + rng.below(width)) / cell.steps,
-      y: tile.low.y + (height * cell.row + rng.below(height)) / cell.steps,
+      x: tile.low.x + (width * cell.column + rng.below(width)) / cell.divisions,
+      y: tile.low.y + (height * cell.row + rng.below(height)) / cell.divisions,
     }
 
-    site.round(point, rounding)
+    site.round(point, round_step)
   })
 }
 
-// The tile at `index` is divided into `steps` columns and as many rows.
-data Cell { index: Int, steps: Int, column: Int, row: Int }
+// The tile at `index` is divided into `divisions` columns and as many rows.
+data Cell { index: Int, divisions: Int, column: Int, row: Int }
 
 fn by_cells(site: Site, ground: [Bounds], samples: Int, point_in: fn(Cell) -> Point?) -> Survey {
   if ground.is_empty() {
-    return Survey { points: [], step: (0, 0), area_per_point: 0.0 }
+    return Survey { points: [], pitch: (0, 0), area_per_point: 0.0 }
   }
 
-  steps = ((samples - 1) / ground.size).isqrt() + 1
+  divisions = ((samples - 1) / ground.size).isqrt() + 1
   var points = List<Point>(), width = 0, height = 0, area = 0.0
   for index, tile in ground {
     width = max(width, tile.width())
     height = max(height, tile.height())
     area += F64(tile.width() + 1) * F64(tile.height() + 1)
-    for row in 0..steps {
-      for column in 0..steps {
-        point = point_in(Cell { index, steps, column, row }) else continue
+    for row in 0..divisions {
+      for column in 0..divisions {
+        point = point_in(Cell { index, divisions, column, row }) else continue
         if site.allows(point) { points.push(point) }
       }
     }
@@ -69,8 +69,8 @@ fn by_cells(site: Site, ground: [Bounds], samples: Int, point_in: fn(Cell) -> Po
 
   Survey {
     points,
-    step: (width / steps + 1, height / steps + 1),
-    area_per_point: area / F64(ground.size * steps * steps),
+    pitch: (width / divisions + 1, height / divisions + 1),
+    area_per_point: area / F64(ground.size * divisions * divisions),
   }
 }
 

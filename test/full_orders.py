@@ -18,7 +18,7 @@ def between(rng, low, high):
     return round(math.exp(rng.uniform(math.log(low), math.log(high))), 2)
 
 
-def draw_order(rng, room, widest, step):
+def draw_order(rng, room, widest, round_step):
     """Returns up to five spacings, and numbers whose squared spacings just about add up to `room`.
 
     With a step, a spacing counts as the next multiple of it.
@@ -28,25 +28,25 @@ def draw_order(rng, room, widest, step):
         weights = [rng.random() ** rng.choice([1, 4]) for _ in spacings]
         numbers, left = [], room
         for row, spacing in enumerate(spacings):
-            if step:
-                spacing = math.ceil(spacing / step) * step
+            if round_step:
+                spacing = math.ceil(spacing / round_step) * round_step
             numbers.append(max(1, int(left * weights[row] / sum(weights[row:]) / spacing**2)))
             left -= numbers[-1] * spacing**2
         if left >= 0:
             return spacings, numbers
 
 
-def expect_planted(rng, site, room, widest, step=None):
-    spacings, numbers = draw_order(rng, room, widest, step)
+def expect_planted(rng, site, room, widest, round_step=None):
+    spacings, numbers = draw_order(rng, room, widest, round_step)
     with open("species.csv", "w") as file:
         file.write("name,spacing,density,mix\n")
         for row, (spacing, number) in enumerate(zip(spacings, numbers)):
             file.write(f"{row},{spacing},{between(rng, 1, 20_000)},{number}\n")
     command = [os.environ["PROGRAM"], site, "species.csv", "--svg", "plan.svg", "--csv", "trunks.csv"]
-    if step:
-        command += ["--round", str(step)]
+    if round_step:
+        command += ["--round", str(round_step)]
     outcome = subprocess.run(command + ["--trunks", str(sum(numbers))], capture_output=True, text=True)
-    assert outcome.returncode == 0, (site, step, spacings, numbers, outcome.stderr)
+    assert outcome.returncode == 0, (site, round_step, spacings, numbers, outcome.stderr)
     with open("trunks.csv") as file:
         counts = collections.Counter(int(row["species"]) for row in csv.DictReader(file))
     assert counts == dict(enumerate(numbers)), (counts, numbers)
@@ -60,6 +60,6 @@ for site, area in OPEN_GROUND.items():
         expect_planted(rng, site, area / 2, widest=8)
 
 for site, area in OPEN_GROUND.items():
-    for step in (0.5, 1, 2, 5):
+    for round_step in (0.5, 1, 2, 5):
         for _ in range(10):
-            expect_planted(rng, site, area / 2, widest=8, step=step)
+            expect_planted(rng, site, area / 2, widest=8, round_step=round_step)

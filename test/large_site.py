@@ -56,9 +56,9 @@ with open("species.csv", "w") as file:
     file.writelines(f"{name},{SPACING[name]},{DENSITY[name]},{CROWN[name]}\n" for name in SPACING)
 
 command = [os.environ["PROGRAM"], "site.json", "species.csv", "--svg", "plan.svg", "--csv", "trunks.csv"]
-step = sys.argv[1] if sys.argv[1:] else None
-if step:
-    command += ["--round", step]
+round_step = sys.argv[1] if sys.argv[1:] else None
+if round_step:
+    command += ["--round", round_step]
 printed = subprocess.run(command, check=True, stdout=subprocess.PIPE, text=True).stdout
 with open("trunks.csv") as file:
     rows = [((float(row["x"]), float(row["y"])), row["species"]) for row in csv.DictReader(file)]
@@ -78,14 +78,14 @@ for name, metres in SPACING.items():
     for x, y, _ in trunks:
         squares[x // spacing, y // spacing].append((x, y))
     for x, y, _ in (trunk for trunk in trunks if trunk[2] == name):
-        steps = itertools.product((-1, 0, 1), repeat=2)
-        around = [other for i, j in steps for other in squares[x // spacing + i, y // spacing + j]]
+        offsets = itertools.product((-1, 0, 1), repeat=2)
+        around = [other for i, j in offsets for other in squares[x // spacing + i, y // spacing + j]]
         close = [(a, b) for a, b in around if (a - x) ** 2 + (b - y) ** 2 < spacing**2]
         assert close == [(x, y)], (name, close)
 
 # Every position is a whole multiple of the step.
-if step:
-    millimetres = round(float(step) * 1000)
+if round_step:
+    millimetres = round(float(round_step) * 1000)
     assert all(x % millimetres == 0 and y % millimetres == 0 for x, y, _ in trunks)
 
 # The printed counts are the CSV's.

@@ -24,9 +24,9 @@ pub proof fn neighbours_are_on_the_same_side(polygon: Polygon, a: Point, b: Poin
   claim encloses(polygon, a) == encloses(polygon, b)
 
   if a.x < b.x or a.y < b.y {
-    crossings_after_a_step(polygon, a, b, polygon.size)
+    crossings_after_a_nudge(polygon, a, b, polygon.size)
   } else {
-    crossings_after_a_step(polygon, b, a, polygon.size)
+    crossings_after_a_nudge(polygon, b, a, polygon.size)
   }
 }
 
@@ -81,7 +81,8 @@ proof fn crossings_from_the_west(polygon: Polygon, point: Point, edges: Int) {
   }
 }
 
-spec fn is_step(a: Point, b: Point) -> Bool {
+// A move of 1 mm, east or north.
+spec fn is_nudge(a: Point, b: Point) -> Bool {
   (b.x == a.x + 1 and b.y == a.y) or (b.x == a.x and b.y == a.y + 1)
 }
 
@@ -91,33 +92,33 @@ spec fn is_swept(corner: Point, a: Point, b: Point) -> Bool {
 }
 
 // A swept corner changes the count for both of its edges, so the changes cancel around the polygon.
-proof fn crossings_after_a_step(polygon: Polygon, a: Point, b: Point, edges: Int) {
-  require 0 <= edges <= polygon.size, is_step(a, b)
+proof fn crossings_after_a_nudge(polygon: Polygon, a: Point, b: Point, edges: Int) {
+  require 0 <= edges <= polygon.size, is_nudge(a, b)
   require not border_comes_within(a, polygon, 1), not border_comes_within(b, polygon, 1)
   claim crossings(a, polygon, edges) - crossings(b, polygon, edges)
     == one_if(is_swept(corner_before(polygon, edges), a, b))
       - one_if(is_swept(corner_before(polygon, 0), a, b))
 
   if edges > 0 {
-    crossings_after_a_step(polygon, a, b, edges - 1)
-    edge_after_a_step(a, b, corner_before(polygon, edges - 1), polygon[edges - 1])
+    crossings_after_a_nudge(polygon, a, b, edges - 1)
+    edge_after_a_nudge(a, b, corner_before(polygon, edges - 1), polygon[edges - 1])
   }
 }
 
-proof fn edge_after_a_step(a: Point, b: Point, from: Point, to: Point) {
-  require is_step(a, b)
+proof fn edge_after_a_nudge(a: Point, b: Point, from: Point, to: Point) {
+  require is_nudge(a, b)
   require not segment_comes_within(a, from, to, 1), not segment_comes_within(b, from, to, 1)
   claim crossing(a, from, to) - crossing(b, from, to)
     == one_if(is_swept(to, a, b)) - one_if(is_swept(from, a, b))
 
-  // An edge that spans the step is on one side of all of it. Otherwise only an end can be swept.
+  // An edge that spans the nudge is on one side of all of it. Otherwise only an end can be swept.
   (south, north) = if from.y <= to.y { (from, to) } else { (to, from) }
   either_way_round(a, to, from, 1)
   either_way_round(b, to, from, 1)
   passes_on_the_left(a, from, to)
   passes_on_the_left(b, from, to)
   if south.y <= a.y < north.y {
-    step_stays_on_one_side(a, b, south, north)
+    nudge_stays_on_one_side(a, b, south, north)
     if north.y == b.y { side_at_an_end(b, south, north) }
   } else if south.y == b.y and north.y == b.y and (from.x > b.x) != (to.x > b.x) {
     // A level edge with just one end swept would pass through `b`.
@@ -141,12 +142,12 @@ proof fn side_at_an_end(point: Point, south: Point, north: Point) {
   claim if point.y == north.y { (leftness(point, south, north) > 0) == (north.x > point.x) }
 }
 
-proof fn step_stays_on_one_side(a: Point, b: Point, south: Point, north: Point) {
-  require is_step(a, b), south.y <= a.y < north.y
+proof fn nudge_stays_on_one_side(a: Point, b: Point, south: Point, north: Point) {
+  require is_nudge(a, b), south.y <= a.y < north.y
   require not segment_comes_within(a, south, north, 1), not segment_comes_within(b, south, north, 1)
   claim (leftness(a, south, north) > 0) == (leftness(b, south, north) > 0)
 
-  // A step changes `leftness` by the edge's height or width, and it's at least that far from 0.
+  // A nudge changes `leftness` by the edge's height or width, and it's at least that far from 0.
   far_along_the_row(a, south, north)
   far_along_the_row(b, south, north)
   if a.y != b.y and min(south.x, north.x) <= a.x <= max(south.x, north.x) {
