@@ -1,5 +1,4 @@
-import ./geometry { Point }
-import ./site { Site }
+import ./helpers { at_mm, open_site }
 import ./tiles
 
 fn percent(fractions: [F64]) -> List<Text> { fractions.map(part => (100.0 * part).to_fixed(1)) }
@@ -18,10 +17,8 @@ test "a species that was short gets more ground in the next try" {
   expect percent(ground.shares()) == ["45.0", "55.0"]
 }
 
-fn at(x: Int, y: Int) -> Point { Point { x: x * 1000, y: y * 1000 } }
-
 test "patches shrink until a rare species has about its share" {
-  field = Site { outline: [at(0, 0), at(200, 0), at(200, 200), at(0, 200)] }
+  field = open_site(200, 200)
   var rng = random.new(each(1..=6)), ground = [0.0; 3]
   found = Survey.scattered(field, tiles.cover(field), 10_000, 1, edit rng)
   wanted = [0.9, 0.09, 0.01]
@@ -29,7 +26,7 @@ test "patches shrink until a rare species has about its share" {
   minor_rows = if each(true, false) { minors(found, wanted, sizes.most) } else { [] }
   chosen = choose_patches(found, wanted, 2000, sizes, minor_rows, edit rng)
   for _ in 0..40_000 {
-    point = Point { x: rng.below(200_000), y: rng.below(200_000) }
+    point = at_mm(rng.below(200_000), rng.below(200_000))
     ground[chosen.species_of(chosen.piece_at(point))] += 1.0 / 40_000.0
   }
 

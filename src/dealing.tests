@@ -1,12 +1,6 @@
-import ./geometry { Point }
+import ./helpers { at_mm, open_site }
 import ./sizes
 import ./tiles
-
-fn at(x: geometry.Coordinate, y: geometry.Coordinate) -> Point { Point { x, y } }
-
-fn square(side: geometry.Coordinate) -> Site {
-  Site { outline: [at(0, 0), at(side, 0), at(side, side), at(0, side)] }
-}
 
 fn patches_of(site: Site, species_count: SpeciesCount, seed: Int) -> Patches {
   var rng = random.new(seed)
@@ -19,17 +13,17 @@ fn patches_of(site: Site, species_count: SpeciesCount, seed: Int) -> Patches {
   )
 }
 
-// The species at 50 by 50 points of a square site, row by row.
+// The species at 50 by 50 points of a square site, row by row. The side is in millimetres.
 fn species_map(side: geometry.Coordinate, species_count: SpeciesCount, seed: Int) -> List<Size> {
-  patches = patches_of(square(side), species_count, seed)
+  patches = patches_of(open_site(side / 1000, side / 1000), species_count, seed)
   List.filled_by(2500, i => {
-    patches.species_of(patches.piece_at(at(i % 50 * side / 50, i / 50 * side / 50)))
+    patches.species_of(patches.piece_at(at_mm(i % 50 * side / 50, i / 50 * side / 50)))
   })
 }
 
 // Takes an id and an area for each.
 fn measured(areas: [(u64, Int)]) -> Map<u64, Region> {
-  Map.of(areas, ((id, area)) => (id, Region { id, area, place: at(0, 0) }))
+  Map.of(areas, ((id, area)) => (id, Region { id, area, place: at_mm(0, 0) }))
 }
 
 test "the largest patches are dealt first, to whoever has least" {
@@ -61,19 +55,19 @@ test "another seed gives other patches" {
 }
 
 test "a patch that the survey missed still has a species, and they vary" {
-  patches = patches_of(square(1000), 3, 1)
-  beyond = List.filled_by(300, i => patches.species_of(patches.piece_at(at(5000 * (i + 1), 0))))
+  patches = patches_of(open_site(1, 1), 3, 1)
+  beyond = List.filled_by(300, i => patches.species_of(patches.piece_at(at_mm(5000 * (i + 1), 0))))
   for species in 0..3 { expect 70 < beyond.count(found => found == species) < 130 }
 }
 
 test "ground that's excluded isn't part of a species' share" {
-  lake = site.Exclusion(:pond, :polygon([at(0, 0), at(100_000, 0), at(0, 100_000)]))
-  shore = Site { ..square(100_000), exclusions: [lake] }
+  lake = site.Exclusion(:pond, :polygon([at_mm(0, 0), at_mm(100_000, 0), at_mm(0, 100_000)]))
+  shore = Site { ..open_site(100, 100), exclusions: [lake] }
   var rng = random.new(each(1..=4)), ground = [0; 3]
   patches = equally(shore, tiles.cover(shore), 3, 10_000, NoiseSeeds(edit rng))
   for x in 0..100 {
     for y in 100 - x..100 {
-      ground[patches.species_of(patches.piece_at(at(x * 1000 + 500, y * 1000 + 500)))] += 1
+      ground[patches.species_of(patches.piece_at(at_mm(x * 1000 + 500, y * 1000 + 500)))] += 1
     }
   }
 
@@ -91,13 +85,13 @@ fn scattered(site: Site, edit rng: random.Rng) -> Survey {
 }
 
 test "the ground follows the shares, even where the survey missed most patches" {
-  field = square(200_000)
+  field = open_site(200, 200)
   var rng = random.new(each(1..=3)), counts = [0; 4]
   shares = [0.7, 0.0, 0.25, 0.05]
   found = scattered(field, edit rng)
   (patches, got) = by_shares(found, shares, each(20_000, 500), edit rng)
   for _ in 0..10_000 {
-    point = at(rng.below(200_000), rng.below(200_000))
+    point = at_mm(rng.below(200_000), rng.below(200_000))
     counts[patches.species_of(patches.piece_at(point))] += 1
   }
 
@@ -111,9 +105,9 @@ test "a minor species gets its share, though that's only part of a patch" {
   var rng = random.new(each(1..=3)), counts = [0; 4]
   shares = [0.6, 0.0, 0.38, 0.02]
   (patches, got) =
-    with_minors_first(scattered(square(200_000), edit rng), shares, [3], 8000, 50_000, edit rng)
+    with_minors_first(scattered(open_site(200, 200), edit rng), shares, [3], 8000, 50_000, edit rng)
   for _ in 0..20_000 {
-    point = at(rng.below(200_000), rng.below(200_000))
+    point = at_mm(rng.below(200_000), rng.below(200_000))
     counts[patches.species_of(patches.piece_at(point))] += 1
   }
 
@@ -125,12 +119,12 @@ test "a minor species gets its share, though that's only part of a patch" {
 
 test "patches that are put together from pieces look as large as the patch size" {
   var rng = random.new(each(1..=3)), changes = 0
-  found = scattered(square(200_000), edit rng)
+  found = scattered(open_site(200, 200), edit rng)
   (patches, _) = with_minors_first(found, [0.45, 0.45, 0.1], [2], 8000, 50_000, edit rng)
   for x in 0..200 {
     for y in 0..20 {
-      here = patches.species_of(patches.piece_at(at(1000 * x, 10_000 * y)))
-      if here != patches.species_of(patches.piece_at(at(1000 * x + 1000, 10_000 * y))) {
+      here = patches.species_of(patches.piece_at(at_mm(1000 * x, 10_000 * y)))
+      if here != patches.species_of(patches.piece_at(at_mm(1000 * x + 1000, 10_000 * y))) {
         changes += 1
       }
     }
@@ -145,7 +139,7 @@ test "all ground is as likely to be taken, whatever the size of its patch" {
   areas = [20, 12, 6, 2]
   for _ in 0..4000 {
     var undealt = List.filled_by(4, id => {
-      List.filled_by(areas[id], x => Region { id: u64(id), area: 1, place: at(x, 0) })
+      List.filled_by(areas[id], x => Region { id: u64(id), area: 1, place: at_mm(x, 0) })
     })
 
     for piece in take_anywhere(edit undealt, 4.0, edit rng) { times[Int(piece.id)] += 1 }

@@ -1,12 +1,8 @@
-import colors
+import ./helpers { tree }
 
 fn factors_along_a_line(clumping: Clumping, pitch: Int) -> List<F64> {
   clumps = Clumps(clumping, 40_000, 7)
   List.filled_by(20_000, i => clumps.factor_at(Point { x: i * pitch, y: i * pitch / 3 }))
-}
-
-fn tree(spacing: Length, density: species.Density) -> Species {
-  Species { name: "Oak", spacing, density, crown: spacing, color: colors.rgb(0, 0, 0) }
 }
 
 test "density rises and falls around the preferred one" {

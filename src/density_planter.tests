@@ -1,24 +1,12 @@
-import colors
 import ./density { Clumping }
+import ./helpers { at, default_style, distance, distance_along, open_site, rectangle, tree, turned }
 import ./site { Exclusion, Shape }
 
-fn at(x: Int, y: Int) -> Point { Point { x: x * 1000, y: y * 1000 } }
-
-fn rectangle(width: Int, height: Int) -> geometry.Polygon {
-  [at(0, 0), at(width, 0), at(width, height), at(0, height)]
-}
-
-fn tree(spacing: Length, density: species.Density) -> Species {
-  Species { name: "Tree", spacing, density, crown: spacing, color: colors.rgb(0, 0, 0) }
-}
-
-fn style(seed: Int, clumping: Clumping) -> Style {
-  Style { seed, clumping, patch_size: none, clump_size: 25_000 }
+fn small_thickets(seed: Int, clumping: Clumping) -> Style {
+  Style { ..default_style(seed), clumping, clump_size: 25_000 }
 }
 
 fn excluding(take shape: Shape) -> Exclusion { Exclusion(:other, shape) }
-
-fn distance(a: Point, b: Point) -> F64 { F64(a.x - b.x).hypot(F64(a.y - b.y)) }
 
 // An L with a pond, a shed and a road. Each is simple enough to test here without geometry.stet.
 fn yard() -> Site {
@@ -46,8 +34,11 @@ test "a mixed planting keeps the rules" {
   table_of_species: SpeciesTable = [tree(9000, 500.0), tree(700, 4000.0), tree(2500, 300.0)]
   round_step = each(1, 300, 2000)
   site = Site { ..yard(), origin: (-20_123, 777) }
-  planter =
-    Planter(site, table_of_species, Style { ..style(each(0..4), each(0.0, 1.0)), round_step })
+  planter = Planter(site, table_of_species, Style {
+    ..small_thickets(each(0..4), each(0.0, 1.0)),
+    round_step,
+  })
+
   trunks = planter.plant()
 
   // A 2 m step has only about a tenth as many places as the shrubs' spacing.
@@ -66,18 +57,15 @@ test "a mixed planting keeps the rules" {
 
 test "the number of trunks follows the preferred density" {
   wanted = each(150.0, 600.0)
-  planter = Planter(
-    Site { outline: rectangle(300, 300) },
-    [tree(1000, wanted)],
-    style(1, each(0.0, 0.7, 1.0)),
-  )
+  planter =
+    Planter(open_site(300, 300), [tree(1000, wanted)], small_thickets(1, each(0.0, 0.7, 1.0)))
   achieved = F64(planter.plant().size) / 9.0
   expect 0.95 < achieved / wanted < 1.05
 }
 
 test "thickets have several times as many trunks as glades" {
-  chosen = Style { ..style(1, 0.8), round_step: each(1, 500, 2000) }
-  planter = Planter(Site { outline: rectangle(200, 200) }, [tree(1000, 600.0)], chosen)
+  chosen = Style { ..small_thickets(1, 0.8), round_step: each(1, 500, 2000) }
+  planter = Planter(open_site(200, 200), [tree(1000, 600.0)], chosen)
   factors = planter.plant().map(trunk => planter.design.clumps.factor_at(trunk.position))
   expect factors.count(factor => factor > 1.4) > 3 * factors.count(factor => factor < 0.6)
 }
@@ -85,7 +73,7 @@ test "thickets have several times as many trunks as glades" {
 test "ground that's cut off by a wide road is planted too, with no bare places" {
   road = excluding(:path([at(50, -10), at(50, 50)], 30_000))
   site = Site { outline: rectangle(100, 40), exclusions: [road] }
-  trunks = Planter(site, [tree(2000, 1.0e6)], style(1, 0.0)).plant()
+  trunks = Planter(site, [tree(2000, 1.0e6)], small_thickets(1, 0.0)).plant()
   for x in 1..100 {
     if 20 <= x <= 80 { continue }
     for y in 1..40 {
@@ -95,40 +83,42 @@ test "ground that's cut off by a wide road is planted too, with no bare places" 
 }
 
 test "a step that's wider than the gap gets a trunk at each multiple that's off the border" {
-  chosen = Style { ..style(1, 0.7), round_step: each(2000, 10_000, 100_000) }
-  trunks = Planter(Site { outline: rectangle(100, 100) }, [tree(200, 1.0e5)], chosen).plant()
+  chosen = Style { ..small_thickets(1, 0.7), round_step: each(2000, 10_000, 100_000) }
+  trunks = Planter(open_site(100, 100), [tree(200, 1.0e5)], chosen).plant()
   expect trunks.size == (100_000 / chosen.round_step - 1).pow(2)
 }
 
 test "a site that's smaller than the spacing gets one trunk" {
-  expect Planter(Site { outline: rectangle(1, 1) }, [tree(9000, 10.0)], style(1, 0.5)).plant().size
-    == 1
+  expect Planter(open_site(1, 1), [tree(9000, 10.0)], small_thickets(1, 0.5)).plant().size == 1
 }
 
 test "a site with no open ground gets no trunks" {
   flooded = Site { outline: rectangle(9, 9), exclusions: [excluding(:circle(at(4, 4), 20_000))] }
   flat = Site { outline: [at(0, 0), at(5, 5), at(9, 9)] }
   dot = Site { outline: [at(0, 0), at(0, 0), at(0, 0)] }
-  expect Planter(each(flooded, flat, dot), [tree(1000, 500.0)], style(1, 0.5)).plant().is_empty()
+  expect Planter(each(flooded, flat, dot), [tree(1000, 500.0)], small_thickets(1, 0.5))
+    .plant()
+    .is_empty()
 }
 
 test "the largest site and spacing don't overflow" {
   far = 1_000_000
   site = Site { outline: [at(-far, -far), at(far, -far), at(far, far), at(-far, far)] }
-  trunks = Planter(site, [tree(geometry.max_length, 0.001)], style(1, 1.0)).plant()
+  trunks = Planter(site, [tree(geometry.max_length, 0.001)], small_thickets(1, 1.0)).plant()
   expect 2 <= trunks.size <= 9
 
-  coarsest = Style { ..style(1, 1.0), round_step: geometry.max_length }
+  coarsest = Style { ..small_thickets(1, 1.0), round_step: geometry.max_length }
   expect Planter(site, [tree(geometry.max_length, 0.001)], coarsest).plant().size == 1
 }
 
 test "a seed always gives the same plan, and another seed doesn't" {
-  plans = [1, 1, 2].map(seed => Planter(yard(), [tree(2000, 400.0)], style(seed, 0.5)).plant())
+  plans =
+    [1, 1, 2].map(seed => Planter(yard(), [tree(2000, 400.0)], small_thickets(seed, 0.5)).plant())
   expect plans[0] == plans[1] and plans[0] != plans[2]
 }
 
 test "a style's thickets are its design's" {
-  fitted = Style { ..style(each(1, 2), 0.5), clump_size: each(none, 9000) }
+  fitted = Style { ..small_thickets(each(1, 2), 0.5), clump_size: each(none, 9000) }
   planter = Planter(yard(), [tree(2000, 400.0)], fitted)
   expect planter.design.clumps == fitted.clumps(sizes.default_size(yard(), 1))
 }
@@ -141,13 +131,13 @@ test "tiers go from the widest spacing to the narrowest" {
 
 test "shrubs don't crowd the large trees out of a small garden" {
   all: SpeciesTable = [tree(800, 6000.0), tree(1500, 2000.0), tree(4000, 300.0), tree(8000, 100.0)]
-  trunks = Planter(Site { outline: rectangle(40, 30) }, all, style(each(1..=8), 0.7)).plant()
+  trunks = Planter(open_site(40, 30), all, small_thickets(each(1..=8), 0.7)).plant()
   for row in 0..all.size { expect trunks.count(trunk => trunk.species == row) >= 2 }
 }
 
 test "each species of a mix gets about its density, on its share of the ground" {
   all: SpeciesTable = [tree(1000, 900.0), tree(2500, 300.0)]
-  trunks = Planter(Site { outline: rectangle(400, 400) }, all, style(1, 0.7)).plant()
+  trunks = Planter(open_site(400, 400), all, small_thickets(1, 0.7)).plant()
   for row in 0..all.size {
     achieved = F64(trunks.count(trunk => trunk.species == row)) / 8.0
     expect 0.9 < achieved / all[row].density < 1.1
@@ -157,7 +147,7 @@ test "each species of a mix gets about its density, on its share of the ground" 
 test "every species gets some of a hedge along two sides of a field" {
   hedge = Site { outline: [at(0, 0), at(500, 0), at(500, 1), at(1, 1), at(1, 500), at(0, 500)] }
   all: SpeciesTable = List.filled(5, tree(1000, 2000.0))
-  trunks = Planter(hedge, all, style(each(4..=6), 0.7)).plant()
+  trunks = Planter(hedge, all, small_thickets(each(4..=6), 0.7)).plant()
   for row in 0..all.size { expect trunks.count(trunk => trunk.species == row) > 0 }
 }
 
@@ -171,17 +161,7 @@ type Beside = off_site | polygon | path
 data Strip { direction: Degrees, length: StripLength, width: StripWidth, beside: Beside }
 
 // The point that's so many millimetres along the strip, and so many to the left of its right edge.
-fn Strip.point(self, along: Int, across: Int) -> Point {
-  angle = F64(@direction).to_radians()
-  x = moved(0, F64(along) * angle.cos() - F64(across) * angle.sin())
-  y = moved(0, F64(along) * angle.sin() + F64(across) * angle.cos())
-  Point { x: x else panic("a strip is short"), y: y else panic("a strip is short") }
-}
-
-fn Strip.along(self, point: Point) -> F64 {
-  angle = F64(@direction).to_radians()
-  F64(point.x) * angle.cos() + F64(point.y) * angle.sin()
-}
+fn Strip.point(self, along: Int, across: Int) -> Point { turned(F64(@direction), along, across) }
 
 fn Strip.band(self, right: Int, left: Int) -> geometry.Polygon {
   end = 1000 * @length
@@ -201,16 +181,18 @@ fn Strip.site(self) -> Site {
 }
 
 test "any strip of open ground is planted from end to end" (strip: Strip, seed: Int) {
-  trunks = Planter(strip.site(), [tree(4000, 1.0e6)], style(seed, 0.0)).plant()
+  trunks = Planter(strip.site(), [tree(4000, 1.0e6)], small_thickets(seed, 0.0)).plant()
   ends = [0.0, 1000.0 * F64(strip.length)]
-  places = (trunks.map(trunk => strip.along(trunk.position)) + ends).sorted_by(place => place)
+  places = (
+    trunks.map(trunk => distance_along(F64(strip.direction), trunk.position)) + ends
+  ).sorted_by(place => place)
   for i in 1..places.size { expect places[i] - places[i - 1] < 8.0 * 4000.0 }
 }
 
 // Patches are dealt whole, so a species may be about one patch from its share, and `slack` metres.
 fn expect_even_shares(strip: Strip, seed: Int, slack: Int = 0) {
   all: SpeciesTable = List.filled(4, tree(4000, 100.0))
-  planter = Planter(strip.site(), all, Style { ..style(seed, 0.0), patch_size: 25_000 })
+  planter = Planter(strip.site(), all, Style { ..small_thickets(seed, 0.0), patch_size: 25_000 })
 
   // There are five points across the strip for each metre along it.
   var points = [0; 4]

@@ -1,22 +1,15 @@
-import colors
-import ./geometry { Coordinate, Length, Point, Polygon }
+import ./geometry { Polygon }
+import ./helpers { at, open_site, tree }
 import ./site { Exclusion }
-import ./species { Species }
 
-fn at(x: Coordinate, y: Coordinate) -> Point { Point { x: x * 1000, y: y * 1000 } }
-
-fn square(low: Coordinate, high: Coordinate) -> Polygon {
+fn square(low: Int, high: Int) -> Polygon {
   [at(low, low), at(high, low), at(high, high), at(low, high)]
-}
-
-fn tree(spacing: Length, density: species.Density) -> Species {
-  Species { name: "Tree", spacing, density, crown: spacing, color: colors.rgb(0, 0, 0) }
 }
 
 fn is_about(estimate: Int, wanted: Int) -> Bool { 0.9 < F64(estimate) / F64(wanted) < 1.1 }
 
 test "each species has an equal share, at the density that its spacing allows" {
-  hectare = Site { outline: square(0, 100) }
+  hectare = open_site(100, 100)
   expect trunks(hectare, [tree(1000, 100.0), tree(1000, 300.0)]) == 200
   expect trunks(hectare, [tree(10_000, 1.0e6)]) == 62
 }
@@ -48,7 +41,7 @@ test "the largest site and density don't overflow" {
 }
 
 test "a mix's total is the ground over the mean that a trunk takes, at the densities allowed" {
-  hectare = Site { outline: square(0, 100) }
+  hectare = open_site(100, 100)
   expect total_for(hectare, [tree(2500, 200.0), tree(1800, 600.0)], [0.5, 1.5]) == 400
   expect total_for(hectare, [tree(10_000, 1.0e6), tree(1000, 100.0)], [1, 1]) == 77
   expect total_for(hectare, [tree(1000, 0.001), tree(1000, 100.0)], [0, 1]) == 100

@@ -1,4 +1,5 @@
 import math { tau }
+import ./helpers { at_mm }
 
 // A small range makes points share rows and corners, which is where a ray test goes wrong.
 type Small = Int where -6 <= it <= 6
@@ -6,8 +7,7 @@ type Reach = Int where 1 <= it <= 8
 type Laps = Int where 1 <= it <= 4
 data Spot { x: Small, y: Small }
 
-fn Spot.point(self) -> Point { at(@x, @y) }
-fn at(x: Coordinate, y: Coordinate) -> Point { Point { x, y } }
+fn Spot.point(self) -> Point { at_mm(@x, @y) }
 
 // Adds up the angles that the edges cover as seen from `point`, which needs no ray.
 fn turns_around(point: Point, polygon: Polygon) -> Int {
@@ -45,7 +45,7 @@ test "a point is inside if the border goes round it on balance, in either direct
   polygon: Polygon = List.filled_by(laps * lap.size, i => lap[i % lap.size])
   for x in -7..=7 {
     for y in -7..=7 {
-      point = at(x, y)
+      point = at_mm(x, y)
       is_on_border = polygon.has(point) or is_on_edge(point, polygon)
       if is_on_border {
         expect is_near_border(point, polygon, 1)
@@ -57,11 +57,11 @@ test "a point is inside if the border goes round it on balance, in either direct
 }
 
 test "an island is a hole only if it's traced the opposite way" {
-  shore: Polygon = [at(0, 0), at(9, 0), at(9, 9), at(0, 9), at(0, 0)]
-  island: Polygon = [at(3, 3), at(6, 3), at(6, 6), at(3, 6), at(3, 3)]
-  expect not is_inside(at(4, 5), shore + island.reversed())
-  expect is_inside(at(7, 5), shore + island.reversed())
-  expect is_inside(at(4, 5), shore + island)
+  shore: Polygon = [at_mm(0, 0), at_mm(9, 0), at_mm(9, 9), at_mm(0, 9), at_mm(0, 0)]
+  island: Polygon = [at_mm(3, 3), at_mm(6, 3), at_mm(6, 6), at_mm(3, 6), at_mm(3, 3)]
+  expect not is_inside(at_mm(4, 5), shore + island.reversed())
+  expect is_inside(at_mm(7, 5), shore + island.reversed())
+  expect is_inside(at_mm(4, 5), shore + island)
 }
 
 fn is_on_edge(point: Point, polygon: Polygon) -> Bool {
@@ -89,16 +89,16 @@ test "nearness to a segment agrees with walking along it" (
 }
 
 test "exactly the distance away isn't near" {
-  expect not is_closer(at(0, 0), at(3, 4), 5) and is_closer(at(0, 0), at(3, 4), 6)
-  expect not is_near_segment(at(1, 7), at(0, 0), at(8, 6), 5)
-  expect is_near_segment(at(1, 6), at(0, 0), at(8, 6), 5)
+  expect not is_closer(at_mm(0, 0), at_mm(3, 4), 5) and is_closer(at_mm(0, 0), at_mm(3, 4), 6)
+  expect not is_near_segment(at_mm(1, 7), at_mm(0, 0), at_mm(8, 6), 5)
+  expect is_near_segment(at_mm(1, 6), at_mm(0, 0), at_mm(8, 6), 5)
 }
 
 test "the largest coordinates don't overflow" {
   far = max_length
-  triangle: Polygon = [at(-far, -far), at(far, -far), at(far, far)]
-  expect is_inside(at(1, 0), triangle) and not is_inside(at(0, 1), triangle)
-  expect not is_near_border(at(-far, far), triangle, far)
-  expect is_near_border(at(0, 1), triangle, 1)
-  expect Bounds.around(triangle) == Bounds { low: at(-far, -far), high: at(far, far) }
+  triangle: Polygon = [at_mm(-far, -far), at_mm(far, -far), at_mm(far, far)]
+  expect is_inside(at_mm(1, 0), triangle) and not is_inside(at_mm(0, 1), triangle)
+  expect not is_near_border(at_mm(-far, far), triangle, far)
+  expect is_near_border(at_mm(0, 1), triangle, 1)
+  expect Bounds.around(triangle) == Bounds { low: at_mm(-far, -far), high: at_mm(far, far) }
 }

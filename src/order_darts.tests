@@ -1,24 +1,11 @@
-import colors
 import ./dealing
 import ./density { Clumps }
-import ./geometry { Length }
+import ./helpers { at, distance, open_site, tree }
 import ./patches { Patches }
 import ./schedule
 import ./site { Site }
 import ./species { Species }
 import ./tiles
-
-fn at(x: Int, y: Int) -> Point { Point { x: x * 1000, y: y * 1000 } }
-
-fn square(side: Int) -> Site {
-  Site { outline: [at(0, 0), at(side, 0), at(side, side), at(0, side)] }
-}
-
-fn tree(spacing: Length) -> Species {
-  Species { name: "Tree", spacing, density: 100.0, crown: spacing, color: colors.rgb(0, 0, 0) }
-}
-
-fn distance(a: Point, b: Point) -> F64 { F64(a.x - b.x).hypot(F64(a.y - b.y)) }
 
 // Gives each species an equal share of the ground.
 fn planted(site: Site, all: [Species], numbers: [Int], clumps: Clumps) -> (List<Trunk>, Patches) {
@@ -35,8 +22,12 @@ test "each species gets its number if there's room, and the rules are kept if th
   pond = site.Exclusion(:pond, :circle(at(30, 30), 12_000))
   all = [tree(700), tree(9000), tree(2500)]
   oaks = each(5, 1_000_000_000)
-  (trunks, layout) =
-    planted(Site { ..square(80), exclusions: [pond] }, all, [300, oaks, 40], Clumps(1.0, 25_000, 1))
+  (trunks, layout) = planted(
+    Site { ..open_site(80, 80), exclusions: [pond] },
+    all,
+    [300, oaks, 40],
+    Clumps(1.0, 25_000, 1),
+  )
   [shrubs, placed, pines] = schedule.counts(3, trunks) else panic("three species")
   expect shrubs == 300 and pines == 40 and if oaks == 5 { placed == 5 } else { 15 < placed < 50 }
   for i, a in trunks {
@@ -52,7 +43,7 @@ test "each species gets its number if there's room, and the rules are kept if th
 
 test "any number is spread over the whole site, with no bare place and no huddle" {
   number = each(25, 400)
-  (trunks, _) = planted(square(200), [tree(100)], [number], even())
+  (trunks, _) = planted(open_site(200, 200), [tree(100)], [number], even())
   mean = 200_000.0 / F64(number).sqrt()
   for i, a in trunks {
     expect trunks[..i].all(b => distance(a.position, b.position) > 0.6 * mean)
@@ -67,11 +58,11 @@ test "any number is spread over the whole site, with no bare place and no huddle
 
 test "thin planting and thick both keep their thickets and glades" {
   clumps = Clumps(0.8, 40_000, 1)
-  (trunks, _) = planted(square(300), [tree(1000)], [each(500, 8000)], clumps)
+  (trunks, _) = planted(open_site(300, 300), [tree(1000)], [each(500, 8000)], clumps)
   factors = trunks.map(trunk => clumps.factor_at(trunk.position))
   expect factors.count(factor => factor > 1.4) > 3 * factors.count(factor => factor < 0.6)
 }
 
 test "glades are filled before the number gives way" {
-  expect planted(square(100), [tree(2000)], [1450], Clumps(1.0, 25_000, 1)).0.size == 1450
+  expect planted(open_site(100, 100), [tree(2000)], [1450], Clumps(1.0, 25_000, 1)).0.size == 1450
 }

@@ -1,21 +1,7 @@
-import colors
-import ./geometry { Point }
 import ./density_planter
+import ./geometry { Point }
+import ./helpers { at, default_style, distance, distance_along, open_site, tree, turned }
 import ./species { Species }
-
-fn at(x: Int, y: Int) -> Point { Point { x: x * 1000, y: y * 1000 } }
-
-fn rectangle(width: Int, height: Int) -> Site {
-  Site { outline: [at(0, 0), at(width, 0), at(width, height), at(0, height)] }
-}
-
-fn tree(spacing: Length, density: species.Density) -> Species {
-  Species { name: "Tree", spacing, density, crown: spacing, color: colors.rgb(0, 0, 0) }
-}
-
-fn style(seed: Int) -> Style {
-  Style { seed, clumping: 0.7, patch_size: none, clump_size: none }
-}
 
 fn plant_exactly(
   site: Site,
@@ -26,8 +12,6 @@ fn plant_exactly(
 ) -> Planting {
   plant(site, all, chosen, Order { mix, total, is_given: true })
 }
-
-fn distance(a: Point, b: Point) -> F64 { F64(a.x - b.x).hypot(F64(a.y - b.y)) }
 
 fn Planting.counts(self) -> List<Int> { schedule.counts(@patches.species_count, @trunks) }
 
@@ -44,7 +28,8 @@ fn Planting.ground(self, side: Int) -> List<F64> {
 
 test "each species' ground follows its number over its density, and a part of 0 gets none" {
   all: SpeciesTable = [tree(6000, 90.0), tree(2500, 380.0), tree(3500, 240.0), tree(1800, 600.0)]
-  planting = plant_exactly(rectangle(200, 200), all, style(each(1..=6)), [45, 38, 0, 12], 475)
+  planting =
+    plant_exactly(open_site(200, 200), all, default_style(each(1..=6)), [45, 38, 0, 12], 475)
   expect planting.counts() == [225, 190, 0, 60]
 
   // They'd take 2.5, 0.5 and 0.1 hectares.
@@ -57,9 +42,9 @@ test "each species' ground follows its number over its density, and a part of 0 
 test "species stand in patches, however thinly they're planted" {
   all: SpeciesTable = List.filled(3, tree(2000, 400.0))
   trunks = plant_exactly(
-    rectangle(each(150, 40_000), each(150, 25_000)),
+    open_site(each(150, 40_000), each(150, 25_000)),
     all,
-    style(1),
+    default_style(1),
     [1, 1, 1],
     600,
   ).trunks
@@ -74,15 +59,15 @@ test "species stand in patches, however thinly they're planted" {
 
 test "a patch size that's given is kept, even if it's too large for the order" {
   all: SpeciesTable = List.filled(2, tree(1000, 400.0))
-  huge = Style { ..style(1), patch_size: 1_000_000_000 }
-  expect plant_exactly(rectangle(40, 25), all, huge, [1, 1], 10) fails Shortfall { .. }
-  expect plant_exactly(rectangle(40, 25), all, huge, [0, 1], 10).counts() == [0, 10]
+  huge = Style { ..default_style(1), patch_size: 1_000_000_000 }
+  expect plant_exactly(open_site(40, 25), all, huge, [1, 1], 10) fails Shortfall { .. }
+  expect plant_exactly(open_site(40, 25), all, huge, [0, 1], 10).counts() == [0, 10]
 }
 
 test "a smaller or larger total has the thickets of a plan with no order" {
-  (site, oak) = (rectangle(300, 300), tree(2000, 300.0))
-  clumps = density_planter.Planter(site, [oak], style(1)).design.clumps
-  chosen = Style { ..style(1), round_step: each(1, 500, 2000) }
+  (site, oak) = (open_site(300, 300), tree(2000, 300.0))
+  clumps = density_planter.Planter(site, [oak], default_style(1)).design.clumps
+  chosen = Style { ..default_style(1), round_step: each(1, 500, 2000) }
   trunks = plant_exactly(site, [oak], chosen, [1], each(300, 5000)).trunks
   factors = trunks.map(trunk => clumps.factor_at(trunk.position))
   expect factors.count(factor => factor > 1.3) > 2 * factors.count(factor => factor < 0.7)
@@ -90,12 +75,12 @@ test "a smaller or larger total has the thickets of a plan with no order" {
 
 test "a shortfall gives the numbers wanted and placed" {
   oak: SpeciesTable = [tree(6000, 90.0)]
-  expect plant_exactly(rectangle(3, 3), oak, style(1), [1], 2) fails Shortfall {
+  expect plant_exactly(open_site(3, 3), oak, default_style(1), [1], 2) fails Shortfall {
     wanted: [2],
     placed: [1],
   }
 
-  expect plant_exactly(rectangle(3, 0), oak, style(1), [1], 2) fails Shortfall {
+  expect plant_exactly(open_site(3, 0), oak, default_style(1), [1], 2) fails Shortfall {
     wanted: [2],
     placed: [0],
   }
@@ -103,9 +88,9 @@ test "a shortfall gives the numbers wanted and placed" {
 
 test "an order can take every place that a coarse step leaves, and no more" {
   all: SpeciesTable = [tree(6000, 90.0), tree(300, 20_000.0)]
-  coarse = Style { ..style(each(1..=3)), round_step: 10_000 }
-  expect plant_exactly(rectangle(50, 40), all, coarse, [1, 2], 12).counts() == [4, 8]
-  expect plant_exactly(rectangle(50, 40), all, coarse, [0, 1], 13) fails Shortfall {
+  coarse = Style { ..default_style(each(1..=3)), round_step: 10_000 }
+  expect plant_exactly(open_site(50, 40), all, coarse, [1, 2], 12).counts() == [4, 8]
+  expect plant_exactly(open_site(50, 40), all, coarse, [0, 1], 13) fails Shortfall {
     wanted: [0, 13],
     placed: [0, 12],
   }
@@ -113,7 +98,8 @@ test "an order can take every place that a coarse step leaves, and no more" {
 
 test "shrubs find room beside one tree whose spacing takes in most of the garden" {
   all: SpeciesTable = [tree(17_000, 10.0)] + List.filled(4, tree(1000, 3000.0))
-  planting = plant_exactly(rectangle(40, 25), all, style(each(1..=6)), [1, 11, 11, 11, 11], 45)
+  planting =
+    plant_exactly(open_site(40, 25), all, default_style(each(1..=6)), [1, 11, 11, 11, 11], 45)
   expect planting.counts() == [1, 11, 11, 11, 11]
 }
 
@@ -136,16 +122,20 @@ test "any order that's a third full is planted in a garden" (lines: Lines, seed:
   }
 
   mix = numbers.map(number => order.Part(order.Thousandths.units(number)))
-  expect plant_exactly(rectangle(40, 25), all, style(seed), mix, numbers.sum()).counts() == numbers
+  expect plant_exactly(open_site(40, 25), all, default_style(seed), mix, numbers.sum()).counts()
+    == numbers
 }
 
 test "a total that was worked out is lowered as far as half, and no further" {
   // No more than two trunks fit.
-  (strip, oak) = (rectangle(8, 1), tree(6000, 90.0))
-  expect plant(strip, [oak], style(1), Order { mix: [1], total: each(2, 3, 4), is_given: false })
-      .counts()
-    == [2]
-  expect plant(strip, [oak], style(1), Order {
+  (strip, oak) = (open_site(8, 1), tree(6000, 90.0))
+  expect plant(strip, [oak], default_style(1), Order {
+    mix: [1],
+    total: each(2, 3, 4),
+    is_given: false,
+  }).counts() == [2]
+
+  expect plant(strip, [oak], default_style(1), Order {
     mix: [1],
     total: 5,
     is_given: false,
@@ -154,8 +144,8 @@ test "a total that was worked out is lowered as far as half, and no further" {
 
 test "a few trunks are spread evenly along a hedge, and still stand in patches" {
   all: SpeciesTable = List.filled(2, tree(2000, 400.0))
-  even = Style { ..style(each(1..=3)), clumping: 0.0 }
-  trunks = plant_exactly(rectangle(20_000, 2), all, even, [1, 1], 100).trunks
+  even = Style { ..default_style(each(1..=3)), clumping: 0.0 }
+  trunks = plant_exactly(open_site(20_000, 2), all, even, [1, 1], 100).trunks
     .sorted_by(trunk => trunk.position.x)
   var changes = 0
   for i in 1..trunks.size {
@@ -169,9 +159,9 @@ test "a few trunks are spread evenly along a hedge, and still stand in patches" 
 
 test "five species each get a patch on two small plots that are far apart" {
   between = site.Exclusion(:other, :polygon([at(20, -1), at(5000, -1), at(5000, 21), at(20, 21)]))
-  plots = Site { ..rectangle(5020, 20), exclusions: [between] }
+  plots = Site { ..open_site(5020, 20), exclusions: [between] }
   all: SpeciesTable = List.filled(5, tree(2000, 400.0))
-  expect plant_exactly(plots, all, style(each(1..=4)), [1, 1, 1, 1, 1], 5).trunks.size == 5
+  expect plant_exactly(plots, all, default_style(each(1..=4)), [1, 1, 1, 1, 1], 5).trunks.size == 5
 }
 
 // Rows of samples are likeliest to miss ground that runs due east or north.
@@ -180,23 +170,6 @@ table Bearing | degrees: F64 {
   north       | 90.0
   askew       | 1.0
   diagonal    | 45.0
-}
-
-// The point that's so many millimetres along the bearing, and so many to the left of it.
-fn Bearing.point(self, along: Int, across: Int) -> Point {
-  angle = @degrees.to_radians()
-  (x, y) = (
-    F64(along) * angle.cos() - F64(across) * angle.sin(),
-    F64(along) * angle.sin() + F64(across) * angle.cos(),
-  )
-  Point {
-    x: x.round().to_int() else panic("a site is small"),
-    y: y.round().to_int() else panic("a site is small"),
-  }
-}
-
-fn Bearing.along(self, point: Point) -> F64 {
-  F64(point.x) * @degrees.to_radians().cos() + F64(point.y) * @degrees.to_radians().sin()
 }
 
 type BeltWidth = Int where 500 <= it <= 4000  // These are in millimetres.
@@ -220,11 +193,16 @@ test "any belt beside a wood gets at least half its share of an order" (
     (100_000, 300_000),
     (0, 300_000),
   ]
-  site = Site { outline: corners.map(((along, across)) => bearing.point(along, across)) }
+  site = Site { outline: corners.map(((along, across)) => turned(bearing.degrees, along, across)) }
   total = 40 * (150_000 + width) / width
-  even = Style { ..style(seed), clumping: 0.0, round_step: if is_rounded { 100 } else { 1 } }
+  even = Style {
+    ..default_style(seed),
+    clumping: 0.0,
+    round_step: if is_rounded { 100 } else { 1 },
+  }
+
   trunks = plant_exactly(site, List.filled(2, tree(500, 400.0)), even, [1, 1], total).trunks
-  expect trunks.count(trunk => bearing.along(trunk.position) > 100_000.0) >= 20
+  expect trunks.count(trunk => distance_along(bearing.degrees, trunk.position) > 100_000.0) >= 20
 }
 
 type PathsPerQuarter = Int where 1 <= it <= 50
@@ -241,17 +219,19 @@ test "an order is spread over any pattern of paths" (
   (side, pitch) = (400_000, 100_000 / per_quarter)
   paths = List.filled_by(4 * per_quarter, i => {
     along = pitch * i + pitch * first / 100
-    route: site.Route = [bearing.point(along, 0), bearing.point(along, side)]
+    route: site.Route = [turned(bearing.degrees, along, 0), turned(bearing.degrees, along, side)]
     site.Exclusion(:path, :path(route, pitch * width / 200))
   })
 
   corners: List<(Int, Int)> = [(0, 0), (side, 0), (side, side), (0, side)]
-  outline = corners.map(((along, across)) => bearing.point(along, across))
+  outline = corners.map(((along, across)) => turned(bearing.degrees, along, across))
   field = Site { outline, exclusions: paths }
-  even = Style { ..style(seed), clumping: 0.0 }
+  even = Style { ..default_style(seed), clumping: 0.0 }
   trunks = plant_exactly(field, [tree(500, 400.0)], even, [1], 200).trunks
   for quarter in 0..4 {
     start = 100_000.0 * F64(quarter)
-    expect trunks.count(trunk => start <= bearing.along(trunk.position) < start + 100_000.0) >= 25
+    expect trunks.count(
+      trunk => start <= distance_along(bearing.degrees, trunk.position) < start + 100_000.0
+    ) >= 25
   }
 }

@@ -1,4 +1,4 @@
-fn at(x: Coordinate, y: Coordinate) -> Point { Point { x, y } }
+import ./helpers { at_mm }
 
 type Pitch = Int where 1 <= it <= 100_000
 type Corner = Int where -900_000_000 <= it <= 900_000_000
@@ -13,7 +13,10 @@ test "regions are about as wide as was asked" (
 ) {
   var rng = random.new(seed)
   regions = Regions(8 * pitch, NoiseSeeds(edit rng))
-  ids = List.filled_by(6400, i => regions.id_at(at(west + i % 80 * pitch, south + i / 80 * pitch)))
+  ids = List.filled_by(
+    6400,
+    i => regions.id_at(at_mm(west + i % 80 * pitch, south + i / 80 * pitch)),
+  )
   by_region = List.filled_by(6400, i => i).group_by(i => ids[i])
 
   // There are 100, and parts of those around them.

@@ -1,9 +1,7 @@
-import colors
 import ./geometry { Coordinate, Point }
+import ./helpers { tree }
 
-fn named(name: Str) -> Species {
-  Species { name, spacing: 1, density: 1.0, crown: 1, color: colors.rgb(0, 0, 0) }
-}
+fn named(name: Str) -> Species { Species { ..tree(1), name } }
 
 fn trunk_at(x: Coordinate, y: Coordinate, row: Size) -> Trunk {
   Trunk { position: Point { x, y }, species: row, spacing: 1, gap: 1 }
