@@ -1,26 +1,24 @@
 // These tests run the real main on a simulated machine.
 import csv
-import random
-import system { FakeDisk }
 import server/scenarios { CommandResult, read_file, run_command, write_file }
 
-const site_json = `{"outline": [[-20, 100], [40, 100], [40, 150], [-20, 150]]}`
-const tiny_site_json = `{"outline": [[0, 0], [3, 0], [3, 3], [0, 3]]}`
-const species_csv = "name,spacing,density\nOak,4,150\nHazel,1.5,900\n"
-const one_oak = "Species  Trunks\nOak           1\nTotal         1\n"
+pub const site_json = `{"outline": [[-20, 100], [40, 100], [40, 150], [-20, 150]]}`
+pub const tiny_site_json = `{"outline": [[0, 0], [3, 0], [3, 3], [0, 3]]}`
+pub const species_csv = "name,spacing,density\nOak,4,150\nHazel,1.5,900\n"
+pub const one_oak = "Species  Trunks\nOak           1\nTotal         1\n"
 
-fn with_tool(scene: fn()) {
+pub fn with_tool(scene: fn()) {
   files: List<(Str, [u8])> = [("site.json", site_json), ("species.csv", species_csv)]
   scenarios.run(main, autostart: false, files: files, scene)
 }
 
-fn plan(options: Str = "") -> CommandResult {
+pub fn plan(options: Str = "") -> CommandResult {
   run_command("site.json species.csv --svg plan.svg --csv trunks.csv {options}".trim())
 }
 
-fn saved(name: Str) -> Text { read_file(name) else panic("{name} wasn't saved") }
+pub fn saved(name: Str) -> Text { read_file(name) else panic("{name} wasn't saved") }
 
-fn failure(exit_code: Int, message: Str) -> CommandResult {
+pub fn failure(exit_code: Int, message: Str) -> CommandResult {
   CommandResult { exit_code, stderr: "forest-stand: {message}\n" }
 }
 
@@ -271,7 +269,7 @@ test "the limit is a whole number of at least 1" with scenarios {
   })
 }
 
-const garden_json = `{"outline": [[0, 0], [40, 0], [40, 25], [0, 25]]}`
+pub const garden_json = `{"outline": [[0, 0], [40, 0], [40, 25], [0, 25]]}`
 const hectare_json = `{"outline": [[0, 0], [100, 0], [100, 100], [0, 100]]}`
 
 // Checks the printed counts, the CSV and the drawing.
@@ -798,261 +796,20 @@ test "any step keeps the spacings and the open ground" (
   })
 }
 
-test "the columns Crown and colour reach the drawing" with scenarios {
-  with_tool(() => {
-    write_file("species.csv", "name,spacing,density,Crown,colour\nOak,6,90,11,red\n")
-    expect plan().stderr == ""
-    expect saved("plan.svg").contains("crown 11 m") and saved("plan.svg").contains(`fill="#ff0000"`)
-  })
-}
-
-test "headers may have capitals and spaces, and an unknown one gets a warning" with scenarios {
-  with_tool(() => {
-    write_file("site.json", tiny_site_json)
-    write_file(
-      "species.csv",
-      "Name, Spacing ,DENSITY,Crown,Colour,supplier\nOak,6,90,11,red,bare root\n",
-    )
-    expect plan() == CommandResult {
-      stdout: one_oak,
-      stderr: "forest-stand: species.csv: the column \"supplier\" is ignored\n",
-    }
-  })
-}
-
-test "a column that's given twice is refused" with scenarios {
-  with_tool(() => {
-    write_file("species.csv", "name,spacing,density,color,Colour\nOak,6,90,red,green\n")
-    expect plan() == failure(2, "species.csv: the column color is given twice")
-  })
-}
-
-table Column | cell: Str {
-  title      | "Oak"
-  spacing    | "6"
-  density    | "90"
-  crown      | "11"
-  color      | "red"
-}
-
-table Other | header: Str {
-  supplier  | "supplier"
-  capital   | "Supplier"
-  unit      | "crown (m)"
-  comma     | "pot, litres"
-  blank     | ""
-}
-
-fn Column.header(self) -> Str {
-  if self is :title { "name" } else { @name }
-}
-
-fn padded(header: Str, edit rng: random.Rng) -> Text {
-  before = " ".repeat(rng.below(3))
-  before + header + " ".repeat(rng.below(3))
-}
-
-fn Column.any_spelling(self, edit rng: random.Rng) -> Text {
-  word = if self is :color and rng.below(2) == 0 { "colour" } else { @header() }
-  var spelled = ""
-  for i in 0..word.size {
-    spelled.add(if rng.below(3) == 0 { word[i..i + 1].upper_ascii() } else { copy word[i..i + 1] })
-  }
-
-  padded(spelled, edit rng)
-}
-
-// Saves a table of one row, with these columns in any order and any spelling.
-fn write_table(known: [Column], others: [Other], seed: Int) {
-  var rng = random.new(seed), columns = List<(Text, Text)>()
-  for column in known { columns.push((column.any_spelling(edit rng), column.cell)) }
-  for other in others { columns.push((padded(other.header, edit rng), "7")) }
-  rng.shuffle(edit columns)
-
-  var sheet = csv.Writer.for_programs(',')
-  sheet.write_row(columns.map(column => column.0))
-  sheet.write_row(columns.map(column => column.1))
-  write_file("species.csv", each("", "\u{feff}") + sheet.take_text())
-}
-
-test "every column is used, named in one warning or blank" (others: List<Other>, seed: Int)
-    with scenarios {
-  with_tool(() => {
-    write_file("site.json", tiny_site_json)
-    write_file("species.csv", "name,spacing,density,crown,color\nOak,6,90,11,red\n")
-    plain = (plan().stdout, saved("plan.svg"))
-
-    write_table(Column.all, others, seed)
-    outcome = plan()
-    expect (outcome.stdout, saved("plan.svg")) == plain
-    warnings = Other.all
-      .filter(other => other is not :blank and others.has(other))
-      .map(other => "forest-stand: species.csv: the column \"{other.header}\" is ignored")
-    expect outcome.stderr.lines().map(line => copy line).sorted() == warnings.sorted()
-  })
-}
-
-test "any two headers for one column are refused" (again: Column, others: List<Other>, seed: Int)
-    with scenarios {
-  with_tool(() => {
-    write_table(Column.all + [again], others, seed)
-    expect plan() == failure(2, "species.csv: the column {again.header()} is given twice")
-  })
-}
-
-test "bad input is named, and nothing is saved" with scenarios {
-  with_tool(() => {
-    expect plan("--clumping 2").exit_code == 2 and plan("--patch-size 0").exit_code == 2
-    write_file("species.csv", "name,spacing,density\n")
-    expect plan() == failure(2, "species.csv: there are no species")
-    write_file("site.json", `{"outline": []}`)
-    expect plan() == failure(2, `site.json: "outline": needs at least 3 points`)
-    scenarios.remove_file("site.json")
-    expect plan() == failure(2, "site.json: no such file or folder")
-    expect read_file("trunks.csv") is none and read_file("plan.svg") is none
-  })
-}
-
-test "a name that's listed twice and an exclusion with two shapes are refused" with scenarios {
-  with_tool(() => {
-    write_file("site.json", garden_json)
-    write_file("species.csv", "name,spacing,density\nOak,6,90\nOAK,5,130\n")
-    expect plan() == failure(2, "species.csv: OAK is listed twice")
-
-    write_file(
-      "site.json",
-      `{"outline": [[0, 0], [40, 0], [40, 25], [0, 25]], "exclusions": [`
-        + `{"circle": {"centre": [10, 10], "radius": 3}, "polygon": [[20, 5], [30, 5], [30, 15]]}]}`,
-    )
-    write_file("species.csv", "name,spacing,density\nOak,6,90\n")
-    expect plan()
-      == failure(2, `site.json: "exclusions[0]": needs exactly one of polygon, circle and path`)
-    expect read_file("trunks.csv") is none and read_file("plan.svg") is none
-  })
-}
-
-test "an input is never overwritten" with scenarios {
-  with_tool(() => {
-    for input in ["site.json", "species.csv"] {
-      for outputs in ["--svg a --csv ./{input}", "--svg ./{input} --csv a"] {
-        expect run_command("site.json species.csv {outputs}")
-          == failure(2, "saving ./{input} would overwrite {input}")
-      }
-    }
-
-    expect saved("site.json") == site_json and saved("species.csv") == species_csv
-  })
-}
-
-test "a table that a run refused to overwrite still works, and its formula is marked in the CSV"
-    with scenarios {
-  with_tool(() => {
-    write_file("site.json", `{"outline": [[4.6, -3.4], [5.4, -3.4], [5.4, -2.6], [4.6, -2.6]]}`)
-    write_file("species.csv", "name,spacing,density\n=Oak,6,90\n")
-    before = all_files()
-    expect run_command("site.json species.csv --svg plan.svg --csv ./species.csv")
-      == failure(2, "saving ./species.csv would overwrite species.csv")
-    expect all_files() == before
-
-    expect plan("--round 1")
-      == CommandResult { stdout: "Species  Trunks\n=Oak          1\nTotal         1\n" }
-    expect saved("trunks.csv") == "x,y,species\n\"5.000\",\"-3.000\",\"'=Oak\"\n"
-  })
-}
-
-test "two names for one file are refused, and it stays as it was" with scenarios {
-  with_tool(() => {
-    if each(false, true) { write_file("a", "an old plan") }
-    before = read_file("a")
-    expect run_command("site.json species.csv --svg a --csv ./a")
-      == failure(2, "saving ./a would overwrite a")
-    expect read_file("a") == before
-  })
-}
-
-test "a file that can't be saved is reported" with scenarios {
-  with_tool(() => {
-    expect run_command("site.json species.csv --svg plan.svg --csv missing/trunks.csv")
-      == failure(3, "missing/trunks.csv: no such file or folder")
-  })
-}
-
-test "the drawing is kept if the CSV can't be saved" with scenarios {
-  with_tool(() => {
-    write_file("species.csv", "name,spacing,density\nOak,6,90\n")
-    write_file("kept.json", tiny_site_json)
-    expect run_command("site.json species.csv --svg kept.json --csv missing/trunks.csv")
-      == failure(3, "missing/trunks.csv: no such file or folder")
-    expect saved("kept.json") == tiny_site_json
-    expect run_command("kept.json species.csv --svg plan.svg --csv trunks.csv")
-      == CommandResult { stdout: one_oak }
-  })
-}
-
 // The fake disk also lists a file that was replaced while it was open, under a key that's no name.
-fn all_files() -> Map<Text, List<u8>> {
+pub fn all_files() -> Map<Text, List<u8>> {
   var files = scenarios.main_host().edit_disk(disk => copy disk.files)
   files.retain((name, _) => not name.starts_with("\u{0}"))
   files
 }
 
 // Gives a plan of a few trunks, and tries it with and without an older file at each path.
-fn with_any_old_files(scene: fn()) {
+pub fn with_any_old_files(scene: fn()) {
   with_tool(() => {
     write_file("site.json", `{"outline": [[0, 0], [20, 0], [20, 20], [0, 20]]}`)
     write_file("species.csv", "name,spacing,density\nOak,4,150\n")
     if each(false, true) { write_file("plan.svg", "an old plan") }
     if each(false, true) { write_file("trunks.csv", "an old list") }
     scene()
-  })
-}
-
-// Runs the command while the disk has a fault, and then again without it.
-fn expect_both_or_neither(set_fault: nonblocking fn(edit FakeDisk)) -> Int {
-  before = all_files()
-  scenarios.main_host().edit_disk(set_fault)
-  exit_code = plan().exit_code
-  after = all_files()
-  scenarios.main_host().edit_disk(disk => {
-    disk.failing_changes = []
-    disk.free_bytes = 1_000_000
-  })
-
-  expect plan().exit_code == 0
-  if exit_code == 0 {
-    expect after == all_files()
-  } else {
-    expect exit_code == 3 and after == before
-  }
-
-  exit_code
-}
-
-test "whichever change to the disk fails, both files are saved or neither is" with scenarios {
-  set_time_limit(120s)
-  with_any_old_files(() => {
-    passing = each(0..=30)
-    exit_code = expect_both_or_neither(disk => disk.failing_changes = [passing])
-
-    // So the range covers the whole run.
-    if passing == 30 { expect exit_code == 0 }
-  })
-}
-
-test "wherever the disk fills up, both files are saved or neither is" with scenarios {
-  with_any_old_files(() => {
-    expect run_command("site.json species.csv --svg sized.svg --csv sized.csv").exit_code == 0
-    (svg_size, csv_size) = (saved("sized.svg").size, saved("sized.csv").size)
-    room = each(0, csv_size, svg_size - 1, svg_size, svg_size + csv_size - 1, svg_size + csv_size)
-    _ = expect_both_or_neither(disk => disk.free_bytes = room)
-  })
-}
-
-test "a run that fails doesn't undo another's save" with scenarios {
-  with_any_old_files(() => {
-    scenarios.check_concurrent(
-      "site.json species.csv --svg plan.svg --csv missing/trunks.csv --seed 2",
-      "site.json species.csv --svg plan.svg --csv trunks.csv",
-    )
   })
 }
