@@ -27,7 +27,6 @@ fn figure_in(warning: Str) -> F64 {
 
 type Coarse = Int where 500 <= it <= 2900  // In millimetres.
 type Dense = Int where 500 <= it <= 8000
-
 type Corner = Int where -1_000_000 <= it <= 1_000_000
 type RoundStep = Int where 1 <= it <= 4000
 
