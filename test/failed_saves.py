@@ -7,7 +7,8 @@ import signal
 import subprocess
 import tempfile
 
-EXAMPLES = os.path.join(os.path.dirname(os.path.abspath(__file__)), "../examples")
+from helpers import EXAMPLES
+
 COMMAND = [os.environ["PROGRAM"], f"{EXAMPLES}/park.json", f"{EXAMPLES}/species.csv"]
 
 

@@ -2,16 +2,12 @@
 """Checks what README.md says of how full an order can be, on the example park and a plain garden."""
 import collections
 import csv
-import json
 import math
-import os
 import random
-import subprocess
 
-PARK = os.path.join(os.path.dirname(__file__), "../examples/park.json")
-OPEN_GROUND = {PARK: 38_261, "garden.json": 1000}  # In square metres.
-with open("garden.json", "w") as file:
-    json.dump({"outline": [(0, 0), (40, 0), (40, 25), (0, 25)]}, file)
+from helpers import MIX_HEADER, PARK, plant, rectangle
+
+OPEN_GROUND = [(PARK, 38_261), (rectangle(40, 25), 1000)]  # In square metres.
 
 
 def between(rng, low, high):
@@ -38,28 +34,22 @@ def draw_order(rng, room, widest, round_step):
 
 def expect_planted(rng, site, room, widest, round_step=None):
     spacings, numbers = draw_order(rng, room, widest, round_step)
-    with open("species.csv", "w") as file:
-        file.write("name,spacing,density,mix\n")
-        for row, (spacing, number) in enumerate(zip(spacings, numbers)):
-            file.write(f"{row},{spacing},{between(rng, 1, 20_000)},{number}\n")
-    command = [os.environ["PROGRAM"], site, "species.csv", "--svg", "plan.svg", "--csv", "trunks.csv"]
-    if round_step:
-        command += ["--round", str(round_step)]
-    outcome = subprocess.run(command + ["--trunks", str(sum(numbers))], capture_output=True, text=True)
-    assert outcome.returncode == 0, (site, round_step, spacings, numbers, outcome.stderr)
+    rows = [f"{row},{spacing},{between(rng, 1, 20_000)},{numbers[row]}\n" for row, spacing in enumerate(spacings)]
+    option = f"--round {round_step}" if round_step else ""
+    plant(site, MIX_HEADER + "".join(rows), f"--trunks {sum(numbers)} {option}")
     with open("trunks.csv") as file:
         counts = collections.Counter(int(row["species"]) for row in csv.DictReader(file))
     assert counts == dict(enumerate(numbers)), (counts, numbers)
 
 
 rng = random.Random(1)
-for site, area in OPEN_GROUND.items():
+for site, area in OPEN_GROUND:
     for _ in range(60):
         expect_planted(rng, site, area / 3, widest=math.sqrt(area / 3))
     for _ in range(30):
         expect_planted(rng, site, area / 2, widest=8)
 
-for site, area in OPEN_GROUND.items():
+for site, area in OPEN_GROUND:
     for round_step in (0.5, 1, 2, 5):
         for _ in range(10):
             expect_planted(rng, site, area / 2, widest=8, round_step=round_step)

@@ -7,12 +7,11 @@ argument is a step for --round.
 import collections
 import csv
 import itertools
-import json
 import math
-import os
-import subprocess
 import sys
 import xml.etree.ElementTree as ElementTree
+
+from helpers import plant
 
 EAST, NORTH = 512345.6789, 5432109.8765
 SPACING = {"Oak": 9, "Birch": 2.5, "Hazel": 0.9}
@@ -49,17 +48,12 @@ exclusions = [
     {"circle": {"centre": pond, "radius": pond_radius}},
     {"path": {"points": road, "width": road_width}},
 ]
-with open("site.json", "w") as file:
-    json.dump({"outline": outline, "exclusions": exclusions}, file)
-with open("species.csv", "w") as file:
-    file.write("name,spacing,density,crown\n")
-    file.writelines(f"{name},{SPACING[name]},{DENSITY[name]},{CROWN[name]}\n" for name in SPACING)
+site = {"outline": outline, "exclusions": exclusions}
+species = "name,spacing,density,crown\n"
+species += "".join(f"{name},{SPACING[name]},{DENSITY[name]},{CROWN[name]}\n" for name in SPACING)
 
-command = [os.environ["PROGRAM"], "site.json", "species.csv", "--svg", "plan.svg", "--csv", "trunks.csv"]
 round_step = sys.argv[1] if sys.argv[1:] else None
-if round_step:
-    command += ["--round", round_step]
-printed = subprocess.run(command, check=True, stdout=subprocess.PIPE, text=True).stdout
+printed = plant(site, species, f"--round {round_step}" if round_step else "").stdout
 with open("trunks.csv") as file:
     rows = [((float(row["x"]), float(row["y"])), row["species"]) for row in csv.DictReader(file)]
 assert len(rows) > 40_000, len(rows)

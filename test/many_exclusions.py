@@ -1,12 +1,9 @@
 #!/usr/bin/env python3
 """Plants an estate with as many exclusions as a map of it would have."""
-import json
 import math
-import os
-import resource
-import subprocess
 
-SPECIES = os.path.join(os.path.dirname(__file__), "../examples/species.csv")
+from helpers import PARK_SPECIES, plant, rectangle
+
 SIDE = 1500
 CENTRES = [(x, y) for x in range(25, SIDE, 50) for y in range(25, SIDE, 50)]
 
@@ -17,13 +14,7 @@ def ring(centre, corners):
 
 
 def seconds_to_plant(exclusions):
-    """Counts processor time, so that a busy machine makes no difference."""
-    with open("site.json", "w") as file:
-        json.dump({"outline": [(0, 0), (SIDE, 0), (SIDE, SIDE), (0, SIDE)], "exclusions": exclusions}, file)
-    command = [os.environ["PROGRAM"], "site.json", SPECIES, "--svg", "plan.svg", "--csv", "trunks.csv"]
-    before = resource.getrusage(resource.RUSAGE_CHILDREN).ru_utime
-    subprocess.run(command, check=True, stdout=subprocess.DEVNULL)
-    return resource.getrusage(resource.RUSAGE_CHILDREN).ru_utime - before
+    return plant({**rectangle(SIDE, SIDE), "exclusions": exclusions}, PARK_SPECIES).seconds
 
 
 # An exclusion's detail should only slow the planting near it, whatever its shape.

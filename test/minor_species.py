@@ -2,29 +2,16 @@
 """Checks where each species of a mix stands, over many seeds, since one may have a single patch."""
 import collections
 import csv
-import json
-import os
 import random
-import subprocess
 
-with open(os.path.join(os.path.dirname(__file__), "../examples/park.json")) as file:
-    PARK = json.load(file)
+from helpers import MIX_HEADER, PARK, plant, rectangle
 
 
-def rectangle(width, height):
-    return {"outline": [(0, 0), (width, 0), (width, height), (0, height)]}
-
-
-def plant(site, rows, seeds, options=""):
+def positions_over_seeds(site, rows, seeds, options=""):
     """Returns each species' positions, from all of the seeds."""
-    with open("site.json", "w") as file:
-        json.dump(site, file)
-    with open("species.csv", "w") as file:
-        file.write("name,spacing,density,mix\n" + rows)
-    command = [os.environ["PROGRAM"], "site.json", "species.csv", "--svg", "plan.svg", "--csv", "trunks.csv"]
     positions = collections.defaultdict(list)
     for seed in range(1, seeds + 1):
-        subprocess.run(command + ["--seed", str(seed)] + options.split(), check=True, capture_output=True)
+        plant(site, MIX_HEADER + rows, f"--seed {seed} {options}")
         with open("trunks.csv") as file:
             for row in csv.DictReader(file):
                 positions[row["species"]].append(complex(float(row["x"]), float(row["y"])))
@@ -48,11 +35,11 @@ TWO = "Oak,6,90,90\nHazel,1.8,600,10\n"
 THREE = "Oak,6,90,70\nBirch,2.5,380,20\nHazel,1.8,600,10\n"
 for site, near in ((PARK, 20), (rectangle(300, 300), 30)):
     for rows in (TWO, THREE):
-        for name, positions in plant(site, rows, seeds=50).items():
+        for name, positions in positions_over_seeds(site, rows, seeds=50).items():
             at_the_edge = part(positions, lambda position: depth(site, position) < near)
             assert 0.2 <= at_the_edge <= 0.55, (near, rows, name, at_the_edge)
 
-positions = plant(rectangle(300, 300), TWO, seeds=1)
+positions = positions_over_seeds(rectangle(300, 300), TWO, seeds=1)
 assert (len(positions["Oak"]), len(positions["Hazel"])) == (797, 88)
 
 # Whatever its part, a species has about a third of its trunks in the site's outer, middle and inner
@@ -66,7 +53,7 @@ for _ in range(8):
     rows = "".join(f"{row},{rng.randrange(1, 5)},{rng.randrange(80, 400)},{mix}\n" for row, mix in enumerate(parts))
     options = rng.choice(["", "--round 0.5", f"--patch-size {min(width, height) // 4}", "--trunks 250"])
     depths = sorted(depth(site, complex(rng.uniform(0, width), rng.uniform(0, height))) for _ in range(9000))
-    for name, positions in plant(site, rows, 80, options).items():
+    for name, positions in positions_over_seeds(site, rows, 80, options).items():
         outer = part(positions, lambda position: depth(site, position) < depths[3000])
         inner = part(positions, lambda position: depth(site, position) > depths[6000])
         assert 0.18 < outer < 0.52 and 0.18 < inner < 0.52, (width, height, rows, options, name, outer, inner)

@@ -1,9 +1,6 @@
 #!/usr/bin/env python3
 """Checks that an order's time follows its total, and that one that can't fit is soon refused."""
-import json
-import os
-import resource
-import subprocess
+from helpers import MIX_HEADER, plant, rectangle
 
 WOODLAND = "Oak,6,90,40\nBirch,2.5,380,25\nPine,3.5,240,15\nBeech,5,130,10\nHazel,1.8,600,10\n"
 BULBS = "Oak,6,0.01,1\nBulb,0.05,1000000,1\n"
@@ -11,16 +8,8 @@ ARBORETUM = "".join(f"Tree {row},{1 + row % 5},100,{1 + row % 7}\n" for row in r
 
 
 def expect(exit_code, seconds, side, rows, options):
-    """Counts processor time, so that a busy machine makes no difference."""
-    with open("site.json", "w") as file:
-        json.dump({"outline": [(0, 0), (side, 0), (side, side), (0, side)]}, file)
-    with open("species.csv", "w") as file:
-        file.write("name,spacing,density,mix\n" + rows)
-    command = [os.environ["PROGRAM"], "site.json", "species.csv", "--svg", "plan.svg", "--csv", "trunks.csv"]
-    before = resource.getrusage(resource.RUSAGE_CHILDREN).ru_utime
-    outcome = subprocess.run(command + options.split(), capture_output=True, text=True)
-    taken = resource.getrusage(resource.RUSAGE_CHILDREN).ru_utime - before
-    assert outcome.returncode == exit_code and taken < seconds, (side, options, taken, outcome.stderr)
+    outcome = plant(rectangle(side, side), MIX_HEADER + rows, options, exit_code)
+    assert outcome.seconds < seconds, (side, options, outcome.seconds)
     assert exit_code == 0 or "wanted" in outcome.stderr, outcome.stderr
 
 

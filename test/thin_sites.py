@@ -1,18 +1,12 @@
 #!/usr/bin/env python3
 """Plants long, thin sites, which fill very little of the rectangle around them."""
-import json
 import math
-import os
-import subprocess
 
-SPECIES = os.path.join(os.path.dirname(__file__), "../examples/species.csv")
+from helpers import PARK_SPECIES, plant
 
 
 def count_trunks(outline):
-    with open("site.json", "w") as file:
-        json.dump({"outline": outline}, file)
-    command = [os.environ["PROGRAM"], "site.json", SPECIES, "--svg", "plan.svg", "--csv", "trunks.csv"]
-    printed = subprocess.run(command, check=True, stdout=subprocess.PIPE, timeout=30).stdout
+    printed = plant({"outline": outline}, PARK_SPECIES, timeout=30).stdout
     return int(printed.split()[-1])
 
 
