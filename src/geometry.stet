@@ -123,11 +123,6 @@ pub spec fn encloses(polygon: Polygon, point: Point) -> Bool {
   crossings(point, polygon, polygon.size) != 0
 }
 
-pub proof fn close_on_each_axis(a: Point, b: Point, distance: Length) {
-  require not are_apart(a, b, distance)
-  claim (a.x - b.x).abs() < distance and (a.y - b.y).abs() < distance
-}
-
 pub fn is_closer(a: Point, b: Point, distance: Length) -> Bool {
   claim result == not are_apart(a, b, distance)
 

@@ -144,14 +144,10 @@ proof fn search_is_enough(stand: Stand, trunk: Trunk, id: Int) {
   other = stand.trunks[id]
   prove is_listed(stand.grid, stand.cells, id, other)
   if not geometry.are_apart(trunk.position, other.position, trunk.spacing) {
-    geometry.close_on_each_axis(trunk.position, other.position, trunk.spacing)
     span_has_nearby_cell(stand.grid, trunk.position, trunk.spacing, other.position)
     span_has_nearby_cell(stand.grid, other.position, other.gap, other.position)
-    prove lists(stand.cells, stand.grid.cell_at(other.position), id)
     prove stand.is_clear(stand.grid.cell_at(other.position), trunk)
   } else if not geometry.are_apart(trunk.position, other.position, other.spacing) {
-    geometry.close_on_each_axis(trunk.position, other.position, other.spacing)
-
     // The other trunk's gap reaches this one's cell, so it's listed there.
     span_has_nearby_cell(stand.grid, other.position, other.gap, trunk.position)
     span_has_nearby_cell(stand.grid, trunk.position, trunk.spacing, trunk.position)
@@ -183,10 +179,7 @@ fn list_in_cells(grid: Grid, edit cells: List<List<Size>>, id: Size, trunk: Trun
       every c in span.first_column..span.last_column + 1 { lists(cells, grid.index(c, r), id) }
     }
 
-    spec before_row = cells
     for column in span.first_column..span.last_column + 1 {
-      invariant keeps_listings(before_row, cells)
-
       list_in_cell(edit cells, grid.index(column, row), id)
     }
   }

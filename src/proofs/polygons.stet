@@ -114,9 +114,7 @@ proof fn edge_after_a_nudge(a: Point, b: Point, from: Point, to: Point) {
   // An edge that spans the nudge is on one side of all of it. Otherwise only an end can be swept.
   (south, north) = if from.y <= to.y { (from, to) } else { (to, from) }
   either_way_round(a, to, from, 1)
-  either_way_round(b, to, from, 1)
   passes_on_the_left(a, from, to)
-  passes_on_the_left(b, from, to)
   if south.y <= a.y < north.y {
     nudge_stays_on_one_side(a, b, south, north)
     if north.y == b.y { side_at_an_end(b, south, north) }
@@ -149,10 +147,8 @@ proof fn nudge_stays_on_one_side(a: Point, b: Point, south: Point, north: Point)
 
   // A nudge changes `leftness` by the edge's height or width, and it's at least that far from 0.
   far_along_the_row(a, south, north)
-  far_along_the_row(b, south, north)
   if a.y != b.y and min(south.x, north.x) <= a.x <= max(south.x, north.x) {
     far_along_the_column(a, south, north)
-    far_along_the_column(b, south, north)
   }
 }
 

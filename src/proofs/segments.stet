@@ -1,8 +1,6 @@
 // Why each of is_near_segment's answers is right.
 part of geometry
 
-proof fn square_is_nonnegative(n: Int) { claim square(n) >= 0 }
-
 // Each place on a segment is a mean of its ends, so it's as far along an axis as the nearer end.
 proof fn mean_is_as_far(at: Int, start: Int, end: Int, share: Share, distance: Int) {
   spec offset = offset_at(at, start, end, share)
@@ -14,19 +12,10 @@ proof fn mean_is_as_far(at: Int, start: Int, end: Int, share: Share, distance: I
     square(offset) >= square(share.whole * distance)
   }
 
-  // The offset exceeds `least` by a sum of two products, neither of which is negative.
+  // The offset is at least this far from 0, on one side or the other.
   least = share.whole * distance
-  square_is_nonnegative(offset)
   mul_nonnegative(share.whole, distance)
-  if at <= min(start, end) - distance {
-    mul_nonnegative(share.whole - share.part, start - at - distance)
-    mul_nonnegative(share.part, end - at - distance)
-    product_grows(least, least, offset, offset)
-  } else if at >= max(start, end) + distance {
-    mul_nonnegative(share.whole - share.part, at - start - distance)
-    mul_nonnegative(share.part, at - end - distance)
-    product_grows(least, least, -offset, -offset)
-  }
+  if at >= max(start, end) + distance { product_grows(least, least, -offset, -offset) }
 }
 
 proof fn far_on_an_axis(point: Point, from: Point, to: Point, distance: Length) {
@@ -89,7 +78,6 @@ proof fn end_is_nearest(point: Point, from: Point, to: Point, distance: Length) 
   // It's the start of the same segment, taken the other way.
   start_is_nearest(point, to, from, distance)
   either_way_round(point, from, to, distance)
-  either_way_round(point, to, from, distance)
 }
 
 proof fn leads_away(x: Int, y: Int, dx: Int, dy: Int, share: Share, distance: Int) {
@@ -98,11 +86,9 @@ proof fn leads_away(x: Int, y: Int, dx: Int, dy: Int, share: Share, distance: In
   claim square(share.whole * x + share.part * dx) + square(share.whole * y + share.part * dy)
     >= square(share.whole * distance)
 
-  // Multiplied out, the difference between the two sides is a sum of these terms.
+  // Multiplied out, the difference between the two sides is a sum of terms that aren't negative.
   mul_nonnegative(square(share.whole), square(x) + square(y) - square(distance))
   mul_nonnegative(share.whole, share.part)
-  mul_nonnegative(share.whole * share.part, x * dx + y * dy)
-  prove square(share.part * dx) >= 0 and square(share.part * dy) >= 0
 }
 
 // Otherwise the nearest place is the foot of the perpendicular.
