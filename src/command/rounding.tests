@@ -69,7 +69,8 @@ test "a worked-out total and the estimate don't depend on the step" with scenari
   })
 }
 
-test "the park is as it always was by default, and has about as many trunks at 0.5" with scenarios {
+test "the park is as README.md shows it by default, and has about as many trunks at 0.5"
+    with scenarios {
   with_tool(() => {
     write_file("site.json", park_json)
     write_file("species.csv", park_species_csv)
@@ -81,6 +82,9 @@ test "the park is as it always was by default, and has about as many trunks at 0
       ("Beech", 118),
       ("Hazel", 459),
     ])
+    expect unrounded.1.starts_with(
+      "x,y,species\n135.325,131.988,Beech\n128.879,125.788,Beech\n134.323,138.143,Beech\n"
+    )
     expect (plan("--round 0.001"), saved("trunks.csv"), saved("plan.svg")) == unrounded
 
     expect plan("--round 0.5").exit_code == 0 and (saved_positions().size - 1171).abs() < 60
