@@ -3,10 +3,10 @@
 // - With no order, density_planter fills the site once, at the species' densities.
 // - With one, order_planter tries one Design after another, and has order_darts plant each.
 import ./density { Ceiling, Clumps }
+import ./density_planter { Planter }
 import ./estimate
 import ./order { Mix, Order, Part, Total }
 import ./order_planter
-import ./density_planter { Planter }
 import ./site { Site }
 import ./sizes
 import ./species { Species, SpeciesTable }

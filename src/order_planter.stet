@@ -1,12 +1,12 @@
 // Plants exactly the numbers that were ordered, or says which species there's no room for.
 import random
 import ./allotment { Allotment, Sizes }
-import ./order_darts
 import ./density { Clumps }
 import ./design { Design, keeps_the_rules }
 import ./effort { Effort }
 import ./geometry { Length }
 import ./order { Order }
+import ./order_darts
 import ./patches { Patches }
 import ./schedule
 import ./site { Site }
